@@ -1,0 +1,37 @@
+// The paths that a step may declare, relative to the output folder.
+import system
+
+// Files are staged inside the output folder, so that a rename can publish them.
+pub const staging_name = ".emit-staging"
+
+// Whether the path names a file below the output folder. Each file has just one valid spelling, so
+// comparing two paths as text tells whether they're the same.
+pub fn is_valid(path: Str) -> Bool {
+  path.split('/').all(name => name is not "" | "." | "..")
+    and not path.has(0)
+    and not path.cut('/').0.equals_no_case_ascii(staging_name)
+    // The file calls read a few private-use characters as escapes for other bytes.
+    and system.decode_file_name(path) == path
+}
+
+// The folders above a path, outermost first. For a/b/c, they're a and a/b.
+pub fn folders_above(path: Str) -> List<Text> {
+  var folders = List<Text>()
+  for at, byte in path.bytes {
+    if byte == '/' { folders.push(path[..at]) }
+  }
+
+  folders
+}
+
+test "a path stays inside the output folder, and has one spelling" {
+  expect is_valid(each("a", "a/b.txt", ".hidden", "a..b", "é ü", "a/.emit-staging"))
+  expect not is_valid(each("", "/a", "a/", "a//b", "./a", "a/../b", "..", "a\0b", "\u{10FE80}"))
+}
+
+test "a path can't be in the staging folder" {
+  expect not is_valid(each(".emit-staging", ".emit-staging/0/a", ".EMIT-STAGING/a"))
+}
+
+expect folders_above("a/b/c") == ["a", "a/b"]
+expect folders_above("a").is_empty()
