@@ -1,6 +1,32 @@
 #!/bin/sh
-# Runs the built program, $PROGRAM, in an empty folder.
+# Runs the built program, $PROGRAM, with real steps. It starts in an empty folder.
 set -eu
 
-echo '[{"name": "a", "run": "true", "outputs": ["a.txt"]}]' > steps.json
-"$PROGRAM" steps.json
+fail() { echo "$*"; exit 1; }
+
+# Runs steps.json into a new out/, keeps what it prints in report and log, and checks its exit code.
+emit_expecting() {
+  rm -rf out
+  code=0
+  "$PROGRAM" steps.json --out out --jobs 4 > report 2> log || code=$?
+  [ "$code" = "$1" ] || fail "expected exit code $1, but got $code: $(cat log)"
+  [ ! -e out/.emit-staging ] || fail "the staging folder was left behind"
+}
+
+# Each of these steps waits for the other, so they only end if they run at the same time.
+mkfifo pipe
+cat > steps.json <<'END'
+[{"name": "sender", "run": "timeout 60 sh -c 'echo hello > pipe'", "outputs": []},
+ {"name": "receiver", "run": "timeout 60 cat pipe", "outputs": []}]
+END
+emit_expecting 0
+echo hello | diff - log
+diff /dev/null report
+
+# A process that's left running may not have finished its file.
+cat > steps.json <<'END'
+[{"name": "hasty", "run": "(echo half; sleep 60) > \"$STAGE/a\" &", "outputs": ["a"]}]
+END
+emit_expecting 1
+grep -qx 'emit: step hasty failed: it left a process running' log || fail "no reason in: $(cat log)"
+[ ! -e out/a ] || fail "half a file was published"

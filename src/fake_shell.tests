@@ -1,0 +1,33 @@
+// A stand-in for sh on the simulated machine, with just the commands that the tests' steps need.
+import io
+import system
+import tasks
+
+// Runs commands that are separated by "; ". Their paths are relative to $STAGE.
+pub fn run() -> u8 {
+  [_, _, line] = Env.args() else panic("expected -c, -- and a line")
+  for command in line.split_text("; ") {
+    words = command.words().list()
+    if words is ["exit", code] { return u8(number(code)) }
+    perform(words) catch _ { return 1 }
+  }
+
+  0
+}
+
+fn perform(words: [Str]) {
+  match words {
+    [] => {}
+    ["sleep", seconds] => _ = tasks.sleep(1s * number(seconds))
+    // It adds to the file in place, and syncs nothing, as most programs do.
+    ["write", path, text] => io.open_to_write(staged(path), durable: false).add(text)
+    else => panic("the fake shell has no such command")
+  }
+}
+
+fn staged(path: Str) -> Path {
+  stage = Env.get("STAGE") else panic("STAGE isn't set")
+  system.any_path("{stage}/{path}")
+}
+
+fn number(word: Str) -> Int { word.to_int() else panic("expected a number") }

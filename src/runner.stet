@@ -1,0 +1,89 @@
+// Runs the steps as child processes, several at a time.
+import children
+import exec
+import ./staging { Staging }
+import ./steps { Step }
+
+pub type Jobs = Int where it >= 1, "must be at least 1"
+
+pub type Ending = succeeded | failed
+
+// How long the processes that a step started may outlast its shell, as the end of a pipeline can.
+const straggler_time = 2s
+
+// Returns how each step ended, in the order of the list. By then, none of their processes is left.
+pub fn run_all(steps: [Step], staging: Staging, jobs: Jobs) -> List<Ending> {
+  claim result.size == steps.size
+
+  var endings = List.filled(steps.size, Ending.failed)
+  var shells = children.Children<Size>.new(max_queued_bytes: 0)
+  var next: Size = 0, running = 0
+  while next < steps.size or running > 0 {
+    if next < steps.size and running < jobs {
+      if start(edit shells, next, steps[next], staging) { running += 1 }
+      next += 1
+      continue
+    }
+
+    shells.wait()
+    while shells.next() is some(event) {
+      match event {
+        // Standard output is kept for the report. A log that can't be written doesn't fail a step.
+        :output(_, bytes) | :error(_, bytes) => _ = Stderr.write(bytes)
+        :writable(_) => panic("no step is sent any input")
+        :exited(position, run) => {
+          endings[position] = ending_of(steps[position], run)
+          running -= 1
+        }
+      }
+    }
+  }
+
+  endings
+}
+
+// Returns false if the step has no folder to write in. Any other failure comes as an exit event.
+fn start(
+  edit shells: children.Children<Size>,
+  position: Size,
+  step: Step,
+  staging: Staging,
+) -> Bool {
+  stage = staging.prepare(position, step.outputs) catch e {
+    log_failure(step, "{e}")
+    return false
+  }
+
+  setup = exec.Start {
+    output: :pipe,
+    error: :same_as_output,
+    env: [exec.Variable { name: "STAGE", value: stage }],
+    // In a tree, nothing that the step started can still be writing once it counts as ended.
+    group: :tree(straggler_time),
+  }
+
+  started = exec.start(exec.any_program("sh", ["-c", "--", step.run]), setup)
+  if not shells.add(position, started) { panic("each step is started once") }
+  true
+}
+
+fn ending_of(step: Step, run: exec.RunResult) -> Ending {
+  claim (result is :succeeded) == (run.status is :exited(0) and run.complete)
+
+  reason: LogLine = match run.status {
+    :exited(0) if run.complete => return :succeeded
+    // That process was killed, perhaps halfway through an output.
+    :exited(0) => "it left a process running"
+    :exited(code) => "exit code {code}"
+    :killed(signal) => "killed by signal {signal}"
+    :needs_terminal => "it tried to use the terminal"
+    :not_runnable => "its command can't be run"
+    :failed(cause) => "sh didn't start: {cause}"
+    :timed_out | :too_large | :canceled => "it was stopped"
+  }
+
+  log_failure(step, reason)
+  :failed
+}
+
+fn log_failure(step: Step, reason: LogLine) { Log.line("emit: step {step.name} failed: {reason}") }
