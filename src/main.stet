@@ -1,17 +1,19 @@
 // emit STEPS --out FOLDER [--jobs N]
 //
-// Runs build steps at the same time, each with a staging folder of its own.
+// Runs build steps at the same time, and then publishes their outputs in sorted order.
 import cli
 import cores
 import io
+import ./publisher
+import ./report
 import ./runner
 import ./staging { Staging }
-import ./steps
+import ./steps { Step }
 
-// Runs build steps at the same time.
+// Runs build steps at the same time, and publishes their outputs in sorted order.
 data Options {
-  steps: cli.File,  // a JSON list of steps, each with a "name", a line to "run" and its "outputs"
-  out: cli.File,  // the folder to publish in
+  steps: cli.File,     // a JSON list of steps, each with a "name", a line to "run" and "outputs"
+  out: cli.File,       // the folder to publish in
   jobs: runner.Jobs?,  // how many steps to run at once (default: one for each CPU)
 }
 
@@ -23,6 +25,21 @@ Options is cli.Cli {
 const incomplete: u8 = 1
 const couldnt_start: u8 = 2
 
+fn emit(list: [Step], out: Path, jobs: runner.Jobs) -> u8 {
+  staging = Staging.open(out) catch e { return io.report(couldnt_start, "emit: {e}") }
+  endings = runner.run_all(list, staging, jobs)
+  entries = publisher.publish_all(list, endings, staging)
+
+  is_whole = endings.all(ending => ending is :succeeded) and not entries.any(e => e.is_missing())
+  var exit_code: u8 = if is_whole { 0 } else { incomplete }
+  staging.close() catch e { exit_code = io.report(incomplete, "emit: {e}") }
+  io.write_stdout(report.text_of(entries, list)) catch e {
+    exit_code = io.report(incomplete, "emit: the report was lost: {e}")
+  }
+
+  exit_code
+}
+
 fn main() -> u8 {
   options = cli.read<Options>("emit") catch e { return cli.report(e) }
   source = io.read(options.steps.path()) catch e { return io.report(couldnt_start, "emit: {e}") }
@@ -30,11 +47,5 @@ fn main() -> u8 {
     return io.report(couldnt_start, "emit: {options.steps}: {e}")
   }
 
-  staging = Staging.open(options.out.path()) catch e {
-    return io.report(couldnt_start, "emit: {e}")
-  }
-
-  endings = runner.run_all(list, staging, options.jobs else cores.count())
-  staging.close() catch e { return io.report(incomplete, "emit: {e}") }
-  if endings.has(:failed) { incomplete } else { 0 }
+  emit(list, options.out.path(), options.jobs else cores.count())
 }

@@ -1,5 +1,6 @@
 // These tests run the real main on a simulated machine, where fake_shell stands in for sh.
 import json
+import system
 import server/scenarios { CommandResult, main_host, read_file, run_command, write_file }
 import ./fake_shell
 import ./steps { Step }
@@ -19,6 +20,20 @@ fn has_staging() -> Bool {
   main_host().edit_disk(disk => disk.is_folder("out/.emit-staging"))
 }
 
+// Every file in the output folder, as in "a=text b/c=text".
+fn tree() -> Text {
+  files = main_host().edit_disk(disk => disk.files.filter_map((path, contents) => {
+    "{try path.strip_prefix("out/")}={contents.utf8_lossy()}"
+  }))
+
+  files.sorted().join(" ")
+}
+
+fn name_of(at: system.At) -> List<u8> {
+  :below(_, name) = at else panic("files are published below the open output folder")
+  name
+}
+
 test "steps run at the same time, up to --jobs" with scenarios {
   (jobs, minutes) = each((1, 4), (2, 2), (3, 2), (4, 1), (99, 1))
   with_steps(["a", "b", "c", "d"].map(name => step(name, "sleep 60")), () => {
@@ -28,11 +43,85 @@ test "steps run at the same time, up to --jobs" with scenarios {
   })
 }
 
-test "a failed step is named, and what it staged is removed" with scenarios {
-  with_steps([step("broken", "write a/b half; exit 3", ["a/b"])], () => {
-    expect run_command(command)
-      == CommandResult { exit_code: 1, stderr: "emit: step broken failed: exit code 3\n" }
-    expect read_file("out/a/b") is none and not has_staging()
+test "outputs are published in sorted order, whichever step ends first" with scenarios {
+  (first, second) = each((1, 2), (2, 1))
+  list = [
+    step("one", "write z Z; sleep {first}; write a/b B", ["z", "a/b"]),
+    step("two", "sleep {second}; write m M; write a.b A", ["m", "a.b"]),
+  ]
+
+  with_steps(list, () => {
+    expect run_command(command) == CommandResult {
+      stdout: """
+        published a.b from two
+        published a/b from one
+        published m from two
+        published z from one
+
+        """,
+    }
+
+    expect Fs.rename.calls.size == 4
+    expect before Fs.rename(_, to) {
+      every Fs.rename(_, earlier) returned _ { name_of(earlier) < name_of(to) }
+    }
+
+    expect tree() == "a.b=A a/b=B m=M z=Z" and not has_staging()
+  })
+}
+
+test "a failed step publishes nothing, and the other steps carry on" with scenarios {
+  list = [
+    step("broken", "write a half; write c half; exit 3", ["a", "c"]),
+    step("good", "sleep 9; write b B", ["b"]),
+  ]
+
+  with_steps(list, () => {
+    write_file("out/a", "old")
+    expect run_command(command) == CommandResult {
+      exit_code: 1,
+      stdout: """
+        discarded a from broken: the step failed
+        published b from good
+        discarded c from broken: the step failed
+
+        """,
+      stderr: "emit: step broken failed: exit code 3\n",
+    }
+
+    expect tree() == "a=old b=B" and not has_staging()
+  })
+}
+
+test "a failed step fails the run, even if it has no outputs" with scenarios {
+  with_steps([step("check", "exit 1")], () => { expect run_command(command).exit_code == 1 })
+}
+
+test "a step that leaves out an output has failed" with scenarios {
+  with_steps([step("lazy", "write a A", ["a", "b"])], () => {
+    // A killed run left this, and it mustn't pass for the step's own.
+    write_file("out/.emit-staging/0/b", "half")
+    result = run_command(command)
+    expect result.exit_code == 1
+    expect result.stderr == "emit: step lazy failed: it wrote no regular file at b\n"
+    expect tree() == ""
+  })
+}
+
+test "an output whose destination is blocked is discarded" with scenarios {
+  with_steps([step("s", "write a A; write b/c C; write d D", ["a", "b/c", "d"])], () => {
+    for path in ["out/a/kept", "out/b", "out/d"] { write_file(path, "old") }
+    expect run_command(command) == CommandResult {
+      exit_code: 1,
+      stdout: """
+        discarded a from s: "out/a": it's a folder
+        discarded b/c from s: "out/b": it isn't a folder
+        published d from s
+
+        """,
+    }
+
+    expect tree() == "a/kept=old b=old d=D"
   })
 }
 

@@ -32,7 +32,7 @@ pub fn run_all(steps: [Step], staging: Staging, jobs: Jobs) -> List<Ending> {
         :output(_, bytes) | :error(_, bytes) => _ = Stderr.write(bytes)
         :writable(_) => panic("no step is sent any input")
         :exited(position, run) => {
-          endings[position] = ending_of(steps[position], run)
+          endings[position] = ending_of(position, steps[position], run, staging)
           running -= 1
         }
       }
@@ -67,11 +67,17 @@ fn start(
   true
 }
 
-fn ending_of(step: Step, run: exec.RunResult) -> Ending {
-  claim (result is :succeeded) == (run.status is :exited(0) and run.complete)
+fn ending_of(position: Size, step: Step, run: exec.RunResult, staging: Staging) -> Ending {
+  claim if result is :succeeded { run.status is :exited(0) and run.complete }
 
-  reason: LogLine = match run.status {
-    :exited(0) if run.complete => return :succeeded
+  reason = failure_of(run) else missing_output(position, step, staging) else return :succeeded
+  log_failure(step, reason)
+  :failed
+}
+
+fn failure_of(run: exec.RunResult) -> LogLine? {
+  match run.status {
+    :exited(0) if run.complete => none
     // That process was killed, perhaps halfway through an output.
     :exited(0) => "it left a process running"
     :exited(code) => "exit code {code}"
@@ -81,9 +87,15 @@ fn ending_of(step: Step, run: exec.RunResult) -> Ending {
     :failed(cause) => "sh didn't start: {cause}"
     :timed_out | :too_large | :canceled => "it was stopped"
   }
+}
 
-  log_failure(step, reason)
-  :failed
+fn missing_output(position: Size, step: Step, staging: Staging) -> LogLine? {
+  for path in step.outputs {
+    is_there = staging.has_file(position, path) catch e { return "{e}" }
+    if not is_there { return "it wrote no regular file at {path}" }
+  }
+
+  none
 }
 
 fn log_failure(step: Step, reason: LogLine) { Log.line("emit: step {step.name} failed: {reason}") }

@@ -1,6 +1,7 @@
 // The output folder, and the folder inside it where each step writes its files.
 import io
 import ./output_paths { staging_name }
+import ./report { Entry, Reason }
 
 // It has to be closed, which removes whatever is still staged.
 pub unique type Staging {
@@ -31,6 +32,41 @@ pub fn Staging.prepare(self, step: Size, outputs: [Text]) -> Text {
 
   "{@real_path}/{folder_of(step)}"
 }
+
+// Whether the step left a regular file at this path. A link or a folder doesn't count.
+pub fn Staging.has_file(self, step: Size, path: Str) -> Bool {
+  @out.stat("{folder_of(step)}/{path}") is some(found) and found.kind is :file
+}
+
+// A path in a step's folder. It has to be published or discarded, and either gives its entry in the
+// report.
+pub unique type Staged { pub readonly path: Text, pub readonly step: Size } must finish
+
+pub fn Staged.new(take path: Text, step: Size) -> Staged { Staged { path, step } }
+
+// Moves the file to its destination in one rename, or discards it if that can't be done.
+pub fn Staged.publish(take self, staging: Staging) -> Entry {
+  {
+    if output_paths.folders_above(@path).last() is some(folder) {
+      staging.out.make_folders(folder, durable: false)
+    }
+
+    staging.out.rename(@location(), @path, durable: false)
+  } catch e {
+    return @discard(:cant_publish(e))
+  }
+
+  Staged { path, step } = take self
+  Entry { path, step, fate: :published }
+}
+
+// Gives up the file. It's removed with the rest of the staging folder, when that's closed.
+pub fn Staged.discard(take self, take reason: Reason) -> Entry {
+  Staged { path, step } = take self
+  Entry { path, step, fate: :discarded(reason) }
+}
+
+fn Staged.location(self) -> Text { "{folder_of(@step)}/{@path}" }
 
 fn folder_of(step: Size) -> Text { "{staging_name}/{step}" }
 

@@ -23,6 +23,28 @@ emit_expecting 0
 echo hello | diff - log
 diff /dev/null report
 
+# The step that ends last has the first output, and one changes its working folder.
+cat > steps.json <<'END'
+[{"name": "slow", "run": "sleep 1; echo A > \"$STAGE/a\"", "outputs": ["a"]},
+ {"name": "tool", "run": "cd \"$STAGE/bin\"; echo : > t; chmod +x t", "outputs": ["bin/t"]}]
+END
+emit_expecting 0
+printf 'published a from slow\npublished bin/t from tool\n' | diff - report
+echo A | diff - out/a
+[ -x out/bin/t ] || fail "an output lost its mode"
+
+# A link isn't an output, and isn't followed on the way to one.
+mkdir elsewhere
+echo mine > elsewhere/b
+cat > steps.json <<'END'
+[{"name": "link", "run": "ln -s \"$PWD/elsewhere/b\" \"$STAGE/a\"", "outputs": ["a"]},
+ {"name": "via", "run": "rmdir \"$STAGE/d\"; ln -s \"$PWD/elsewhere\" \"$STAGE/d\"",
+  "outputs": ["d/b"]}]
+END
+emit_expecting 1
+[ -z "$(ls -A out)" ] || fail "something was published through a link"
+echo mine | diff - elsewhere/b
+
 # A process that's left running may not have finished its file.
 cat > steps.json <<'END'
 [{"name": "hasty", "run": "(echo half; sleep 60) > \"$STAGE/a\" &", "outputs": ["a"]}]

@@ -1,0 +1,55 @@
+// What became of each staged file.
+import io
+import json
+import printf
+import ./steps { Step }
+
+pub type Reason = step_failed | cant_publish(io.Error)
+pub type Fate = published | discarded(Reason)
+
+pub data Entry {
+  path: Text,
+  step: Size,  // the position of the step that staged it
+  fate: Fate,
+}
+
+// Whether the tree lacks a file that it should have had.
+pub fn Entry.is_missing(self) -> Bool {
+  match @fate {
+    :published => false
+    :discarded(:step_failed | :cant_publish(_)) => true
+  }
+}
+
+// Returns a line for each entry, sorted by path and then by step.
+pub fn text_of(entries: [Entry], steps: [Step]) -> Text {
+  var text = ""
+  for entry in entries.sorted_by(entry => (entry.path[..], entry.step)) {
+    file = "{as_word(entry.path)} from {as_word(steps[entry.step].name)}"
+    match entry.fate {
+      :published => text.add("published {file}\n")
+      :discarded(reason) => text.add("discarded {file}: {explain(reason)}\n")
+    }
+  }
+
+  text
+}
+
+fn explain(reason: Reason) -> Text {
+  match reason {
+    :step_failed => "the step failed"
+    :cant_publish(cause) => "{cause}"
+  }
+}
+
+// Quotes a name that could pass for several words or lines, or that a terminal would act on.
+fn as_word(name: Str) -> Text {
+  is_plain = name != "" and name.chars.all(c => c is not ' ' | '"' and not c.is_unsafe_to_print())
+  if is_plain { name } else { printf.replace_control_chars(json.quote(name)) }
+}
+
+test "a name can't forge a line of the report" {
+  expect as_word("docs/é+1.txt") == "docs/é+1.txt"
+  expect as_word("a b") == `"a b"` and as_word("a\tb") == `"a\tb"` and as_word("") == `""`
+  expect as_word("a\npublished") == `"a\npublished"`
+}
