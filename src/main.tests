@@ -125,6 +125,50 @@ test "an output whose destination is blocked is discarded" with scenarios {
   })
 }
 
+test "a path that two steps declare is published once, from the first in the list" with scenarios {
+  (first, second) = each((1, 2), (2, 1))
+  list = [
+    step("one", "sleep {first}; write a 1", ["a", "a"]),
+    step("two", "sleep {second}; write a 2", ["a"]),
+  ]
+
+  with_steps(list, () => {
+    expect run_command(command) == CommandResult {
+      stdout: "published a from one\ndiscarded a from two: one declared it first\n",
+    }
+
+    expect Fs.rename.calls.size == 1 and tree() == "a=1"
+  })
+}
+
+test "a later step's file doesn't stand in for a failed step's" with scenarios {
+  with_steps([step("one", "exit 1", ["a"]), step("two", "write a 2", ["a"])], () => {
+    expect run_command(command).exit_code == 1
+    expect tree() == ""
+  })
+}
+
+test "a file that its step didn't declare is discarded, even if another did" with scenarios {
+  list = [
+    step("one", "write d/a 1; write d/tmp 1; write b 1", ["d/a"]),
+    step("two", "write b 2", ["b"]),
+  ]
+
+  with_steps(list, () => {
+    expect run_command(command) == CommandResult {
+      stdout: """
+        discarded b from one: the step didn't declare it
+        published b from two
+        published d/a from one
+        discarded d/tmp from one: the step didn't declare it
+
+        """,
+    }
+
+    expect tree() == "b=2 d/a=1"
+  })
+}
+
 test "an empty list has nothing to do" with scenarios {
   with_steps([], () => { expect run_command(command) == CommandResult {} })
 }

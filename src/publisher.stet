@@ -1,5 +1,5 @@
 // Publishes or discards what the steps staged, once they've all ended.
-import ./plan
+import ./plan { Output }
 import ./report { Entry }
 import ./runner { Ending }
 import ./staging { Staged, Staging }
@@ -8,12 +8,43 @@ import ./steps { Step }
 pub fn publish_all(steps: [Step], endings: [Ending], staging: Staging) -> List<Entry> {
   require endings.size == steps.size
 
-  var entries = List<Entry>()
-  for output in plan.outputs_of(steps) {
+  outputs = plan.outputs_of(steps)
+  var entries = discard_extras(steps, outputs, staging)
+  for output in outputs {
     file = Staged.new(output.path, output.step)
     match endings[output.step] {
       :succeeded => entries.push(file.publish(staging))
       :failed => entries.push(file.discard(:step_failed))
+    }
+  }
+
+  entries
+}
+
+// Discards the files that aren't in the plan: those that an earlier step owns, and those that
+// weren't declared.
+fn discard_extras(steps: [Step], outputs: [Output], staging: Staging) -> List<Entry> {
+  owners = Map.of(outputs, output => (output.path, output.step))
+  var entries = List<Entry>()
+  for position, step in steps {
+    declared = Set.of(step.outputs)
+    for path in declared {
+      owner = owners[path]
+      if owner != position {
+        entries.push(Staged.new(path, position).discard(:owned_by(owner)))
+      }
+    }
+
+    // The listing is only for the report. Closing the staging folder removes these files anyway.
+    found = staging.files_of(position) catch e {
+      Log.line("emit: can't list the undeclared files of step {step.name}: {e}")
+      continue
+    }
+
+    for path in found {
+      if not declared.has(path) {
+        entries.push(Staged.new(path, position).discard(:not_declared))
+      }
     }
   }
 

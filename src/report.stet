@@ -4,7 +4,12 @@ import json
 import printf
 import ./steps { Step }
 
-pub type Reason = step_failed | cant_publish(io.Error)
+pub type Reason =
+  | step_failed
+  | cant_publish(io.Error)
+  | not_declared
+  | owned_by(Size)  // the position of an earlier step that declares the same path
+
 pub type Fate = published | discarded(Reason)
 
 pub data Entry {
@@ -16,7 +21,7 @@ pub data Entry {
 // Whether the tree lacks a file that it should have had.
 pub fn Entry.is_missing(self) -> Bool {
   match @fate {
-    :published => false
+    :published | :discarded(:not_declared | :owned_by(_)) => false
     :discarded(:step_failed | :cant_publish(_)) => true
   }
 }
@@ -28,17 +33,19 @@ pub fn text_of(entries: [Entry], steps: [Step]) -> Text {
     file = "{as_word(entry.path)} from {as_word(steps[entry.step].name)}"
     match entry.fate {
       :published => text.add("published {file}\n")
-      :discarded(reason) => text.add("discarded {file}: {explain(reason)}\n")
+      :discarded(reason) => text.add("discarded {file}: {explain(reason, steps)}\n")
     }
   }
 
   text
 }
 
-fn explain(reason: Reason) -> Text {
+fn explain(reason: Reason, steps: [Step]) -> Text {
   match reason {
     :step_failed => "the step failed"
     :cant_publish(cause) => "{cause}"
+    :not_declared => "the step didn't declare it"
+    :owned_by(owner) => "{as_word(steps[owner].name)} declared it first"
   }
 }
 

@@ -38,6 +38,12 @@ pub fn Staging.has_file(self, step: Size, path: Str) -> Bool {
   @out.stat("{folder_of(step)}/{path}") is some(found) and found.kind is :file
 }
 
+// The paths of all that a step left, apart from folders.
+pub fn Staging.files_of(self, step: Size) -> List<Text> {
+  found = @out.walk(folder_of(step), _ => true) catch io.Error { reason: :missing, .. } { [] }
+  found.filter(entry => entry.stat.kind is not :folder).map(entry => entry.name)
+}
+
 // A path in a step's folder. It has to be published or discarded, and either gives its entry in the
 // report.
 pub unique type Staged { pub readonly path: Text, pub readonly step: Size } must finish
