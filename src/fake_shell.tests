@@ -1,4 +1,5 @@
 // A stand-in for sh on the simulated machine, with just the commands that the tests' steps need.
+import file_details
 import io
 import system
 import tasks
@@ -21,6 +22,8 @@ fn perform(words: [Str]) {
     ["sleep", seconds] => _ = tasks.sleep(1s * number(seconds))
     // It adds to the file in place, and syncs nothing, as most programs do.
     ["write", path, text] => io.open_to_write(staged(path), durable: false).add(text)
+    ["touch", path, modified, accessed] =>
+      file_details.set_times(staged(path), time(modified), time(accessed))
     else => panic("the fake shell has no such command")
   }
 }
@@ -31,3 +34,5 @@ fn staged(path: Str) -> Path {
 }
 
 fn number(word: Str) -> Int { word.to_int() else panic("expected a number") }
+
+fn time(seconds: Str) -> system.FileTime { system.FileTime.from_seconds(number(seconds)) }

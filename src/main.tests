@@ -1,11 +1,12 @@
 // These tests run the real main on a simulated machine, where fake_shell stands in for sh.
+import file_details
 import json
 import system
 import server/scenarios { CommandResult, main_host, read_file, run_command, write_file }
 import ./fake_shell
 import ./steps { Step }
 
-const command = "steps.json --out out --jobs 4"
+const command = "steps.json --out out --epoch 1000 --jobs 4"
 
 fn step(name: Str, run: Str, outputs: [Text] = []) -> Step { Step { name, run, outputs } }
 
@@ -29,6 +30,14 @@ fn tree() -> Text {
   files.sorted().join(" ")
 }
 
+// The modification and access times, in seconds.
+fn times_of(path: Path) -> (Int, Int)? {
+  main_host().run_function(() => {
+    found = file_details.metadata(path, follow: false) catch e { panic("{e}") }
+    found.map(file => (file.modified.seconds, file.accessed.seconds))
+  })
+}
+
 fn name_of(at: system.At) -> List<u8> {
   :below(_, name) = at else panic("files are published below the open output folder")
   name
@@ -38,7 +47,7 @@ test "steps run at the same time, up to --jobs" with scenarios {
   (jobs, minutes) = each((1, 4), (2, 2), (3, 2), (4, 1), (99, 1))
   with_steps(["a", "b", "c", "d"].map(name => step(name, "sleep 60")), () => {
     began = Clock.monotonic()
-    expect run_command("steps.json --out out --jobs {jobs}") == CommandResult {}
+    expect run_command("steps.json --out out --epoch 1000 --jobs {jobs}") == CommandResult {}
     expect (Clock.monotonic() - began).seconds() / 60 == minutes
   })
 }
@@ -169,13 +178,54 @@ test "a file that its step didn't declare is discarded, even if another did" wit
   })
 }
 
+test "each time is the earlier of the real one and the epoch" with scenarios {
+  run = "write d/e/new N; write old O; touch old 5 7; write mixed M; touch mixed 999 1001"
+  with_steps([step("s", run, ["d/e/new", "old", "mixed"])], () => {
+    expect run_command(command).exit_code == 0
+    expect times_of("out/old") == (5, 7) and times_of("out/mixed") == (999, 1000)
+    for path in ["d/e/new", "d/e", "d"] {
+      expect times_of(system.any_path("out/{path}")) == (1000, 1000)
+    }
+
+    expect times_of("out") == (1000, 1000)
+  })
+}
+
+test "the epoch comes from --epoch, or else from SOURCE_DATE_EPOCH" with scenarios {
+  with_steps([step("s", "write a A", ["a"])], () => {
+    expect run_command("SOURCE_DATE_EPOCH=77 steps.json --out out").exit_code == 0
+    expect times_of("out/a") == (77, 77)
+    expect run_command("SOURCE_DATE_EPOCH=77 {command}").exit_code == 0
+    expect times_of("out/a") == (1000, 1000)
+
+    for variable in ["", "SOURCE_DATE_EPOCH=soon", "SOURCE_DATE_EPOCH=-1"] {
+      expect run_command("{variable} steps.json --out out") == CommandResult {
+        exit_code: 2,
+        stderr: "emit: set --epoch or SOURCE_DATE_EPOCH to seconds since 1970\n",
+      }
+    }
+  })
+}
+
+test "a file isn't published if the disk doesn't keep its clamped time" with scenarios {
+  with_steps([step("s", "write a A", ["a"])], () => {
+    FileControl.set_times_in.answer_next(:done)
+    expect run_command(command) == CommandResult {
+      exit_code: 1,
+      stdout: "discarded a from s: the disk can't store a time as early as the source epoch\n",
+    }
+
+    expect tree() == ""
+  })
+}
+
 test "an empty list has nothing to do" with scenarios {
   with_steps([], () => { expect run_command(command) == CommandResult {} })
 }
 
 test "no step is run if the list or an option can't be used" with scenarios {
   with_steps([step("a", "", ["../x"])], () => {
-    expect run_command("other.json --out out")
+    expect run_command("other.json --out out --epoch 1")
       == CommandResult { exit_code: 2, stderr: "emit: \"other.json\": no such file or folder\n" }
     expect run_command(command) == CommandResult {
       exit_code: 2,
@@ -183,7 +233,7 @@ test "no step is run if the list or an option can't be used" with scenarios {
     }
 
     write_file("steps.json", json.encode([step("a", "")]))
-    expect run_command("steps.json --out out --jobs 0").exit_code == 2
-    expect run_command("steps.json --out steps.json").exit_code == 2
+    expect run_command("steps.json --out out --epoch 1000 --jobs 0").exit_code == 2
+    expect run_command("steps.json --out steps.json --epoch 1").exit_code == 2
   })
 }

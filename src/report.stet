@@ -1,12 +1,11 @@
 // What became of each staged file.
-import io
 import json
 import printf
 import ./steps { Step }
 
 pub type Reason =
   | step_failed
-  | cant_publish(io.Error)
+  | cant_publish(Text)
   | not_declared
   | owned_by(Size)  // the position of an earlier step that declares the same path
 
@@ -43,7 +42,7 @@ pub fn text_of(entries: [Entry], steps: [Step]) -> Text {
 fn explain(reason: Reason, steps: [Step]) -> Text {
   match reason {
     :step_failed => "the step failed"
-    :cant_publish(cause) => "{cause}"
+    :cant_publish(cause) => cause
     :not_declared => "the step didn't declare it"
     :owned_by(owner) => "{as_word(steps[owner].name)} declared it first"
   }

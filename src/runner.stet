@@ -57,7 +57,10 @@ fn start(
   setup = exec.Start {
     output: :pipe,
     error: :same_as_output,
-    env: [exec.Variable { name: "STAGE", value: stage }],
+    env: [
+      exec.Variable { name: "STAGE", value: stage },
+      exec.Variable { name: "SOURCE_DATE_EPOCH", value: "{staging.epoch}" },
+    ],
     // In a tree, nothing that the step started can still be writing once it counts as ended.
     group: :tree(straggler_time),
   }

@@ -1,25 +1,36 @@
 // The output folder, and the folder inside it where each step writes its files.
+import file_details
 import io
 import ./output_paths { staging_name }
 import ./report { Entry, Reason }
+import ./times { Epoch }
 
 // It has to be closed, which removes whatever is still staged.
 pub unique type Staging {
   out: io.Folder,
   real_path: Text,  // the output folder's absolute path
+  pub readonly epoch: Epoch,
 } must finish
 
 // Creates the output folder if it's missing, and clears what a killed run left staged there.
-pub fn Staging.open(path: Path) -> Staging {
+pub fn Staging.open(path: Path, epoch: Epoch) -> Staging {
   out = io.Folder.open_or_create(path)
   real_path = io.real_path(path)
   remove_staging(out)
-  Staging { out, real_path }
+  Staging { out, real_path, epoch }
 }
 
-pub fn Staging.close(take self) {
-  Staging { out, .. } = take self
+// Removes the staging folder, and clamps the times of the folders that the run has changed, since
+// an archive of the tree would hold those too.
+pub fn Staging.close(take self, published: [Text]) {
+  Staging { out, epoch, .. } = take self
   remove_staging(out)
+
+  var folders = Set.of(published.flat_map(path => output_paths.folders_above(path)))
+  folders.add("")
+  for folder in folders {
+    times.clamp(out, folder, times.metadata_of(out, folder), epoch)
+  }
 }
 
 // Makes a step's folder, and the folders in it that its outputs need. Returns its absolute path,
@@ -50,16 +61,17 @@ pub unique type Staged { pub readonly path: Text, pub readonly step: Size } must
 
 pub fn Staged.new(take path: Text, step: Size) -> Staged { Staged { path, step } }
 
-// Moves the file to its destination in one rename, or discards it if that can't be done.
+// Clamps the file's times and moves it to its destination in one rename, or else discards it.
 pub fn Staged.publish(take self, staging: Staging) -> Entry {
   {
+    staging.clamp_file(@location())
     if output_paths.folders_above(@path).last() is some(folder) {
       staging.out.make_folders(folder, durable: false)
     }
 
     staging.out.rename(@location(), @path, durable: false)
   } catch e {
-    return @discard(:cant_publish(e))
+    return @discard(:cant_publish("{e}"))
   }
 
   Staged { path, step } = take self
@@ -73,6 +85,21 @@ pub fn Staged.discard(take self, take reason: Reason) -> Entry {
 }
 
 fn Staged.location(self) -> Text { "{folder_of(@step)}/{@path}" }
+
+fn Staging.clamp_file(self, location: Str) {
+  real = times.metadata_of(@out, location)
+
+  // A hard link shares its times with another name, such as a source file's, so it's replaced with
+  // a copy.
+  if real.links > 1 {
+    original = @out.open(location)
+    @out.remove(location, durable: false)
+    @out.save_with(location, durable: false, add => original.read_with(add))
+    file_details.set_metadata(@out, location, mode: real.mode)
+  }
+
+  times.clamp(@out, location, real, @epoch)
+}
 
 fn folder_of(step: Size) -> Text { "{staging_name}/{step}" }
 

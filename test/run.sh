@@ -8,7 +8,7 @@ fail() { echo "$*"; exit 1; }
 emit_expecting() {
   rm -rf out
   code=0
-  "$PROGRAM" steps.json --out out --jobs 4 > report 2> log || code=$?
+  "$PROGRAM" steps.json --out out --epoch 1000000000 --jobs 4 > report 2> log || code=$?
   [ "$code" = "$1" ] || fail "expected exit code $1, but got $code: $(cat log)"
   [ ! -e out/.emit-staging ] || fail "the staging folder was left behind"
 }
@@ -32,6 +32,21 @@ emit_expecting 0
 printf 'published a from slow\npublished bin/t from tool\n' | diff - report
 echo A | diff - out/a
 [ -x out/bin/t ] || fail "an output lost its mode"
+
+# Clamping a hard link leaves its source alone, and the steps are told the epoch.
+echo source > source
+chmod 555 source
+touch -d @1500000000 source
+cat > steps.json <<'END'
+[{"name": "link", "run": "ln source \"$STAGE/a\"", "outputs": ["a"]},
+ {"name": "date", "run": "echo $SOURCE_DATE_EPOCH > \"$STAGE/d/b\"", "outputs": ["d/b"]}]
+END
+emit_expecting 0
+[ "$(stat -c '%X %Y' out out/a out/d out/d/b | uniq)" = "1000000000 1000000000" ] || fail "late time"
+[ "$(stat -c '%Y %h' source)" = "1500000000 1" ] || fail "the source was changed"
+[ "$(stat -c %a out/a)" = 555 ] || fail "the copy lost its mode"
+diff source out/a
+echo 1000000000 | diff - out/d/b
 
 # A link isn't an output, and isn't followed on the way to one.
 mkdir elsewhere

@@ -1,0 +1,55 @@
+// Clamps the times of files and folders to the release's source epoch.
+import file_details
+import io
+import system { FileTime }
+import unix { Metadata }
+
+// Seconds since 1970.
+pub type Epoch = Int where it >= 0, "can't be negative"
+
+// The disk kept a later time than it was given, as FAT does for any before 1980.
+pub data TooEarly {}
+
+TooEarly is Shown {
+  fn text(self) -> LogLine { "the disk can't store a time as early as the source epoch" }
+}
+
+spec fn is_late(time: FileTime, epoch: Epoch) -> Bool {
+  time.seconds > epoch or (time.seconds == epoch and time.subsecond_nanos > 0)
+}
+
+fn clamped(real: FileTime, epoch: Epoch) -> FileTime {
+  claim not is_late(result, epoch)
+  claim if is_late(real, epoch) {
+    result.seconds == epoch and result.subsecond_nanos == 0
+  } else {
+    result == real
+  }
+
+  limit = FileTime.from_seconds(epoch)
+  if real > limit { limit } else { real }
+}
+
+pub fn metadata_of(folder: io.Folder, path: Str) -> Metadata {
+  file_details.metadata_in(folder, path) else fail folder.error(path, :missing)
+}
+
+// Sets the modification and access times to the earlier of the `real` ones and the epoch. An empty
+// path is the folder itself.
+pub fn clamp(folder: io.Folder, path: Str, real: Metadata, epoch: Epoch) {
+  modified = clamped(real.modified, epoch)
+  accessed = clamped(real.accessed, epoch)
+  file_details.set_metadata(folder, path, modified: modified, accessed: accessed)
+
+  kept = metadata_of(folder, path)
+  if kept.modified > modified or kept.accessed > accessed { fail TooEarly {} }
+}
+
+test "a time is only changed if it's past the epoch, even by a nanosecond" {
+  epoch = FileTime.from_seconds(100)
+  expect clamped(each(epoch, FileTime.from_seconds(100, 1), FileTime.from_seconds(1 << 40)), 100)
+    == epoch
+
+  early = each(FileTime.from_seconds(99, 999_999_999), FileTime.from_seconds(-5))
+  expect clamped(early, 100) == early
+}
