@@ -4,6 +4,8 @@
 import cli
 import cores
 import io
+import sockets
+import tasks
 import ./publisher
 import ./report
 import ./runner
@@ -27,20 +29,40 @@ Options is cli.Cli {
 const incomplete: u8 = 1
 const couldnt_start: u8 = 2
 
+// After a signal, how long there is to stop the steps, remove their files and print the report.
+const cleanup_time = 5m
+
 fn emit(list: [Step], out: Path, epoch: Epoch, jobs: runner.Jobs) -> u8 {
-  staging = Staging.open(out, epoch) catch e { return io.report(couldnt_start, "emit: {e}") }
+  // An early interrupt gets the same report as any other.
+  staging = tasks.uncanceled(forever, () => Staging.open(out, epoch)) catch e {
+    return io.report(couldnt_start, "emit: {e}")
+  }
+
   endings = runner.run_all(list, staging, jobs)
   entries = publisher.publish_all(list, endings, staging)
 
-  is_whole = endings.all(ending => ending is :succeeded) and not entries.any(e => e.is_missing())
-  var exit_code: u8 = if is_whole { 0 } else { incomplete }
+  is_whole =
+    endings.all(ending => ending is :succeeded) and not entries.any(entry => entry.is_missing())
+  is_finished = finish(staging, entries, list)
+  if is_whole and is_finished { 0 } else { incomplete }
+}
+
+// Closes the staging folder and prints the report, even after an interrupt. Returns false if either
+// failed.
+fn finish(take staging: Staging, entries: [report.Entry], list: [Step]) -> Bool {
+  var is_finished = true
   published = entries.filter(entry => entry.fate is :published).map(entry => entry.path)
-  staging.close(published) catch e { exit_code = io.report(incomplete, "emit: {e}") }
-  io.write_stdout(report.text_of(entries, list)) catch e {
-    exit_code = io.report(incomplete, "emit: the report was lost: {e}")
+  staging.close(published) catch e {
+    Log.line("emit: {e}")
+    is_finished = false
   }
 
-  exit_code
+  tasks.uncanceled(forever, () => io.write_stdout(report.text_of(entries, list))) catch e {
+    Log.line("emit: the report was lost: {e}")
+    is_finished = false
+  }
+
+  is_finished
 }
 
 fn epoch_from_environment() -> Epoch? {
@@ -62,5 +84,10 @@ fn main() -> u8 {
     return io.report(couldnt_start, "emit: {options.steps}: {e}")
   }
 
-  emit(list, options.out.path(), epoch, options.jobs else cores.count())
+  (exit_code, received) = sockets.until_signal([:int, :term, :hup], cleanup_time, () => {
+    emit(list, options.out.path(), epoch, options.jobs else cores.count())
+  })
+
+  if received is some(signal) { Signals.exit_with_signal(signal) }
+  exit_code
 }

@@ -1,8 +1,12 @@
 // These tests run the real main on a simulated machine, where fake_shell stands in for sh.
 import file_details
 import json
+import sim
 import system
-import server/scenarios { CommandResult, main_host, read_file, run_command, write_file }
+import unix { SignalKind }
+import server/scenarios {
+  CommandResult, main_host, read_file, run_command, start_command, wait, write_file,
+}
 import ./fake_shell
 import ./steps { Step }
 
@@ -216,6 +220,64 @@ test "a file isn't published if the disk doesn't keep its clamped time" with sce
     }
 
     expect tree() == ""
+  })
+}
+
+test "a signal stops the steps, and discards all that they staged" with scenarios {
+  (signal, exit_code) = each((SignalKind.int, 130), (SignalKind.term, 143), (SignalKind.hup, 129))
+  list = [
+    step("done", "write a A", ["a"]),
+    step("busy", "write b half; write tmp T; sleep 3600", ["b"]),
+    step("waiting", "write c C", ["c"]),
+  ]
+
+  with_steps(list, () => {
+    write_file("out/b", "old")
+    process = start_command("steps.json --out out --epoch 1000 --jobs 1")
+    wait(10s)
+    process.signal(signal)
+    expect process.wait_for_exit(10s) == exit_code
+    expect process.stderr() == ""
+    expect process.stdout() == """
+      discarded a from done: the run was interrupted
+      discarded b from busy: the run was interrupted
+      discarded c from waiting: the run was interrupted
+      discarded tmp from busy: the step didn't declare it
+
+      """
+
+    expect tree() == "b=old" and not has_staging()
+  })
+}
+
+test "whenever it's interrupted, the report says just what was published" with scenarios {
+  with_steps([step("s", "write a A; write b B; write c C", ["a", "b", "c"])], () => {
+    operation = each(1..=80)
+    process = start_command(command)
+    (exit_code, interrupt) = sim.pause_at_file_operation(
+      operation,
+      1s,
+      () => process.wait_for_exit(1m),
+      _ => process.signal(:term),
+    )
+
+    if operation == 80 { expect interrupt is none }  // So no operation was left out.
+    expect exit_code == if interrupt is none { 0 } else { 143 }
+    expect process.stderr() == "" and not has_staging()
+
+    // The signal came while it was reading the list, before it had anything to clean up.
+    if Signals.catch never called { return }
+
+    count = Fs.rename.calls.size
+    expect tree() == ["a=A", "b=B", "c=C"][..count].join(" ")
+    for position, path in ["a", "b", "c"] {
+      expect process.stdout().lines()[position]
+        == if position < count {
+          "published {path} from s"
+        } else {
+          "discarded {path} from s: the run was interrupted"
+        }
+    }
   })
 }
 

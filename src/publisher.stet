@@ -1,19 +1,22 @@
 // Publishes or discards what the steps staged, once they've all ended.
+import tasks
 import ./plan { Output }
 import ./report { Entry }
 import ./runner { Ending }
 import ./staging { Staged, Staging }
 import ./steps { Step }
 
+// If the task is canceled, all that hasn't been published yet is discarded.
 pub fn publish_all(steps: [Step], endings: [Ending], staging: Staging) -> List<Entry> {
   require endings.size == steps.size
 
   outputs = plan.outputs_of(steps)
-  var entries = discard_extras(steps, outputs, staging)
+  var entries = tasks.uncanceled(forever, () => discard_extras(steps, outputs, staging))
   for output in outputs {
     file = Staged.new(output.path, output.step)
     match endings[output.step] {
-      :succeeded => entries.push(file.publish(staging))
+      :succeeded if tasks.yield_now() => entries.push(file.publish(staging))
+      :succeeded | :cancelled => entries.push(file.discard(:interrupted))
       :failed => entries.push(file.discard(:step_failed))
     }
   }

@@ -5,6 +5,7 @@ import ./steps { Step }
 
 pub type Reason =
   | step_failed
+  | interrupted
   | cant_publish(Text)
   | not_declared
   | owned_by(Size)  // the position of an earlier step that declares the same path
@@ -21,7 +22,7 @@ pub data Entry {
 pub fn Entry.is_missing(self) -> Bool {
   match @fate {
     :published | :discarded(:not_declared | :owned_by(_)) => false
-    :discarded(:step_failed | :cant_publish(_)) => true
+    :discarded(:step_failed | :interrupted | :cant_publish(_)) => true
   }
 }
 
@@ -42,6 +43,7 @@ pub fn text_of(entries: [Entry], steps: [Step]) -> Text {
 fn explain(reason: Reason, steps: [Step]) -> Text {
   match reason {
     :step_failed => "the step failed"
+    :interrupted => "the run was interrupted"
     :cant_publish(cause) => cause
     :not_declared => "the step didn't declare it"
     :owned_by(owner) => "{as_word(steps[owner].name)} declared it first"

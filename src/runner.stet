@@ -1,26 +1,36 @@
 // Runs the steps as child processes, several at a time.
 import children
 import exec
+import tasks
 import ./staging { Staging }
 import ./steps { Step }
 
 pub type Jobs = Int where it >= 1, "must be at least 1"
 
-pub type Ending = succeeded | failed
+pub type Ending = succeeded | failed | cancelled
 
 // How long the processes that a step started may outlast its shell, as the end of a pipeline can.
 const straggler_time = 2s
 
+// How long a cancelled step has between SIGTERM and SIGKILL.
+const grace = 3s
+
 // Returns how each step ended, in the order of the list. By then, none of their processes is left.
+// If the task is canceled, the running steps are stopped and the rest aren't started.
 pub fn run_all(steps: [Step], staging: Staging, jobs: Jobs) -> List<Ending> {
   claim result.size == steps.size
 
-  var endings = List.filled(steps.size, Ending.failed)
+  var endings = List.filled(steps.size, Ending.cancelled)
   var shells = children.Children<Size>.new(max_queued_bytes: 0)
   var next: Size = 0, running = 0
-  while next < steps.size or running > 0 {
+  while (next < steps.size or running > 0) and tasks.yield_now() {
     if next < steps.size and running < jobs {
-      if start(edit shells, next, steps[next], staging) { running += 1 }
+      if start(edit shells, next, steps[next], staging) {
+        running += 1
+      } else {
+        endings[next] = :failed
+      }
+
       next += 1
       continue
     }
@@ -39,6 +49,7 @@ pub fn run_all(steps: [Step], staging: Staging, jobs: Jobs) -> List<Ending> {
     }
   }
 
+  shells.stop_all()
   endings
 }
 
@@ -66,7 +77,10 @@ fn start(
   }
 
   started = exec.start(exec.any_program("sh", ["-c", "--", step.run]), setup)
-  if not shells.add(position, started) { panic("each step is started once") }
+  if not shells.add(position, started, stop: exec.StopOptions { grace }) {
+    panic("each step is started once")
+  }
+
   true
 }
 

@@ -67,3 +67,20 @@ END
 emit_expecting 1
 grep -qx 'emit: step hasty failed: it left a process running' log || fail "no reason in: $(cat log)"
 [ ! -e out/a ] || fail "half a file was published"
+
+# A cancelled step is killed with all that it started, even if it ignores SIGTERM.
+cat > steps.json <<'END'
+[{"name": "stubborn", "outputs": ["a"],
+  "run": "trap '' TERM; echo half > \"$STAGE/a\"; sleep 60 & echo $! > pipe; wait"}]
+END
+rm -rf out
+"$PROGRAM" steps.json --out out --epoch 0 > report &
+emit=$!
+sleeper=$(timeout 60 cat pipe)
+kill -TERM "$emit"
+code=0
+wait "$emit" || code=$?
+[ "$code" = 143 ] || fail "expected to end by SIGTERM, but got exit code $code"
+echo 'discarded a from stubborn: the run was interrupted' | diff - report
+[ -z "$(ls -A out)" ] || fail "a cancelled step left a file"
+! kill -0 "$sleeper" 2> /dev/null || fail "a cancelled step left a process"
