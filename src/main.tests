@@ -5,7 +5,8 @@ import sim
 import system
 import unix { SignalKind }
 import server/scenarios {
-  CommandResult, main_host, read_file, run_command, start_command, wait, write_file,
+  CommandResult, check_concurrent, main_host, read_file, run_command, start_command, wait,
+  write_file,
 }
 import ./fake_shell
 import ./steps { Step }
@@ -278,6 +279,24 @@ test "whenever it's interrupted, the report says just what was published" with s
           "discarded {path} from s: the run was interrupted"
         }
     }
+  })
+}
+
+test "a second run is refused while the first is using the folder" with scenarios {
+  with_steps([step("s", "write a 1; sleep 60; write a 2", ["a"])], () => {
+    first = start_command(command)
+    wait(1s)
+    expect run_command(command)
+      == CommandResult { exit_code: 2, stderr: "emit: another run is using out\n" }
+    expect first.wait_for_exit(2m) == 0
+    expect tree() == "a=12"
+  })
+}
+
+test "two runs at once act as if one ran after the other" with scenarios {
+  with_steps([step("s", "write a 1; write b 1", ["a", "b"])], () => {
+    write_file("other.json", json.encode([step("s", "write a 2; write b 2", ["a", "b"])]))
+    check_concurrent(command, "other.json --out out --epoch 1000", busy: ["another run"])
   })
 }
 

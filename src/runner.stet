@@ -15,6 +15,9 @@ const straggler_time = 2s
 // How long a cancelled step has between SIGTERM and SIGKILL.
 const grace = 3s
 
+// Above the numbers that scripts and make's jobserver use.
+const lock_descriptor = 63
+
 // Returns how each step ended, in the order of the list. By then, none of their processes is left.
 // If the task is canceled, the running steps are stopped and the rest aren't started.
 pub fn run_all(steps: [Step], staging: Staging, jobs: Jobs) -> List<Ending> {
@@ -72,6 +75,8 @@ fn start(
       exec.Variable { name: "STAGE", value: stage },
       exec.Variable { name: "SOURCE_DATE_EPOCH", value: "{staging.epoch}" },
     ],
+    extra_fds: [staging.lock_for_steps.id()],
+    first_extra_fd: lock_descriptor,
     // In a tree, nothing that the step started can still be writing once it counts as ended.
     group: :tree(straggler_time),
   }

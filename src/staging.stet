@@ -1,6 +1,8 @@
 // The output folder, and the folder inside it where each step writes its files.
+import exec
 import file_details
 import io
+import net
 import ./output_paths { staging_name }
 import ./report { Entry, Reason }
 import ./times { Epoch }
@@ -10,20 +12,42 @@ pub unique type Staging {
   out: io.Folder,
   real_path: Text,  // the output folder's absolute path
   pub readonly epoch: Epoch,
+  lock: io.Lock,
+  // Each step holds this copy of the lock, so that if this program is killed, the next run can't
+  // begin while a step may still be writing.
+  pub readonly lock_for_steps: net.Conn,
 } must finish
+
+// Long enough for the steps of a killed run to be gone.
+const lock_wait = 5s
+
+pub data InUse { folder: Text }
+
+InUse is Shown {
+  fn text(self) -> LogLine { "another run is using {@folder}" }
+}
 
 // Creates the output folder if it's missing, and clears what a killed run left staged there.
 pub fn Staging.open(path: Path, epoch: Epoch) -> Staging {
   out = io.Folder.open_or_create(path)
+  lock = out.lock(lock_wait) catch io.Error { reason: :busy, .. } {
+    fail InUse { folder: out.name }
+  }
+
+  lock_for_steps = match Exec.from_file(lock.file, 0) {
+    :ok(conn) => conn
+    :failed(cause) => fail out.error("", cause)
+  }
+
   real_path = io.real_path(path)
   remove_staging(out)
-  Staging { out, real_path, epoch }
+  Staging { out, real_path, epoch, lock, lock_for_steps }
 }
 
 // Removes the staging folder, and clamps the times of the folders that the run has changed, since
 // an archive of the tree would hold those too.
 pub fn Staging.close(take self, published: [Text]) {
-  Staging { out, epoch, .. } = take self
+  Staging { out, epoch, lock: _held, lock_for_steps: _also_held, .. } = take self
   remove_staging(out)
 
   var folders = Set.of(published.flat_map(path => output_paths.folders_above(path)))

@@ -84,3 +84,17 @@ wait "$emit" || code=$?
 echo 'discarded a from stubborn: the run was interrupted' | diff - report
 [ -z "$(ls -A out)" ] || fail "a cancelled step left a file"
 ! kill -0 "$sleeper" 2> /dev/null || fail "a cancelled step left a process"
+
+# After SIGKILL, what the old step still writes doesn't get into the next run's file.
+cat > steps.json <<'END'
+[{"name": "old", "outputs": ["a"],
+  "run": "(echo > pipe; for i in $(seq 600); do echo old >> \"$STAGE/a\"; sleep 0.01; done) & wait"}]
+END
+"$PROGRAM" steps.json --out out --epoch 0 &
+emit=$!
+timeout 60 cat pipe > /dev/null
+echo '[{"name": "new", "run": "echo new >> \"$STAGE/a\"; sleep 1", "outputs": ["a"]}]' > next.json
+kill -KILL "$emit"
+"$PROGRAM" next.json --out out --epoch 0 > report
+echo new | diff - out/a
+[ "$(ls -A out)" = a ] || fail "the killed run's files are still there"
