@@ -5,8 +5,8 @@ import sim
 import system
 import unix { SignalKind }
 import server/scenarios {
-  CommandResult, check_concurrent, main_host, read_file, run_command, start_command, wait,
-  write_file,
+  CommandResult, check_concurrent, main_host, power_loss, read_file, run_command, start_command,
+  wait, write_file,
 }
 import ./fake_shell
 import ./steps { Step }
@@ -297,6 +297,33 @@ test "two runs at once act as if one ran after the other" with scenarios {
   with_steps([step("s", "write a 1; write b 1", ["a", "b"])], () => {
     write_file("other.json", json.encode([step("s", "write a 2; write b 2", ["a", "b"])]))
     check_concurrent(command, "other.json --out out --epoch 1000", busy: ["another run"])
+  })
+}
+
+test "whatever fails, each destination has its old file or the whole new one" with scenarios {
+  list = [
+    step("one", "write a 1; write a 2", ["a"]),
+    step("two", "write d/b 3; write d/b 4; write a 5", ["d/b", "a"]),
+  ]
+
+  with_steps(list, () => {
+    write_file("out/a", "old")
+    result = simulate(() => run_command(command))
+    if result.exit_code == 0 { power_loss() }
+
+    outputs = [("a", "one", some("old"), "12"), ("d/b", "two", none, "34")]
+    for (path, owner, old_text, new_text) in outputs {
+      found = read_file("out/{path}")
+      if found == new_text {
+        expect times_of(system.any_path("out/{path}")) == (1000, 1000)
+        expect not result.stdout.contains("discarded {path} from {owner}")
+      } else {
+        expect found == old_text and result.exit_code != 0
+      }
+    }
+
+    expect run_command(command).exit_code == 0
+    expect tree() == "a=12 d/b=34" and not has_staging()
   })
 }
 

@@ -1,7 +1,7 @@
 // Publishes or discards what the steps staged, once they've all ended.
 import tasks
 import ./plan { Output }
-import ./report { Entry }
+import ./report { Entry, Reason }
 import ./runner { Ending }
 import ./staging { Staged, Staging }
 import ./steps { Step }
@@ -12,13 +12,40 @@ pub fn publish_all(steps: [Step], endings: [Ending], staging: Staging) -> List<E
 
   outputs = plan.outputs_of(steps)
   var entries = tasks.uncanceled(forever, () => discard_extras(steps, outputs, staging))
+  var sealed = List<Staged>()
   for output in outputs {
     file = Staged.new(output.path, output.step)
-    match endings[output.step] {
-      :succeeded if tasks.yield_now() => entries.push(file.publish(staging))
-      :succeeded | :cancelled => entries.push(file.discard(:interrupted))
-      :failed => entries.push(file.discard(:step_failed))
+    if try_to_seal(file, endings[output.step], staging) is some(reason) {
+      entries.push(file.discard(reason))
+    } else {
+      sealed.push(file)
     }
+  }
+
+  entries + publish_in_order(sealed, staging)
+}
+
+// Returns why the file can't be published, or none if it has been sealed.
+fn try_to_seal(file: Staged, ending: Ending, staging: Staging) -> Reason? {
+  match ending {
+    :failed => return :step_failed
+    :cancelled => return :interrupted
+    :succeeded => if not tasks.yield_now() { return :interrupted }
+  }
+
+  file.seal(staging) catch e { return :cant_publish("{e}") }
+  none
+}
+
+fn publish_in_order(take files: List<Staged>, staging: Staging) -> List<Entry> {
+  var entries = List<Entry>()
+  staging.sync(files) catch e {
+    for file in take files { entries.push(file.discard(:cant_publish("{e}"))) }
+    return entries
+  }
+
+  for file in take files {
+    entries.push(if tasks.yield_now() { file.publish(staging) } else { file.discard(:interrupted) })
   }
 
   entries

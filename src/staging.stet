@@ -45,7 +45,7 @@ pub fn Staging.open(path: Path, epoch: Epoch) -> Staging {
 }
 
 // Removes the staging folder, and clamps the times of the folders that the run has changed, since
-// an archive of the tree would hold those too.
+// an archive of the tree would hold those too. Then makes the published names durable.
 pub fn Staging.close(take self, published: [Text]) {
   Staging { out, epoch, lock: _held, lock_for_steps: _also_held, .. } = take self
   remove_staging(out)
@@ -55,6 +55,8 @@ pub fn Staging.close(take self, published: [Text]) {
   for folder in folders {
     times.clamp(out, folder, times.metadata_of(out, folder), epoch)
   }
+
+  out.sync_all(folders.keys())
 }
 
 // Makes a step's folder, and the folders in it that its outputs need. Returns its absolute path,
@@ -85,10 +87,30 @@ pub unique type Staged { pub readonly path: Text, pub readonly step: Size } must
 
 pub fn Staged.new(take path: Text, step: Size) -> Staged { Staged { path, step } }
 
-// Clamps the file's times and moves it to its destination in one rename, or else discards it.
+// Clamps the file's times.
+pub fn Staged.seal(self, staging: Staging) {
+  location = @location()
+  real = times.metadata_of(staging.out, location)
+
+  // A hard link shares its times with another name, such as a source file's, so it's replaced with
+  // a copy.
+  if real.links > 1 {
+    original = staging.out.open(location)
+    staging.out.remove(location, durable: false)
+    staging.out.save_with(location, durable: false, add => original.read_with(add))
+    file_details.set_metadata(staging.out, location, mode: real.mode)
+  }
+
+  times.clamp(staging.out, location, real, staging.epoch)
+}
+
+// Makes the files' bytes and times durable, so that a power cut can't leave a partial file under a
+// published name. Syncing them together is far quicker than a sync for each rename.
+pub fn Staging.sync(self, files: [Staged]) { @out.sync_all(files.map(file => file.location())) }
+
+// Moves a file that's been sealed and synced to its destination in one rename, or else discards it.
 pub fn Staged.publish(take self, staging: Staging) -> Entry {
   {
-    staging.clamp_file(@location())
     if output_paths.folders_above(@path).last() is some(folder) {
       staging.out.make_folders(folder, durable: false)
     }
@@ -109,21 +131,6 @@ pub fn Staged.discard(take self, take reason: Reason) -> Entry {
 }
 
 fn Staged.location(self) -> Text { "{folder_of(@step)}/{@path}" }
-
-fn Staging.clamp_file(self, location: Str) {
-  real = times.metadata_of(@out, location)
-
-  // A hard link shares its times with another name, such as a source file's, so it's replaced with
-  // a copy.
-  if real.links > 1 {
-    original = @out.open(location)
-    @out.remove(location, durable: false)
-    @out.save_with(location, durable: false, add => original.read_with(add))
-    file_details.set_metadata(@out, location, mode: real.mode)
-  }
-
-  times.clamp(@out, location, real, @epoch)
-}
 
 fn folder_of(step: Size) -> Text { "{staging_name}/{step}" }
 
