@@ -24,6 +24,7 @@ fn perform(words: [Str]) {
     ["write", path, text] => io.open_to_write(staged(path), durable: false).add(text)
     ["touch", path, modified, accessed] =>
       file_details.set_times(staged(path), time(modified), time(accessed))
+    ["chmod", mode, path] => file_details.chmod(staged(path), octal(mode))
     else => panic("the fake shell has no such command")
   }
 }
@@ -36,3 +37,5 @@ fn staged(path: Str) -> Path {
 fn number(word: Str) -> Int { word.to_int() else panic("expected a number") }
 
 fn time(seconds: Str) -> system.FileTime { system.FileTime.from_seconds(number(seconds)) }
+
+fn octal(word: Str) -> Int { Int(word.parse_digits(8) else panic("expected a mode")) }

@@ -253,7 +253,7 @@ test "a signal stops the steps, and discards all that they staged" with scenario
 
 test "whenever it's interrupted, the report says just what was published" with scenarios {
   with_steps([step("s", "write a A; write b B; write c C", ["a", "b", "c"])], () => {
-    operation = each(1..=80)
+    operation = each(1..=120)
     process = start_command(command)
     (exit_code, interrupt) = sim.pause_at_file_operation(
       operation,
@@ -262,7 +262,7 @@ test "whenever it's interrupted, the report says just what was published" with s
       _ => process.signal(:term),
     )
 
-    if operation == 80 { expect interrupt is none }  // So no operation was left out.
+    if operation == 120 { expect interrupt is none }  // So no operation was left out.
     expect exit_code == if interrupt is none { 0 } else { 143 }
     expect process.stderr() == "" and not has_staging()
 
@@ -324,6 +324,21 @@ test "whatever fails, each destination has its old file or the whole new one" wi
 
     expect run_command(command).exit_code == 0
     expect tree() == "a=12 d/b=34" and not has_staging()
+  })
+}
+
+test "folders that a step made read-only don't keep its files staged" with scenarios {
+  run = "write d/e/a A; write d/e/tmp T; chmod 444 d/e/a; chmod 555 d/e; chmod 0 d; chmod 555 ."
+  with_steps([step("s", "{run}; sleep 60", ["d/e/a"])], () => {
+    killed = start_command(command)
+    wait(1s)
+    killed.signal(:kill)
+
+    expect run_command(command) == CommandResult {
+      stdout: "published d/e/a from s\ndiscarded d/e/tmp from s: the step didn't declare it\n",
+    }
+
+    expect tree() == "d/e/a=A" and not has_staging()
   })
 }
 

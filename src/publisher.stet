@@ -11,7 +11,7 @@ pub fn publish_all(steps: [Step], endings: [Ending], staging: Staging) -> List<E
   require endings.size == steps.size
 
   outputs = plan.outputs_of(steps)
-  var entries = tasks.uncanceled(forever, () => discard_extras(steps, outputs, staging))
+  var entries = discard_extras(steps, outputs, staging)
   var sealed = List<Staged>()
   for output in outputs {
     file = Staged.new(output.path, output.step)
@@ -66,12 +66,12 @@ fn discard_extras(steps: [Step], outputs: [Output], staging: Staging) -> List<En
     }
 
     // The listing is only for the report. Closing the staging folder removes these files anyway.
-    found = staging.files_of(position) catch e {
+    found = staging.collect(position) catch e {
       Log.line("emit: can't list the undeclared files of step {step.name}: {e}")
       continue
     }
 
-    for path in found {
+    for path in found.map(entry => entry.name) {
       if not declared.has(path) {
         entries.push(Staged.new(path, position).discard(:not_declared))
       }

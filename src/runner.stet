@@ -112,12 +112,10 @@ fn failure_of(run: exec.RunResult) -> LogLine? {
 }
 
 fn missing_output(position: Size, step: Step, staging: Staging) -> LogLine? {
-  for path in step.outputs {
-    is_there = staging.has_file(position, path) catch e { return "{e}" }
-    if not is_there { return "it wrote no regular file at {path}" }
-  }
-
-  none
+  found = staging.collect(position) catch e { return "{e}" }
+  files = Set.of(found.filter(entry => entry.stat.kind is :file).map(entry => entry.name))
+  missing = try step.outputs.first_where(path => not files.has(path))
+  "it wrote no regular file at {missing}"
 }
 
 fn log_failure(step: Step, reason: LogLine) { Log.line("emit: step {step.name} failed: {reason}") }

@@ -3,6 +3,7 @@ import exec
 import file_details
 import io
 import net
+import tasks
 import ./output_paths { staging_name }
 import ./report { Entry, Reason }
 import ./times { Epoch }
@@ -70,15 +71,9 @@ pub fn Staging.prepare(self, step: Size, outputs: [Text]) -> Text {
   "{@real_path}/{folder_of(step)}"
 }
 
-// Whether the step left a regular file at this path. A link or a folder doesn't count.
-pub fn Staging.has_file(self, step: Size, path: Str) -> Bool {
-  @out.stat("{folder_of(step)}/{path}") is some(found) and found.kind is :file
-}
-
-// The paths of all that a step left, apart from folders.
-pub fn Staging.files_of(self, step: Size) -> List<Text> {
-  found = @out.walk(folder_of(step), _ => true) catch io.Error { reason: :missing, .. } { [] }
-  found.filter(entry => entry.stat.kind is not :folder).map(entry => entry.name)
+// Takes back the folder of a step that has ended, and lists what's in it, apart from folders.
+pub fn Staging.collect(self, step: Size) -> List<io.Entry> {
+  reclaim(@out, folder_of(step)).filter(entry => entry.stat.kind is not :folder)
 }
 
 // A path in a step's folder. It has to be published or discarded, and either gives its entry in the
@@ -134,4 +129,21 @@ fn Staged.location(self) -> Text { "{folder_of(@step)}/{@path}" }
 
 fn folder_of(step: Size) -> Text { "{staging_name}/{step}" }
 
-fn remove_staging(out: io.Folder) { out.remove_tree(staging_name, durable: false) }
+fn remove_staging(out: io.Folder) {
+  out.remove_tree(staging_name, durable: false) catch io.Error { reason: :denied, .. } {
+    _ = reclaim(out, staging_name)
+    out.remove_tree(staging_name, durable: false)
+  }
+}
+
+// Lists all that's below `top`, even after an interrupt, and makes each folder writable. A step may
+// leave read-only ones, as a copy of a read-only tree does, and nothing could be moved out of
+// those.
+fn reclaim(out: io.Folder, top: Str) -> List<io.Entry> {
+  if out.stat(top)?.kind != :folder { return [] }
+  file_details.set_metadata(out, top, mode: 0o700)
+  tasks.uncanceled(forever, () => out.walk(top, below => {
+    file_details.set_metadata(out, "{top}/{below}", mode: 0o700)
+    true
+  }))
+}
