@@ -155,6 +155,18 @@ test "a path that two steps declare is published once, from the first in the lis
   })
 }
 
+test "a destination is published once on a disk that ignores case" with scenarios {
+  with_steps([step("one", "write a 1", ["a"]), step("two", "write A 2", ["A"])], () => {
+    main_host().edit_disk(disk => disk.ignores_case = true)
+    expect run_command(command) == CommandResult {
+      exit_code: 1,
+      stdout: "published A from two\ndiscarded a from one: \"out/a\": it already exists\n",
+    }
+
+    expect tree() == "A=2"
+  })
+}
+
 test "a later step's file doesn't stand in for a failed step's" with scenarios {
   with_steps([step("one", "exit 1", ["a"]), step("two", "write a 2", ["a"])], () => {
     expect run_command(command).exit_code == 1

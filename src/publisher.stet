@@ -3,7 +3,7 @@ import tasks
 import ./plan { Output }
 import ./report { Entry, Reason }
 import ./runner { Ending }
-import ./staging { Staged, Staging }
+import ./staging { Identity, Staged, Staging }
 import ./steps { Step }
 
 // If the task is canceled, all that hasn't been published yet is discarded.
@@ -44,8 +44,15 @@ fn publish_in_order(take files: List<Staged>, staging: Staging) -> List<Entry> {
     return entries
   }
 
+  var published = Set<Identity>()
   for file in take files {
-    entries.push(if tasks.yield_now() { file.publish(staging) } else { file.discard(:interrupted) })
+    entries.push(
+      if tasks.yield_now() {
+        file.publish(staging, edit published)
+      } else {
+        file.discard(:interrupted)
+      }
+    )
   }
 
   entries

@@ -103,9 +103,19 @@ pub fn Staged.seal(self, staging: Staging) {
 // published name. Syncing them together is far quicker than a sync for each rename.
 pub fn Staging.sync(self, files: [Staged]) { @out.sync_all(files.map(file => file.location())) }
 
+// A file's device and inode.
+pub type Identity = (Int, Int)
+
 // Moves a file that's been sealed and synced to its destination in one rename, or else discards it.
-pub fn Staged.publish(take self, staging: Staging) -> Entry {
+// `published` has the files that this run has published so far.
+pub fn Staged.publish(take self, staging: Staging, edit published: Set<Identity>) -> Entry {
   {
+    // On a disk that ignores case, two different paths can name the same destination.
+    if staging.identity_at(@path) is some(existing) and published.has(existing) {
+      fail staging.out.error(@path, :exists)
+    }
+
+    if staging.identity_at(@location()) is some(own) { published.add(own) }
     if output_paths.folders_above(@path).last() is some(folder) {
       staging.out.make_folders(folder, durable: false)
     }
@@ -126,6 +136,10 @@ pub fn Staged.discard(take self, take reason: Reason) -> Entry {
 }
 
 fn Staged.location(self) -> Text { "{folder_of(@step)}/{@path}" }
+
+fn Staging.identity_at(self, path: Str) -> Identity? {
+  @out.stat(path).map(found => (found.device, found.inode))
+}
 
 fn folder_of(step: Size) -> Text { "{staging_name}/{step}" }
 
