@@ -9,9 +9,17 @@ import tasks
 import ./publisher
 import ./report
 import ./runner
-import ./staging { Staging }
+import ./staging { Staged, Staging }
 import ./steps { Step }
 import ./times { Epoch }
+
+// Files are published in byte-wise order of their paths, and no path twice.
+claim before Staged.publish(file) {
+  every Staged.publish(earlier) returned _ { earlier.path < file.path }
+}
+
+claim never uses io.Folder.rename except [Staged.publish]
+claim never uses Staged.publish except [publisher.publish_all]
 
 // Runs build steps at the same time, and publishes their outputs in sorted order.
 data Options {

@@ -6,14 +6,46 @@ import ./runner { Ending }
 import ./staging { Identity, Staged, Staging }
 import ./steps { Step }
 
+spec fn is_sealed(file: Staged) -> Bool {
+  any Staged.seal(sealed) returned _ { sealed.path == file.path and sealed.step == file.step }
+}
+
+spec fn has_succeeded(endings: [Ending], step: Size) -> Bool {
+  step < endings.size and endings[step] is :succeeded
+}
+
+spec fn is_in_order(files: [Staged]) -> Bool {
+  every later in 0..files.size {
+    every earlier in 0..later { files[earlier].path < files[later].path }
+  }
+}
+
 // If the task is canceled, all that hasn't been published yet is discarded.
 pub fn publish_all(steps: [Step], endings: [Ending], staging: Staging) -> List<Entry> {
   require endings.size == steps.size
 
+  // Files are published in order, and no path twice.
+  claim before Staged.publish(file) {
+    every Staged.publish(earlier) returned _ { earlier.path < file.path }
+  }
+
+  // A failed or cancelled step has nothing published, and a file's times are clamped first.
+  claim before Staged.publish(file) { has_succeeded(endings, file.step) }
+  claim before Staged.publish(file) { is_sealed(file) }
+  claim before Staged.publish(_) { Staging.sync returned _ }
+
   outputs = plan.outputs_of(steps)
   var entries = discard_extras(steps, outputs, staging)
   var sealed = List<Staged>()
-  for output in outputs {
+  for at, output in outputs {
+    invariant is_in_order(sealed)
+    invariant every i in 0..sealed.size {
+      every next in at..outputs.size { sealed[i].path < outputs[next].path }
+    }
+
+    invariant every i in 0..sealed.size { has_succeeded(endings, sealed[i].step) }
+    invariant every i in 0..sealed.size { is_sealed(sealed[i]) }
+
     file = Staged.new(output.path, output.step)
     if try_to_seal(file, endings[output.step], staging) is some(reason) {
       entries.push(file.discard(reason))
@@ -38,6 +70,20 @@ fn try_to_seal(file: Staged, ending: Ending, staging: Staging) -> Reason? {
 }
 
 fn publish_in_order(take files: List<Staged>, staging: Staging) -> List<Entry> {
+  proved require is_in_order(files)
+
+  claim before Staged.publish(file) {
+    every Staged.publish(earlier) returned _ { earlier.path < file.path }
+  }
+
+  claim before Staged.publish(file) {
+    any i in 0..(old files).size {
+      (old files)[i].path == file.path and (old files)[i].step == file.step
+    }
+  }
+
+  claim before Staged.publish(_) { Staging.sync returned _ }
+
   var entries = List<Entry>()
   staging.sync(files) catch e {
     for file in take files { entries.push(file.discard(:cant_publish("{e}"))) }
@@ -45,7 +91,11 @@ fn publish_in_order(take files: List<Staged>, staging: Staging) -> List<Entry> {
   }
 
   var published = Set<Identity>()
-  for file in take files {
+  for at, file in take files {
+    invariant every Staged.publish(earlier) returned _ {
+      every next in at..(old files).size { earlier.path < (old files)[next].path }
+    }
+
     entries.push(
       if tasks.yield_now() {
         file.publish(staging, edit published)

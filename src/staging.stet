@@ -84,6 +84,10 @@ pub fn Staged.new(take path: Text, step: Size) -> Staged { Staged { path, step }
 
 // Clamps the file's times.
 pub fn Staged.seal(self, staging: Staging) {
+  claim if succeeds {
+    times.clamp(path: @location(), epoch: staging.epoch) returned _
+  }
+
   location = @location()
   real = times.metadata_of(staging.out, location)
 
@@ -109,6 +113,10 @@ pub type Identity = (Int, Int)
 // Moves a file that's been sealed and synced to its destination in one rename, or else discards it.
 // `published` has the files that this run has published so far.
 pub fn Staged.publish(take self, staging: Staging, edit published: Set<Identity>) -> Entry {
+  claim before io.Folder.rename(_, from, to) { from == @location() and to == @path }
+  claim io.Folder.rename.calls.size <= 1
+  claim result.path == @path and (result.fate is :published) == (io.Folder.rename returned _)
+
   {
     // On a disk that ignores case, two different paths can name the same destination.
     if staging.identity_at(@path) is some(existing) and published.has(existing) {

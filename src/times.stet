@@ -37,6 +37,12 @@ pub fn metadata_of(folder: io.Folder, path: Str) -> Metadata {
 // Sets the modification and access times to the earlier of the `real` ones and the epoch. An empty
 // path is the folder itself.
 pub fn clamp(folder: io.Folder, path: Str, real: Metadata, epoch: Epoch) {
+  claim if succeeds {
+    last file_details.metadata_in(_, path) returned some(kept)
+      and not is_late(kept.modified, epoch)
+      and not is_late(kept.accessed, epoch)
+  }
+
   modified = clamped(real.modified, epoch)
   accessed = clamped(real.accessed, epoch)
   file_details.set_metadata(folder, path, modified: modified, accessed: accessed)
