@@ -21,7 +21,10 @@ fn perform(words: [Str]) {
     [] => {}
     ["sleep", seconds] => _ = tasks.sleep(1s * number(seconds))
     // It adds to the file in place, and syncs nothing, as most programs do.
-    ["write", path, text] => io.open_to_write(staged(path), durable: false).add(text)
+    ["write", path, text] => {
+      if path.cut_last('/') is (folder, some(_)) { io.make_folders(staged(folder), durable: false) }
+      io.open_to_write(staged(path), durable: false).add(text)
+    }
     ["touch", path, modified, accessed] =>
       file_details.set_times(staged(path), time(modified), time(accessed))
     ["chmod", mode, path] => file_details.chmod(staged(path), octal(mode))

@@ -372,3 +372,67 @@ test "no step is run if the list or an option can't be used" with scenarios {
     expect run_command("steps.json --out steps.json --epoch 1").exit_code == 2
   })
 }
+
+// The few paths that generated steps share, in byte-wise order.
+table Place | path: Str {
+  upper     | "Z"
+  dash      | "a-b"
+  slash     | "a/b"
+  deep      | "a/c/d"
+  wide      | "é"
+}
+
+type Seconds = Int where 0 <= it <= 5
+type Mishap = none_at_all | exits_with_error | skips_outputs | writes_extra(Place)
+data Sketch { declares: List<Place>, takes: Seconds, mishap: Mishap }
+type Sketches = List<Sketch> where it.size <= 5
+type FewJobs = Int where 1 <= it <= 5
+
+// Each file holds its step's position, which is also the step's name.
+fn Sketch.as_step(self, position: Int) -> Step {
+  written = Place.all.filter(place => @writes(place))
+  var commands = written.map(place => "write {place.path} {position}")
+  commands.push("sleep {@takes}")
+  if @mishap is :exits_with_error { commands.push("exit 1") }
+  step("{position}", commands.join("; "), @declares.map(place => "{place.path}"))
+}
+
+fn Sketch.writes(self, place: Place) -> Bool {
+  match @mishap {
+    :skips_outputs => false
+    :writes_extra(extra) => place == extra or @declares.has(place)
+    :none_at_all | :exits_with_error => @declares.has(place)
+  }
+}
+
+fn Sketch.succeeds(self) -> Bool {
+  @mishap is not :exits_with_error and @declares.all(place => @writes(place))
+}
+
+test "the tree and the report match a model that knows nothing of timing" (
+  sketches: Sketches,
+  jobs: FewJobs,
+) with scenarios {
+  var files = List<Text>(), lines = List<Text>()
+  for place in Place.all {
+    first = sketches.find_where(sketch => sketch.declares.has(place))
+    for position, sketch in sketches {
+      if first == position and sketch.succeeds() {
+        files.push("{place.path}={position}")
+        lines.push("published {place.path} from {position}")
+      } else if sketch.declares.has(place) or sketch.writes(place) {
+        lines.push("discarded {place.path} from {position}")
+      }
+    }
+  }
+
+  with_steps(List.filled_by(sketches.size, at => sketches[at].as_step(at)), () => {
+    result = run_command("steps.json --out out --epoch 1000 --jobs {jobs}")
+    expect result.exit_code == if sketches.all(sketch => sketch.succeeds()) { 0 } else { 1 }
+    expect result.stdout.lines().map(line => "{line.cut(':').0}") == lines
+    expect tree() == files.join(" ") and not has_staging()
+    expect before Fs.rename(_, to) {
+      every Fs.rename(_, earlier) returned _ { name_of(earlier) < name_of(to) }
+    }
+  })
+}
