@@ -14,7 +14,7 @@ pub spec fn is_in_canonical_order(outputs: [Output]) -> Bool {
   }
 }
 
-spec fn is_first_to_declare(steps: [Step], step: Int, path: Str) -> Bool {
+pub spec fn is_first_to_declare(steps: [Step], step: Int, path: Str) -> Bool {
   0 <= step < steps.size
     and steps[step].outputs.has(path)
     and every earlier in 0..step { not steps[earlier].outputs.has(path) }

@@ -29,6 +29,9 @@ pub fn publish_all(steps: [Step], endings: [Ending], staging: Staging) -> List<E
     every Staged.publish(earlier) returned _ { earlier.path < file.path }
   }
 
+  // If several steps declare a path, only the first one's file can be published there.
+  claim before Staged.publish(file) { plan.is_first_to_declare(steps, file.step, file.path) }
+
   // A failed or cancelled step has nothing published, and a file's times are clamped first.
   claim before Staged.publish(file) { has_succeeded(endings, file.step) }
   claim before Staged.publish(file) { is_sealed(file) }
@@ -41,6 +44,10 @@ pub fn publish_all(steps: [Step], endings: [Ending], staging: Staging) -> List<E
     invariant is_in_order(sealed)
     invariant every i in 0..sealed.size {
       every next in at..outputs.size { sealed[i].path < outputs[next].path }
+    }
+
+    invariant every i in 0..sealed.size {
+      plan.is_first_to_declare(steps, sealed[i].step, sealed[i].path)
     }
 
     invariant every i in 0..sealed.size { has_succeeded(endings, sealed[i].step) }
