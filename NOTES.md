@@ -16,3 +16,34 @@
    wrote is ever published.
 5. Every staged file is published or removed, and the report says which.
 6. If the steps write the same files, the tree and the report are the same, however they're timed.
+
+## Other rules
+- Nothing is published until every step has ended, so a step can't use another's outputs. An
+  interrupt before then publishes nothing, and a later one publishes a first part of the order.
+- An output path is relative, with no empty, `.` or `..` part, and isn't in `.emit-staging`. A list
+  that has any other, that declares both `a` and `a/b`, or that has an unknown field, is refused
+  before any step runs.
+- A step fails if it exits with an error, leaves out a declared output, or has a process still
+  running 2 seconds after its shell ends. That process is killed.
+- A step has no standard input and no time limit, and isn't sandboxed. What it writes outside
+  `$STAGE` isn't tracked.
+- A cancelled step gets SIGTERM, and SIGKILL 3 seconds later. What it prints meanwhile isn't shown.
+- A second Ctrl-C, or 5 minutes of cleaning up, ends the program without a report.
+- A file that its step didn't declare is discarded and reported, and isn't an error.
+- An output replaces the file or link at its destination. It's discarded if a folder is there, or if
+  a file or a link is where one of its folders should be. The other outputs are still published.
+- Other files in the output folder are left alone, as is the old file at a discarded output's path.
+  So start with an empty folder for a tree that holds just this run's files.
+- On a disk that ignores case, only the first in order of two paths like `A` and `a` is published,
+  and the run fails.
+- Modification and access times are clamped, on the outputs, the folders above them and the output
+  folder itself. Linux doesn't let a program set change or birth times, and reading a file later may
+  move its access time.
+- An output keeps the mode that its step gave it, and new folders follow the umask. An output that's
+  a hard link is published as a copy.
+- Files are staged in `.emit-staging` in the output folder. A killed run leaves that behind, and the
+  next run removes it.
+- One run uses an output folder at a time. Another waits for 5 seconds, and then exits with 2. Steps
+  hold that lock as descriptor 63.
+- The report is sorted by path, and then by the steps' order. A path or a name that has a space, a
+  quote or a control character is written as a JSON string.
