@@ -48,7 +48,7 @@ published, prints the report and ends by that signal. NOTES.md has the finer rul
 - A file is published by a single rename, and only after its times have been clamped.
 - Clamping gives the earlier of a time and the epoch.
 
-**Checked by the compiler:** each output that's taken up is either published or discarded, and the
+**Checked by the compiler:** each staged output is either published or discarded, and the
 staging folder is closed, on every path but a panic.
 
 **Checked on every run:** a file's times are read back after they're set, and it isn't published if

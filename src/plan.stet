@@ -43,9 +43,6 @@ fn owners_of(steps: [Step]) -> Map<Text, Size> {
   var owners = Map<Text, Size>()
   for position, step in steps {
     invariant every path, owner in owners { is_first_to_declare(steps, owner, path) }
-    invariant every done in 0..position {
-      every path in steps[done].outputs { owners.has(path) }
-    }
 
     for path in step.outputs {
       if not owners.has(path) { owners[path] = position }

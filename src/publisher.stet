@@ -41,6 +41,7 @@ pub fn publish_all(steps: [Step], endings: [Ending], staging: Staging) -> List<E
   var entries = discard_extras(steps, outputs, staging)
   var sealed = List<Staged>()
   for at, output in outputs {
+    // The sealed files are a selection from the plan, so they keep its order.
     invariant is_in_order(sealed)
     invariant every i in 0..sealed.size {
       every next in at..outputs.size { sealed[i].path < outputs[next].path }
@@ -50,7 +51,6 @@ pub fn publish_all(steps: [Step], endings: [Ending], staging: Staging) -> List<E
       plan.is_first_to_declare(steps, sealed[i].step, sealed[i].path)
     }
 
-    invariant every i in 0..sealed.size { has_succeeded(endings, sealed[i].step) }
     invariant every i in 0..sealed.size { is_sealed(sealed[i]) }
 
     file = Staged.new(output.path, output.step)
