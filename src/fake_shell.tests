@@ -27,6 +27,7 @@ fn perform(words: [Str]) {
     }
     ["touch", path, modified, accessed] =>
       file_details.set_times(staged(path), time(modified), time(accessed))
+    ["link", from, at] => file_details.make_hard_link(staged(from), staged(at))
     ["chmod", mode, path] => file_details.chmod(staged(path), octal(mode))
     else => panic("the fake shell has no such command")
   }

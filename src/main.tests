@@ -208,6 +208,16 @@ test "each time is the earlier of the real one and the epoch" with scenarios {
   })
 }
 
+test "outputs that are hard links of one file all keep its earlier times" with scenarios {
+  (real, kept) = each(("5 7", (5, 7)), ("999 1001", (999, 1000)), ("1001 999", (1000, 999)))
+  run = "write a A; link a b; link a c; touch a {real}"
+  with_steps([step("s", run, ["a", "b", "c"])], () => {
+    expect run_command(command).exit_code == 0
+    expect times_of("out/a") == kept and times_of("out/b") == kept and times_of("out/c") == kept
+    expect tree() == "a=A b=A c=A"
+  })
+}
+
 test "the epoch comes from --epoch, or else from SOURCE_DATE_EPOCH" with scenarios {
   with_steps([step("s", "write a A", ["a"])], () => {
     expect run_command("SOURCE_DATE_EPOCH=77 steps.json --out out").exit_code == 0

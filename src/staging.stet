@@ -4,6 +4,7 @@ import file_details
 import io
 import net
 import tasks
+import unix { Metadata }
 import ./output_paths { staging_name }
 import ./report { Entry, Reason }
 import ./times { Epoch }
@@ -91,16 +92,20 @@ pub fn Staged.seal(self, staging: Staging) {
   location = @location()
   real = times.metadata_of(staging.out, location)
 
-  // A hard link shares its times with another name, such as a source file's, so it's replaced with
-  // a copy.
-  if real.links > 1 {
-    original = staging.out.open(location)
-    staging.out.remove(location, durable: false)
-    staging.out.save_with(location, durable: false, add => original.read_with(add))
-    file_details.set_metadata(staging.out, location, mode: real.mode)
-  }
-
+  // A hard link shares its times with another name, such as a source file's.
+  if real.links > 1 { replace_with_copy(staging.out, location, real) }
   times.clamp(staging.out, location, real, staging.epoch)
+}
+
+fn replace_with_copy(out: io.Folder, location: Str, real: Metadata) {
+  original = out.open(location)
+  out.remove(location, durable: false)
+  out.save_with(location, durable: false, add => original.read_with(add))
+  file_details.set_metadata(out, location, mode: real.mode)
+
+  // Reading moved the original's access time, which another output or the next run may still need.
+  // Only its owner can put that back, and this copy is right either way.
+  file_details.set_metadata(original, accessed: real.accessed) catch _ {}
 }
 
 // Makes the files' bytes and times durable, so that a power cut can't leave a partial file under a

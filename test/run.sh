@@ -48,6 +48,17 @@ emit_expecting 0
 diff source out/a
 echo 1000000000 | diff - out/d/b
 
+# Hard links keep a time that's before the epoch, though copying one reads the file that they share.
+echo early > early
+touch -m -d @500.25 early
+touch -a -d @400.5 early
+cat > steps.json <<'END'
+[{"name": "one", "run": "ln early \"$STAGE/a\"", "outputs": ["a"]},
+ {"name": "two", "run": "ln early \"$STAGE/b\"", "outputs": ["b"]}]
+END
+emit_expecting 0
+[ "$(stat -c '%.2X %.2Y' out/a out/b early | uniq)" = "400.50 500.25" ] || fail "lost an early time"
+
 # A link isn't an output, and isn't followed on the way to one.
 mkdir elsewhere
 echo mine > elsewhere/b
