@@ -39,8 +39,10 @@
 - Modification and access times are clamped, on the outputs, the folders above them and the output
   folder itself. Linux doesn't let a program set change or birth times, and reading a file later may
   move its access time.
-- An output keeps the mode that its step gave it, and new folders follow the umask. An output that's
-  a hard link is published as a copy. Its source gets its access time back, if this user owns it.
+- An output keeps the mode that its step gave it, even one that its owner can't read, and new
+  folders follow the umask.
+- An output that's a hard link is published as a copy, or discarded if it can't be read. Its source
+  gets its access time back, if this user owns it.
 - Files are staged in `.emit-staging` in the output folder. A killed run leaves that behind, and the
   next run removes it.
 - One run uses an output folder at a time. Another waits for 5 seconds, and then exits with 2. Steps

@@ -3,7 +3,7 @@ import file_details
 import json
 import sim
 import system
-import unix { SignalKind }
+import unix { Metadata, SignalKind }
 import server/scenarios {
   CommandResult, check_concurrent, main_host, power_loss, read_file, run_command, start_command,
   wait, write_file,
@@ -35,12 +35,14 @@ fn tree() -> Text {
   files.sorted().join(" ")
 }
 
+fn metadata_of(path: Path) -> Metadata? {
+  main_host()
+    .run_function(() => file_details.metadata(path, follow: false) catch e { panic("{e}") })
+}
+
 // The modification and access times, in seconds.
 fn times_of(path: Path) -> (Int, Int)? {
-  main_host().run_function(() => {
-    found = file_details.metadata(path, follow: false) catch e { panic("{e}") }
-    found.map(file => (file.modified.seconds, file.accessed.seconds))
-  })
+  metadata_of(path).map(file => (file.modified.seconds, file.accessed.seconds))
 }
 
 fn name_of(at: system.At) -> List<u8> {
@@ -361,6 +363,36 @@ test "folders that a step made read-only don't keep its files staged" with scena
     }
 
     expect tree() == "d/e/a=A" and not has_staging()
+  })
+}
+
+test "an output that its owner can't read is published, and so are the others" with scenarios {
+  (octal, mode) = each(("0", 0), ("200", 0o200), ("111", 0o111))
+  list = [step("open", "write a A", ["a"]), step("shut", "write z Z; chmod {octal} z", ["z"])]
+  with_steps(list, () => {
+    expect run_command(command)
+      == CommandResult { stdout: "published a from open\npublished z from shut\n" }
+
+    power_loss()
+    expect tree() == "a=A z=Z" and not has_staging()
+    expect times_of("out/z") == (1000, 1000) and metadata_of("out/z")?.mode == mode
+  })
+}
+
+test "a hard link that can't be read to copy it is discarded alone" with scenarios {
+  list = [step("open", "write a A", ["a"]), step("shut", "write y Y; link y z; chmod 0 y", ["z"])]
+  with_steps(list, () => {
+    expect run_command(command) == CommandResult {
+      exit_code: 1,
+      stdout: """
+        published a from open
+        discarded y from shut: the step didn't declare it
+        discarded z from shut: "out/.emit-staging/1/z": access is denied
+
+        """,
+    }
+
+    expect tree() == "a=A" and not has_staging()
   })
 }
 

@@ -53,8 +53,8 @@ pub fn publish_all(steps: [Step], endings: [Ending], staging: Staging) -> List<E
 
     invariant every i in 0..sealed.size { is_sealed(sealed[i]) }
 
-    file = Staged.new(output.path, output.step)
-    if try_to_seal(file, endings[output.step], staging) is some(reason) {
+    var file = Staged.new(output.path, output.step)
+    if try_to_seal(edit file, endings[output.step], staging) is some(reason) {
       entries.push(file.discard(reason))
     } else {
       sealed.push(file)
@@ -65,7 +65,7 @@ pub fn publish_all(steps: [Step], endings: [Ending], staging: Staging) -> List<E
 }
 
 // Returns why the file can't be published, or none if it has been sealed.
-fn try_to_seal(file: Staged, ending: Ending, staging: Staging) -> Reason? {
+fn try_to_seal(edit file: Staged, ending: Ending, staging: Staging) -> Reason? {
   match ending {
     :failed => return :step_failed
     :cancelled => return :interrupted

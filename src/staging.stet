@@ -79,12 +79,18 @@ pub fn Staging.collect(self, step: Size) -> List<io.Entry> {
 
 // A path in a step's folder. It has to be published or discarded, and either gives its entry in the
 // report.
-pub unique type Staged { pub readonly path: Text, pub readonly step: Size } must finish
+pub unique type Staged {
+  pub readonly path: Text,
+  pub readonly step: Size,
+  is_synced: Bool = false,  // whether it was synced by itself, when it was sealed
+} must finish
 
 pub fn Staged.new(take path: Text, step: Size) -> Staged { Staged { path, step } }
 
+const owner_may_read = 0o400
+
 // Clamps the file's times.
-pub fn Staged.seal(self, staging: Staging) {
+pub fn Staged.seal(edit self, staging: Staging) {
   claim if succeeds {
     times.clamp(path: @location(), epoch: staging.epoch) returned _
   }
@@ -95,6 +101,11 @@ pub fn Staged.seal(self, staging: Staging) {
   // A hard link shares its times with another name, such as a source file's.
   if real.links > 1 { replace_with_copy(staging.out, location, real) }
   times.clamp(staging.out, location, real, staging.epoch)
+
+  if (real.mode & owner_may_read) == 0 {
+    sync_unreadable(staging.out, location, real.mode)
+    @is_synced = true
+  }
 }
 
 fn replace_with_copy(out: io.Folder, location: Str, real: Metadata) {
@@ -108,9 +119,20 @@ fn replace_with_copy(out: io.Folder, location: Str, real: Metadata) {
   file_details.set_metadata(original, accessed: real.accessed) catch _ {}
 }
 
+// A file has to be opened to sync it, so this one would fail the sync of all the others. It's made
+// readable for just long enough to open it.
+fn sync_unreadable(out: io.Folder, location: Str, mode: Int) {
+  file_details.set_metadata(out, location, mode: mode | owner_may_read)
+  file = out.open(location)
+  file_details.set_metadata(out, location, mode: mode)
+  tasks.uncanceled(forever, () => file.sync())
+}
+
 // Makes the files' bytes and times durable, so that a power cut can't leave a partial file under a
 // published name. Syncing them together is far quicker than a sync for each rename.
-pub fn Staging.sync(self, files: [Staged]) { @out.sync_all(files.map(file => file.location())) }
+pub fn Staging.sync(self, files: [Staged]) {
+  @out.sync_all(files.filter_map(file => if file.is_synced { none } else { file.location() }))
+}
 
 // A file's device and inode.
 pub type Identity = (Int, Int)
@@ -138,13 +160,13 @@ pub fn Staged.publish(take self, staging: Staging, edit published: Set<Identity>
     return @discard(:cant_publish("{e}"))
   }
 
-  Staged { path, step } = take self
+  Staged { path, step, .. } = take self
   Entry { path, step, fate: :published }
 }
 
 // Gives up the file. It's removed with the rest of the staging folder, when that's closed.
 pub fn Staged.discard(take self, take reason: Reason) -> Entry {
-  Staged { path, step } = take self
+  Staged { path, step, .. } = take self
   Entry { path, step, fate: :discarded(reason) }
 }
 
