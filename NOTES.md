@@ -25,6 +25,9 @@
   before any step runs.
 - A step fails if it exits with an error, leaves out a declared output, or has a process still
   running 2 seconds after its shell ends. That process is killed.
+- If the machine has no descriptors or processes left to start a step's shell, the step waits until
+  another has ended, so fewer than `--jobs` may run. It only fails if no other is running. What a
+  step can't start itself, once it's running, is its own failure.
 - A step has no standard input and no time limit, and isn't sandboxed. What it writes outside
   `$STAGE` isn't tracked.
 - A cancelled step gets SIGTERM, and SIGKILL 3 seconds later. What it prints meanwhile isn't shown.

@@ -33,7 +33,7 @@ The report goes to standard output. Errors, and all that the steps print, go to 
 |-|-|
 | `-o`, `--out FOLDER` | Where to publish. It's created if it's missing. |
 | `--epoch SECONDS` | The source epoch, which steps get as `$SOURCE_DATE_EPOCH`. That variable is also its default. |
-| `-j`, `--jobs N` | How many steps run at once. The default is one for each CPU. |
+| `-j`, `--jobs N` | The most steps to run at once. The default is one for each CPU. |
 
 It exits with 0 if every step succeeded and every declared path was published, with 2 if it couldn't
 start, and otherwise with 1. On SIGINT, SIGTERM or SIGHUP it stops the steps, discards what it hasn't

@@ -3,7 +3,7 @@ import file_details
 import json
 import sim
 import system
-import unix { Metadata, SignalKind }
+import unix { Metadata, SignalKind, SystemError }
 import server/scenarios {
   CommandResult, check_concurrent, main_host, power_loss, read_file, run_command, start_command,
   wait, write_file,
@@ -56,6 +56,48 @@ test "steps run at the same time, up to --jobs" with scenarios {
     began = Clock.monotonic()
     expect run_command("steps.json --out out --epoch 1000 --jobs {jobs}") == CommandResult {}
     expect (Clock.monotonic() - began).seconds() / 60 == minutes
+  })
+}
+
+// Runs a step for a minute, while the next start of a shell fails.
+fn run_with_failed_start(cause: system.FsError) -> CommandResult {
+  process = start_command("steps.json --out out --epoch 1000 --jobs 2")
+  wait(1s)
+  Exec.spawn.answer_next(:failed(cause))
+  CommandResult {
+    exit_code: process.wait_for_exit(5m) else panic("it hung"),
+    stdout: process.stdout(),
+    stderr: process.stderr(),
+  }
+}
+
+const crowd = [step("long", "sleep 60"), step("short", "sleep 2"), step("late", "write a A", ["a"])]
+
+test "a step that the machine has no room for waits until another has ended" with scenarios {
+  cause: system.FsError = each(:too_many, :busy)
+  with_steps(crowd, () => {
+    if cause is :busy { FileInfo.take_cause.answer_next(SystemError { number: 11 }) }  // EAGAIN
+    expect run_with_failed_start(cause) == CommandResult { stdout: "published a from late\n" }
+    expect Exec.spawn.calls.size == 4 and tree() == "a=A"
+  })
+}
+
+test "a step that may have run isn't started again" with scenarios {
+  with_steps(crowd, () => {
+    expect run_with_failed_start(each(:busy, :other)).stdout
+      == "discarded a from late: the step failed\n"
+    expect Exec.spawn.calls.size == 3
+  })
+}
+
+test "a step fails if there's no room for it with no other running" with scenarios {
+  with_steps([step("one", "write a A", ["a"]), step("two", "write b B", ["b"])], () => {
+    Exec.spawn.answer_next(:failed(:too_many))
+    expect run_command(command) == CommandResult {
+      exit_code: 1,
+      stdout: "discarded a from one: the step failed\npublished b from two\n",
+      stderr: "emit: step one failed: sh didn't start: too many files are open\n",
+    }
   })
 }
 

@@ -1,6 +1,7 @@
 // Runs the steps as child processes, several at a time.
 import children
 import exec
+import system { FsError }
 import tasks
 import ./staging { Staging }
 import ./steps { Step }
@@ -25,13 +26,20 @@ pub fn run_all(steps: [Step], staging: Staging, jobs: Jobs) -> List<Ending> {
 
   var endings = List.filled(steps.size, Ending.cancelled)
   var shells = children.Children<Size>.new(max_queued_bytes: 0)
-  var next: Size = 0, running = 0
+  var next: Size = 0, running = 0, is_machine_full = false
   while (next < steps.size or running > 0) and tasks.yield_now() {
-    if next < steps.size and running < jobs {
-      if start(edit shells, next, steps[next], staging) {
-        running += 1
-      } else {
-        endings[next] = :failed
+    if next < steps.size and running < jobs and not is_machine_full {
+      match start(edit shells, next, steps[next], staging) {
+        :added => running += 1
+        // Whether a step runs mustn't depend on how many others do, so it waits for one to end.
+        :no_room(_) if running > 0 => {
+          is_machine_full = true
+          continue
+        }
+        :no_room(reason) | :no_folder(reason) => {
+          log_failure(steps[next], reason)
+          endings[next] = :failed
+        }
       }
 
       next += 1
@@ -47,6 +55,7 @@ pub fn run_all(steps: [Step], staging: Staging, jobs: Jobs) -> List<Ending> {
         :exited(position, run) => {
           endings[position] = ending_of(position, steps[position], run, staging)
           running -= 1
+          is_machine_full = false
         }
       }
     }
@@ -56,16 +65,19 @@ pub fn run_all(steps: [Step], staging: Staging, jobs: Jobs) -> List<Ending> {
   endings
 }
 
-// Returns false if the step has no folder to write in. Any other failure comes as an exit event.
+type Start =
+  | added               // it will have an exit event, even if its shell didn't start
+  | no_room(LogLine)    // the machine is out of descriptors or processes, and nothing was run
+  | no_folder(LogLine)  // it has nowhere to write
+
 fn start(
   edit shells: children.Children<Size>,
   position: Size,
   step: Step,
   staging: Staging,
-) -> Bool {
+) -> Start {
   stage = staging.prepare(position, step.outputs) catch e {
-    log_failure(step, "{e}")
-    return false
+    return if e.reason is :too_many { :no_room("{e}") } else { :no_folder("{e}") }
   }
 
   setup = exec.Start {
@@ -81,12 +93,22 @@ fn start(
     group: :tree(straggler_time),
   }
 
+  FileInfo.forget_causes()
   started = exec.start(exec.any_program("sh", ["-c", "--", step.run]), setup)
+  if started is :failed(cause) and is_lack_of_room(cause) {
+    return :no_room("sh didn't start: {cause}")
+  }
+
   if not shells.add(position, started, stop: exec.StopOptions { grace }) {
     panic("each step is started once")
   }
 
-  true
+  :added
+}
+
+// A start that timed out is `busy` too, but that one may have run, so it's never tried again.
+fn is_lack_of_room(cause: FsError) -> Bool {
+  cause is :too_many or (cause is :busy and FileInfo.take_cause(cause)?.name() == "EAGAIN")
 }
 
 fn ending_of(position: Size, step: Step, run: exec.RunResult, staging: Staging) -> Ending {
