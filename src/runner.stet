@@ -19,20 +19,69 @@ const grace = 3s
 // Above the numbers that scripts and make's jobserver use.
 const lock_descriptor = 63
 
+// Whether a signal has canceled this task. It also gives the signal a chance to arrive.
+pub fn is_interrupted() -> Bool { not tasks.yield_now() }
+
+// The child with this position as its key exited with 0, and left no process behind.
+spec fn has_exited_cleanly(position: Int) -> Bool {
+  any children.Children<Size>.next(_) returned event {
+    event is some(:exited(key, run)) and key == position and is_clean(run)
+  }
+}
+
+spec fn is_clean(run: exec.RunResult) -> Bool { run.status is :exited(0) and run.complete }
+
+spec fn has_cause_to_fail(position: Int) -> Bool {
+  (any children.Children<Size>.next(_) returned event {
+    event is some(:exited(key, run)) and key == position and not is_clean(run)
+  })
+    or (any missing_output(checked, _, _) returned missing {
+      checked == position and missing is not none
+    })
+    or (any start(_, tried, _, _) returned outcome { tried == position and outcome is not :added })
+}
+
 // Returns how each step ended, in the order of the list. By then, none of their processes is left.
 // If the task is canceled, the running steps are stopped and the rest aren't started.
 pub fn run_all(steps: [Step], staging: Staging, jobs: Jobs) -> List<Ending> {
   claim result.size == steps.size
 
+  // Each child runs the step whose position is its key, and that step's outputs are looked for.
+  claim never uses exec.start except [start]
+  claim never uses children.Children.add except [start]
+  claim before start(_, position, step, _) { steps.get(position) == step }
+  claim before missing_output(position, step, _) { steps.get(position) == step }
+
+  // A step has only succeeded if its own child exited cleanly, and wrote all of its outputs.
+  claim every position in 0..result.size {
+    if result[position] is :succeeded {
+      has_exited_cleanly(position) and missing_output(position) returned none
+    }
+  }
+
+  // No step is given up on for nothing.
+  claim every position in 0..result.size {
+    if result[position] is :failed { has_cause_to_fail(position) }
+  }
+
+  claim every position in 0..result.size {
+    if result[position] is :cancelled { is_interrupted returned true }
+  }
+
   var endings = List.filled(steps.size, Ending.cancelled)
   var shells = children.Children<Size>.new(max_queued_bytes: 0)
-  var next: Size = 0, running = 0, is_machine_full = false
-  while (next < steps.size or running > 0) and tasks.yield_now() {
-    if next < steps.size and running < jobs and not is_machine_full {
+  var next: Size = 0, running = Set<Size>(), is_machine_full = false
+  while (next < steps.size or running.size > 0) and not is_interrupted() {
+    invariant endings.size == steps.size and next <= steps.size
+    invariant every position in 0..next {
+      if endings[position] is :cancelled { running.has(position) }
+    }
+
+    if next < steps.size and running.size < jobs and not is_machine_full {
       match start(edit shells, next, steps[next], staging) {
-        :added => running += 1
+        :added => running.add(next)
         // Whether a step runs mustn't depend on how many others do, so it waits for one to end.
-        :no_room(_) if running > 0 => {
+        :no_room(_) if running.size > 0 => {
           is_machine_full = true
           continue
         }
@@ -54,7 +103,7 @@ pub fn run_all(steps: [Step], staging: Staging, jobs: Jobs) -> List<Ending> {
         :writable(_) => panic("no step is sent any input")
         :exited(position, run) => {
           endings[position] = ending_of(position, steps[position], run, staging)
-          running -= 1
+          running.swap_remove(position)
           is_machine_full = false
         }
       }
@@ -76,6 +125,27 @@ fn start(
   step: Step,
   staging: Staging,
 ) -> Start {
+  // The child that's added under this position is this step's shell, with this step's folder.
+  claim before children.Children<Size>.add(_, key, child, _, _) {
+    key == position and last exec.start returned child
+  }
+
+  claim before exec.start(command, _) { command == exec.any_program("sh", ["-c", "--", step.run]) }
+
+  claim before exec.start(_, setup) {
+    last Staging.prepare(_, position) returned stage
+      and setup.env.any(variable => variable.name == "STAGE" and variable.value == stage)
+  }
+
+  claim exec.start.calls.size <= 1
+
+  // It only gives up if the folder or the shell was refused.
+  claim if result is :added {
+    children.Children.add called
+  } else {
+    Staging.prepare failed _ or exec.start returned :failed(_)
+  }
+
   stage = staging.prepare(position, step.outputs) catch e {
     return if e.reason is :too_many { :no_room("{e}") } else { :no_folder("{e}") }
   }
@@ -134,6 +204,16 @@ fn failure_of(run: exec.RunResult) -> LogLine? {
 }
 
 fn missing_output(position: Size, step: Step, staging: Staging) -> LogLine? {
+  // It finds nothing missing just when the step's own folder has a regular file for each output.
+  claim Staging.collect called
+  claim if Staging.collect failed _ { result is not none }
+  claim every Staging.collect(_, listed) returned found {
+    listed == position
+      and (result is none) == every path in step.outputs {
+        any entry in found { entry.name == path and entry.stat.kind is :file }
+      }
+  }
+
   found = staging.collect(position) catch e { return "{e}" }
   files = Set.of(found.filter(entry => entry.stat.kind is :file).map(entry => entry.name))
   missing = try step.outputs.first_where(path => not files.has(path))

@@ -64,6 +64,8 @@ pub fn Staging.close(take self, published: [Text]) {
 // Makes a step's folder, and the folders in it that its outputs need. Returns its absolute path,
 // which is the same on each run, in case the step writes it into a file.
 pub fn Staging.prepare(self, step: Size, outputs: [Text]) -> Text {
+  claim if succeeds { result == "{@real_path}/{folder_of(step)}" }
+
   @out.make_folders(folder_of(step), durable: false)
   for folder in Set.of(outputs.flat_map(path => output_paths.folders_above(path))) {
     @out.make_folders("{folder_of(step)}/{folder}", durable: false)
@@ -74,6 +76,8 @@ pub fn Staging.prepare(self, step: Size, outputs: [Text]) -> Text {
 
 // Takes back the folder of a step that has ended, and lists what's in it, apart from folders.
 pub fn Staging.collect(self, step: Size) -> List<io.Entry> {
+  claim before io.Folder.walk(_, top, _, _) { top == folder_of(step) }
+
   reclaim(@out, folder_of(step)).filter(entry => entry.stat.kind is not :folder)
 }
 
