@@ -99,6 +99,20 @@ pub fn Staged.seal(edit self, staging: Staging) {
     times.clamp(path: @location(), epoch: staging.epoch) returned _
   }
 
+  // The times that are clamped are the ones that the step left. They're read just once, before
+  // anything could move them.
+  claim before times.clamp(_, _, real, _) {
+    file_details.metadata_in.calls.size == 1
+      and last file_details.metadata_in(_, old @location()) returned some(real)
+  }
+
+  claim before replace_with_copy(_, _, _) {
+    file_details.metadata_in returned _ and times.clamp never called
+  }
+
+  claim before sync_unreadable(_, _, _) { times.clamp returned _ }
+  claim never uses files except [times.metadata_of, replace_with_copy, times.clamp, sync_unreadable]
+
   location = @location()
   real = times.metadata_of(staging.out, location)
 
@@ -126,6 +140,18 @@ fn replace_with_copy(out: io.Folder, location: Str, real: Metadata) {
 // A file has to be opened to sync it, so this one would fail the sync of all the others. It's made
 // readable for just long enough to open it.
 fn sync_unreadable(out: io.Folder, location: Str, mode: Int) {
+  // It leaves the clamped times alone, and the step's mode is what's synced.
+  claim never uses files except [io.Folder.open, file_details.set_metadata, io.File.sync]
+  claim before file_details.set_metadata(_, _, _, modified, accessed, _, _) {
+    modified is none and accessed is none
+  }
+
+  claim before io.File.sync(_) {
+    last file_details.set_metadata(_, location, some(mode)) returned _
+  }
+
+  claim if succeeds { io.File.sync returned _ }
+
   file_details.set_metadata(out, location, mode: mode | owner_may_read)
   file = out.open(location)
   file_details.set_metadata(out, location, mode: mode)

@@ -18,13 +18,17 @@ spec fn is_late(time: FileTime, epoch: Epoch) -> Bool {
   time.seconds > epoch or (time.seconds == epoch and time.subsecond_nanos > 0)
 }
 
+spec fn is_earlier_of(time: FileTime, real: FileTime, epoch: Epoch) -> Bool {
+  if is_late(real, epoch) {
+    time.seconds == epoch and time.subsecond_nanos == 0
+  } else {
+    time == real
+  }
+}
+
 fn clamped(real: FileTime, epoch: Epoch) -> FileTime {
   claim not is_late(result, epoch)
-  claim if is_late(real, epoch) {
-    result.seconds == epoch and result.subsecond_nanos == 0
-  } else {
-    result == real
-  }
+  claim is_earlier_of(result, real, epoch)
 
   limit = FileTime.from_seconds(epoch)
   if real > limit { limit } else { real }
@@ -37,6 +41,18 @@ pub fn metadata_of(folder: io.Folder, path: Str) -> Metadata {
 // Sets the modification and access times to the earlier of the `real` ones and the epoch. An empty
 // path is the folder itself.
 pub fn clamp(folder: io.Folder, path: Str, real: Metadata, epoch: Epoch) {
+  // Both times are set on this path, and an earlier one is set just as it was.
+  claim if succeeds { file_details.set_metadata returned _ }
+  claim before file_details.set_metadata(_, target, _, new_modified, new_accessed, _, _) {
+    target == path
+      and new_modified is some(modified)
+      and is_earlier_of(modified, real.modified, epoch)
+      and new_accessed is some(accessed)
+      and is_earlier_of(accessed, real.accessed, epoch)
+  }
+
+  // Whatever the disk made of them, they aren't late when they're read back.
+  claim before file_details.metadata_in(_, _) { file_details.set_metadata returned _ }
   claim if succeeds {
     last file_details.metadata_in(_, path) returned some(kept)
       and not is_late(kept.modified, epoch)
