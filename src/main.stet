@@ -3,9 +3,12 @@
 // Runs build steps at the same time, and then publishes their outputs in sorted order.
 import cli
 import cores
+import exec
+import file_details
 import io
 import sockets
 import tasks
+import ./output_paths { is_in_staging }
 import ./publisher
 import ./report
 import ./runner
@@ -20,6 +23,39 @@ claim before Staged.publish(file) {
 
 claim never uses io.Folder.rename except [Staged.publish]
 claim never uses Staged.publish except [publisher.publish_all]
+
+// Nothing but that rename writes to a destination or removes it. These are all the ways that the
+// program touches a file, and those that could harm one are kept to the staging folder.
+claim never uses files except [
+  files.read,
+  io.Folder.open_or_create,
+  io.Folder.lock,
+  io.Folder.make_folders,
+  io.Folder.sync_all,
+  io.File.sync,
+  io.Folder.rename,
+  io.Folder.save_with,
+  io.Folder.remove,
+  io.Folder.remove_tree,
+  file_details.set_metadata,
+  exec.start,
+]
+
+claim before io.Folder.save_with(_, path, _, _, _) { is_in_staging(path) }
+claim before io.Folder.remove(_, path, _) { is_in_staging(path) }
+claim before io.Folder.remove_tree(_, path, _) { is_in_staging(path) }
+
+claim before file_details.set_metadata(_, path, mode, _, _, user, group) {
+  (mode is none or is_in_staging(path)) and user is none and group is none
+}
+
+// A step's output isn't sent to a file either.
+claim before exec.start(_, setup) { setup.output is :pipe and setup.error is :same_as_output }
+
+// Those paths all start from the output folder, and the only programs that are run are the steps.
+claim never uses io.Folder.subfolder
+claim before io.Folder.open_or_create(_) { io.Folder.open_or_create never called }
+claim never uses programs except [runner.run_all, Exec.from_file]
 
 // Runs build steps at the same time, and publishes their outputs in sorted order.
 data Options {

@@ -183,6 +183,33 @@ test "an output whose destination is blocked is discarded" with scenarios {
   })
 }
 
+test "a link at a destination is replaced, and nothing is written through it" with scenarios {
+  with_steps(
+    [step("s", "write hard H; write soft S; write via/c C", ["hard", "soft", "via/c"])],
+    () => {
+      for path in ["other/c", "out/bystander"] { write_file(path, "mine") }
+      main_host().run_function(() => {
+        {
+          file_details.make_hard_link("other/c", "out/hard")
+          file_details.make_symlink("../other/c", "out/soft")
+          file_details.make_symlink("../other", "out/via")
+        } catch e {
+          panic("{e}")
+        }
+      })
+
+      times = (times_of("other/c"), times_of("out/bystander"))
+      result = run_command(command)
+      expect result.exit_code == 1
+      expect result.stdout.lines().map(line => "{line.cut(':').0}")
+        == ["published hard from s", "published soft from s", "discarded via/c from s"]
+
+      expect (times_of("other/c"), times_of("out/bystander")) == times
+      expect read_file("other/c") == "mine" and tree() == "bystander=mine hard=H soft=S"
+    },
+  )
+}
+
 test "a path that two steps declare is published once, from the first in the list" with scenarios {
   (first, second) = each((1, 2), (2, 1))
   list = [

@@ -4,6 +4,11 @@ import system
 // Files are staged inside the output folder, so that a rename can publish them.
 pub const staging_name = ".emit-staging"
 
+// The staging folder, or a path below it. An open folder refuses any path that has a `..`.
+pub spec fn is_in_staging(path: Str) -> Bool {
+  path == staging_name or path.starts_with("{staging_name}/")
+}
+
 // Whether the path names a file below the output folder. Each file has just one valid spelling, so
 // comparing two paths as text tells whether they're the same.
 pub fn is_valid(path: Str) -> Bool {

@@ -49,6 +49,9 @@ pub fn Staging.open(path: Path, epoch: Epoch) -> Staging {
 // Removes the staging folder, and clamps the times of the folders that the run has changed, since
 // an archive of the tree would hold those too. Then makes the published names durable.
 pub fn Staging.close(take self, published: [Text]) {
+  // Whatever is still staged is removed, or else it says so by failing.
+  claim if succeeds { io.Folder.remove_tree(_, staging_name) returned _ }
+
   Staging { out, epoch, lock: _held, lock_for_steps: _also_held, .. } = take self
   remove_staging(out)
 
@@ -142,8 +145,8 @@ fn replace_with_copy(out: io.Folder, location: Str, real: Metadata) {
 fn sync_unreadable(out: io.Folder, location: Str, mode: Int) {
   // It leaves the clamped times alone, and the step's mode is what's synced.
   claim never uses files except [io.Folder.open, file_details.set_metadata, io.File.sync]
-  claim before file_details.set_metadata(_, _, _, modified, accessed, _, _) {
-    modified is none and accessed is none
+  claim before file_details.set_metadata(_, path, _, modified, accessed, _, _) {
+    path == location and modified is none and accessed is none
   }
 
   claim before io.File.sync(_) {
@@ -170,7 +173,10 @@ pub type Identity = (Int, Int)
 // Moves a file that's been sealed and synced to its destination in one rename, or else discards it.
 // `published` has the files that this run has published so far.
 pub fn Staged.publish(take self, staging: Staging, edit published: Set<Identity>) -> Entry {
-  claim before io.Folder.rename(_, from, to) { from == @location() and to == @path }
+  claim before io.Folder.rename(_, from, to, _, into) {
+    from == @location() and to == @path and into is none
+  }
+
   claim io.Folder.rename.calls.size <= 1
   claim result.path == @path and (result.fate is :published) == (io.Folder.rename returned _)
 
