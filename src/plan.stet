@@ -20,6 +20,10 @@ pub spec fn is_first_to_declare(steps: [Step], step: Int, path: Str) -> Bool {
     and every earlier in 0..step { not steps[earlier].outputs.has(path) }
 }
 
+pub spec fn times_planned(outputs: [Output], step: Int, path: Str) -> Int {
+  outputs.count(output => output.step == step and output.path == path)
+}
+
 // Returns each declared path once, in the order that it's to be published.
 pub fn outputs_of(steps: [Step]) -> List<Output> {
   claim is_in_canonical_order(result)
@@ -30,8 +34,28 @@ pub fn outputs_of(steps: [Step]) -> List<Output> {
     }
   }
 
+  claim every position, step in steps {
+    every path in step.outputs {
+      times_planned(result, position, path)
+        == if is_first_to_declare(steps, position, path) { 1 } else { 0 }
+    }
+  }
+
   owners = owners_of(steps)
-  owners.keys().sorted().map(path => Output { path, step: owners[path] })
+  outputs = owners.keys().sorted().map(path => Output { path, step: owners[path] })
+  prove is_in_canonical_order(outputs)
+  prove every position, step in steps {
+    every path in step.outputs { times_planned(outputs, position, path) <= 1 }
+  } by {
+    planned_at_most_once(outputs, position, path)
+  }
+
+  outputs
+}
+
+proof fn planned_at_most_once(outputs: [Output], step: Int, path: Str) {
+  require is_in_canonical_order(outputs)
+  claim times_planned(outputs, step, path) <= 1
 }
 
 fn owners_of(steps: [Step]) -> Map<Text, Size> {

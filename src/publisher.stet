@@ -1,7 +1,7 @@
 // Publishes or discards what the steps staged, once they've all ended.
 import tasks
 import ./plan { Output }
-import ./report { Entry, Reason }
+import ./report { Entry, Reason, entries_for }
 import ./runner { Ending }
 import ./staging { Identity, Staged, Staging }
 import ./steps { Step }
@@ -18,6 +18,10 @@ spec fn is_in_order(files: [Staged]) -> Bool {
   every later in 0..files.size {
     every earlier in 0..later { files[earlier].path < files[later].path }
   }
+}
+
+spec fn files_for(files: [Staged], step: Int, path: Str) -> Int {
+  files.count(file => file.step == step and file.path == path)
 }
 
 // If the task is canceled, all that hasn't been published yet is discarded.
@@ -37,8 +41,14 @@ pub fn publish_all(steps: [Step], endings: [Ending], staging: Staging) -> List<E
   claim before Staged.publish(file) { is_sealed(file) }
   claim before Staged.publish(_) { Staging.sync returned _ }
 
+  // Each output that a step declares has just one entry.
+  claim every position, step in steps {
+    every path in step.outputs { entries_for(result, position, path) == 1 }
+  }
+
   outputs = plan.outputs_of(steps)
   var entries = discard_extras(steps, outputs, staging)
+  spec extras = entries
   var sealed = List<Staged>()
   for at, output in outputs {
     // The sealed files are a selection from the plan, so they keep its order.
@@ -52,6 +62,13 @@ pub fn publish_all(steps: [Step], endings: [Ending], staging: Staging) -> List<E
     }
 
     invariant every i in 0..sealed.size { is_sealed(sealed[i]) }
+
+    invariant every position, step in steps {
+      every path in step.outputs {
+        entries_for(entries, position, path) + files_for(sealed, position, path)
+          == entries_for(extras, position, path) + plan.times_planned(outputs[..at], position, path)
+      }
+    }
 
     var file = Staged.new(output.path, output.step)
     if try_to_seal(edit file, endings[output.step], staging) is some(reason) {
@@ -91,6 +108,10 @@ fn publish_in_order(take files: List<Staged>, staging: Staging) -> List<Entry> {
 
   claim before Staged.publish(_) { Staging.sync returned _ }
 
+  claim every step: Size, path: Text {
+    entries_for(result, step, path) == files_for(old files, step, path)
+  }
+
   var entries = List<Entry>()
   staging.sync(files) catch e {
     for file in take files { entries.push(file.discard(:cant_publish("{e}"))) }
@@ -118,27 +139,97 @@ fn publish_in_order(take files: List<Staged>, staging: Staging) -> List<Entry> {
 // Discards the files that aren't in the plan: those that an earlier step owns, and those that
 // weren't declared.
 fn discard_extras(steps: [Step], outputs: [Output], staging: Staging) -> List<Entry> {
+  proved require every output in outputs {
+    plan.is_first_to_declare(steps, output.step, output.path)
+  }
+
+  proved require every step in steps {
+    every path in step.outputs {
+      any output in outputs { output.path == path }
+    }
+  }
+
+  claim every position, step in steps {
+    every path in step.outputs {
+      entries_for(result, position, path)
+        == if plan.is_first_to_declare(steps, position, path) { 0 } else { 1 }
+    }
+  }
+
   owners = Map.of(outputs, output => (output.path, output.step))
+  prove every path, owner in owners { plan.is_first_to_declare(steps, owner, path) }
   var entries = List<Entry>()
   for position, step in steps {
-    declared = Set.of(step.outputs)
-    for path in declared {
-      owner = owners[path]
-      if owner != position {
-        entries.push(Staged.new(path, position).discard(:owned_by(owner)))
+    invariant every entry in entries { entry.step < position }
+    invariant every earlier in 0..position {
+      every path in steps[earlier].outputs {
+        entries_for(entries, earlier, path)
+          == if plan.is_first_to_declare(steps, earlier, path) { 0 } else { 1 }
       }
     }
 
-    // The listing is only for the report. Closing the staging folder removes these files anyway.
-    found = staging.collect(position) catch e {
-      Log.line("emit: can't list the undeclared files of step {step.name}: {e}")
-      continue
+    duplicates = discard_duplicates(position, step, owners)
+    undeclared = discard_undeclared(position, step, staging)
+    prove every path in step.outputs {
+      (owners.get(path) == position) == plan.is_first_to_declare(steps, position, path)
     }
 
-    for path in found.map(entry => entry.name) {
-      if not declared.has(path) {
-        entries.push(Staged.new(path, position).discard(:not_declared))
+    prove every path in step.outputs {
+      entries_for(entries, position, path) == 0 and entries_for(undeclared, position, path) == 0
+    }
+
+    prove every earlier in 0..position {
+      every path in steps[earlier].outputs {
+        entries_for(duplicates, earlier, path) == 0 and entries_for(undeclared, earlier, path) == 0
       }
+    }
+
+    entries += duplicates + undeclared
+  }
+
+  entries
+}
+
+fn discard_duplicates(position: Size, step: Step, owners: Map<Text, Size>) -> List<Entry> {
+  proved require every path in step.outputs { owners.has(path) }
+
+  claim every entry in result { entry.step == position }
+  claim every path in step.outputs {
+    entries_for(result, position, path) == if owners.get(path) == position { 0 } else { 1 }
+  }
+
+  var entries = List<Entry>()
+  declared = Set.of(step.outputs)
+  for path in declared {
+    invariant every entry in entries { entry.step == position }
+    invariant every other in step.outputs {
+      entries_for(entries, position, other)
+        == if _rest.has(other) or owners.get(other) == position { 0 } else { 1 }
+    }
+
+    owner = owners[path]
+    if owner != position {
+      entries.push(Staged.new(path, position).discard(:owned_by(owner)))
+    }
+  }
+
+  entries
+}
+
+fn discard_undeclared(position: Size, step: Step, staging: Staging) -> List<Entry> {
+  claim every entry in result { entry.step == position and not step.outputs.has(entry.path) }
+
+  // The listing is only for the report. Closing the staging folder removes these files anyway.
+  found = staging.collect(position) catch e {
+    Log.line("emit: can't list the undeclared files of step {step.name}: {e}")
+    return []
+  }
+
+  declared = Set.of(step.outputs)
+  var entries = List<Entry>()
+  for file in found {
+    if not declared.has(file.name) {
+      entries.push(Staged.new(file.name, position).discard(:not_declared))
     }
   }
 

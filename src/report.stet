@@ -18,6 +18,11 @@ pub data Entry {
   fate: Fate,
 }
 
+// How many of the entries are about this step's file at this path.
+pub spec fn entries_for(entries: [Entry], step: Int, path: Str) -> Int {
+  entries.count(entry => entry.step == step and entry.path == path)
+}
+
 // Whether the tree lacks a file that it should have had.
 pub fn Entry.is_missing(self) -> Bool {
   match @fate {
