@@ -1,8 +1,7 @@
 // Publishes or discards what the steps staged, once they've all ended.
-import tasks
 import ./plan { Output }
 import ./report { Entry, Reason, entries_for }
-import ./runner { Ending }
+import ./runner { Ending, is_interrupted }
 import ./staging { Identity, Staged, Staging }
 import ./steps { Step }
 
@@ -22,6 +21,25 @@ spec fn is_in_order(files: [Staged]) -> Bool {
 
 spec fn files_for(files: [Staged], step: Int, path: Str) -> Int {
   files.count(file => file.step == step and file.path == path)
+}
+
+// What the entry says of its file really happened.
+spec fn is_true(entry: Entry, steps: [Step], endings: [Ending]) -> Bool {
+  entry.step < steps.size and entry.step < endings.size and match entry.fate {
+    :published => Staged.publish returned entry
+    :discarded(:not_declared) => not steps[entry.step].outputs.has(entry.path)
+    :discarded(:owned_by(owner)) =>
+      owner != entry.step and plan.is_first_to_declare(steps, owner, entry.path)
+    :discarded(:step_failed) => endings[entry.step] is :failed
+    :discarded(:interrupted) => endings[entry.step] is :cancelled or is_interrupted returned true
+    :discarded(:cant_publish(_)) => failed_to_seal(entry.step, entry.path)
+      or Staging.sync failed _
+      or Staged.publish returned entry
+  }
+}
+
+spec fn failed_to_seal(step: Size, path: Str) -> Bool {
+  any Staged.seal(file) failed _ { file.step == step and file.path == path }
 }
 
 // If the task is canceled, all that hasn't been published yet is discarded.
@@ -45,6 +63,12 @@ pub fn publish_all(steps: [Step], endings: [Ending], staging: Staging) -> List<E
   claim every position, step in steps {
     every path in step.outputs { entries_for(result, position, path) == 1 }
   }
+
+  // So each is published, unless its entry gives a cause that's true.
+  claim every entry in result { is_true(entry, steps, endings) }
+
+  // No file is published without its entry saying so.
+  claim every Staged.publish(_) returned entry { result.has(entry) }
 
   outputs = plan.outputs_of(steps)
   var entries = discard_extras(steps, outputs, staging)
@@ -70,6 +94,9 @@ pub fn publish_all(steps: [Step], endings: [Ending], staging: Staging) -> List<E
       }
     }
 
+    invariant every entry in entries { is_true(entry, steps, endings) }
+    invariant every i in 0..sealed.size { sealed[i].step < steps.size }
+
     var file = Staged.new(output.path, output.step)
     if try_to_seal(edit file, endings[output.step], staging) is some(reason) {
       entries.push(file.discard(reason))
@@ -86,7 +113,7 @@ fn try_to_seal(edit file: Staged, ending: Ending, staging: Staging) -> Reason? {
   match ending {
     :failed => return :step_failed
     :cancelled => return :interrupted
-    :succeeded => if not tasks.yield_now() { return :interrupted }
+    :succeeded => if is_interrupted() { return :interrupted }
   }
 
   file.seal(staging) catch e { return :cant_publish("{e}") }
@@ -112,6 +139,18 @@ fn publish_in_order(take files: List<Staged>, staging: Staging) -> List<Entry> {
     entries_for(result, step, path) == files_for(old files, step, path)
   }
 
+  claim every Staged.publish(_) returned entry { result.has(entry) }
+  claim result.size == (old files).size
+  claim every at, entry in result { entry.step == (old files)[at].step }
+  claim every entry in result {
+    match entry.fate {
+      :published => Staged.publish returned entry
+      :discarded(:interrupted) => is_interrupted returned true
+      :discarded(:cant_publish(_)) => Staging.sync failed _ or Staged.publish returned entry
+      else => false
+    }
+  }
+
   var entries = List<Entry>()
   staging.sync(files) catch e {
     for file in take files { entries.push(file.discard(:cant_publish("{e}"))) }
@@ -125,15 +164,24 @@ fn publish_in_order(take files: List<Staged>, staging: Staging) -> List<Entry> {
     }
 
     entries.push(
-      if tasks.yield_now() {
-        file.publish(staging, edit published)
-      } else {
+      if is_interrupted() {
         file.discard(:interrupted)
+      } else {
+        file.publish(staging, edit published)
       }
     )
   }
 
   entries
+}
+
+spec fn is_extra(entry: Entry, steps: [Step]) -> Bool {
+  entry.step < steps.size and match entry.fate {
+    :discarded(:not_declared) => not steps[entry.step].outputs.has(entry.path)
+    :discarded(:owned_by(owner)) =>
+      owner != entry.step and plan.is_first_to_declare(steps, owner, entry.path)
+    else => false
+  }
 }
 
 // Discards the files that aren't in the plan: those that an earlier step owns, and those that
@@ -156,11 +204,13 @@ fn discard_extras(steps: [Step], outputs: [Output], staging: Staging) -> List<En
     }
   }
 
+  claim every entry in result { is_extra(entry, steps) }
+
   owners = Map.of(outputs, output => (output.path, output.step))
   prove every path, owner in owners { plan.is_first_to_declare(steps, owner, path) }
   var entries = List<Entry>()
   for position, step in steps {
-    invariant every entry in entries { entry.step < position }
+    invariant every entry in entries { entry.step < position and is_extra(entry, steps) }
     invariant every earlier in 0..position {
       every path in steps[earlier].outputs {
         entries_for(entries, earlier, path)
@@ -193,7 +243,13 @@ fn discard_extras(steps: [Step], outputs: [Output], staging: Staging) -> List<En
 fn discard_duplicates(position: Size, step: Step, owners: Map<Text, Size>) -> List<Entry> {
   proved require every path in step.outputs { owners.has(path) }
 
-  claim every entry in result { entry.step == position }
+  claim every entry in result {
+    entry.step == position
+      and entry.fate is :discarded(:owned_by(owner))
+      and owner != position
+      and owners.get(entry.path) == owner
+  }
+
   claim every path in step.outputs {
     entries_for(result, position, path) == if owners.get(path) == position { 0 } else { 1 }
   }
@@ -217,7 +273,11 @@ fn discard_duplicates(position: Size, step: Step, owners: Map<Text, Size>) -> Li
 }
 
 fn discard_undeclared(position: Size, step: Step, staging: Staging) -> List<Entry> {
-  claim every entry in result { entry.step == position and not step.outputs.has(entry.path) }
+  claim every entry in result {
+    entry.step == position
+      and not step.outputs.has(entry.path)
+      and entry.fate is :discarded(:not_declared)
+  }
 
   // The listing is only for the report. Closing the staging folder removes these files anyway.
   found = staging.collect(position) catch e {

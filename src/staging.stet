@@ -94,6 +94,20 @@ pub unique type Staged {
 
 pub fn Staged.new(take path: Text, step: Size) -> Staged { Staged { path, step } }
 
+// A file operation failed, or a file wasn't there to look at.
+spec fn has_disk_refused() -> Bool {
+  file_details.metadata_in failed _
+    or file_details.metadata_in returned none
+    or file_details.set_metadata failed _
+    or io.Folder.stat failed _
+    or io.Folder.open failed _
+    or io.Folder.remove failed _
+    or io.Folder.save_with failed _
+    or io.Folder.make_folders failed _
+    or io.Folder.rename failed _
+    or io.File.sync failed _
+}
+
 const owner_may_read = 0o400
 
 // Clamps the file's times.
@@ -101,6 +115,8 @@ pub fn Staged.seal(edit self, staging: Staging) {
   claim if succeeds {
     times.clamp(path: @location(), epoch: staging.epoch) returned _
   }
+
+  claim if fails { has_disk_refused() or times.clamp failed times.TooEarly(_) }
 
   // The times that are clamped are the ones that the step left. They're read just once, before
   // anything could move them.
@@ -164,6 +180,11 @@ fn sync_unreadable(out: io.Folder, location: Str, mode: Int) {
 // Makes the files' bytes and times durable, so that a power cut can't leave a partial file under a
 // published name. Syncing them together is far quicker than a sync for each rename.
 pub fn Staging.sync(self, files: [Staged]) {
+  claim io.Folder.sync_all called and fails == (io.Folder.sync_all failed _)
+  claim before io.Folder.sync_all(_, paths) {
+    every i in 0..files.size { files[i].is_synced or paths.has(files[i].location()) }
+  }
+
   @out.sync_all(files.filter_map(file => if file.is_synced { none } else { file.location() }))
 }
 
@@ -179,6 +200,15 @@ pub fn Staged.publish(take self, staging: Staging, edit published: Set<Identity>
 
   claim io.Folder.rename.calls.size <= 1
   claim result.path == @path and (result.fate is :published) == (io.Folder.rename returned _)
+  claim result.step == @step
+
+  // It's only discarded if the disk refused, or if this run has already published to that place.
+  claim result.fate is :published
+    or (result.fate is :discarded(:cant_publish(_))
+      and (has_disk_refused()
+        or any Staging.identity_at(_, path) returned found {
+          path == @path and found is some(existing) and (old published).has(existing)
+        }))
 
   {
     // On a disk that ignores case, two different paths can name the same destination.

@@ -59,6 +59,13 @@ pub fn clamp(folder: io.Folder, path: Str, real: Metadata, epoch: Epoch) {
       and not is_late(kept.accessed, epoch)
   }
 
+  // The disk is only blamed if it kept a later time than it was given.
+  claim if fails TooEarly(_) {
+    last file_details.metadata_in returned some(kept)
+      and (kept.modified > clamped(real.modified, epoch)
+        or kept.accessed > clamped(real.accessed, epoch))
+  }
+
   modified = clamped(real.modified, epoch)
   accessed = clamped(real.accessed, epoch)
   file_details.set_metadata(folder, path, modified: modified, accessed: accessed)
