@@ -77,6 +77,26 @@ const couldnt_start: u8 = 2
 const cleanup_time = 5m
 
 fn emit(list: [Step], out: Path, epoch: Epoch, jobs: runner.Jobs) -> u8 {
+  // What's published goes by how these same steps ended.
+  claim before publisher.publish_all(given, endings, _) {
+    given == list and last runner.run_all(list) returned endings
+  }
+
+  // Unless it couldn't start, it prints the report of what the publisher did, once.
+  claim Staging.open failed _ or io.write_stdout.calls.size == 1
+  claim before io.write_stdout(printed) {
+    last publisher.publish_all returned entries and printed == report.text_of(entries, list).bytes
+  }
+
+  // Nobody is told that a release is complete when it lacks a file, or has some still staged.
+  claim if result == 0 {
+    every step in list {
+      every path in step.outputs { publisher.is_published(path) }
+    }
+  }
+
+  claim if result == 0 { Staging.close returned _ and io.write_stdout returned _ }
+
   // An early interrupt gets the same report as any other.
   staging = tasks.uncanceled(forever, () => Staging.open(out, epoch)) catch e {
     return io.report(couldnt_start, "emit: {e}")

@@ -38,6 +38,10 @@ spec fn is_true(entry: Entry, steps: [Step], endings: [Ending]) -> Bool {
   }
 }
 
+pub spec fn is_published(path: Str) -> Bool {
+  any Staged.publish(_) returned entry { entry.path == path and entry.fate is :published }
+}
+
 spec fn failed_to_seal(step: Size, path: Str) -> Bool {
   any Staged.seal(file) failed _ { file.step == step and file.path == path }
 }
@@ -69,6 +73,13 @@ pub fn publish_all(steps: [Step], endings: [Ending], staging: Staging) -> List<E
 
   // No file is published without its entry saying so.
   claim every Staged.publish(_) returned entry { result.has(entry) }
+
+  // If no entry says that a file is missing, then none is.
+  claim if not result.any(entry => entry.is_missing()) {
+    every step in steps {
+      every path in step.outputs { is_published(path) }
+    }
+  }
 
   outputs = plan.outputs_of(steps)
   var entries = discard_extras(steps, outputs, staging)
@@ -105,7 +116,20 @@ pub fn publish_all(steps: [Step], endings: [Ending], staging: Staging) -> List<E
     }
   }
 
-  entries + publish_in_order(sealed, staging)
+  entries += publish_in_order(sealed, staging)
+  prove every output in outputs { entries_for(entries, output.step, output.path) == 1 }
+  prove every output in outputs {
+    any entry in entries { entry.step == output.step and entry.path == output.path }
+  }
+
+  prove every entry in entries { is_true(entry, steps, endings) }
+  prove every entry in entries {
+    if plan.is_first_to_declare(steps, entry.step, entry.path) and not entry.is_missing() {
+      is_published(entry.path)
+    }
+  }
+
+  entries
 }
 
 // Returns why the file can't be published, or none if it has been sealed.

@@ -33,23 +33,50 @@ pub fn Entry.is_missing(self) -> Bool {
 
 // Returns a line for each entry, sorted by path and then by step.
 pub fn text_of(entries: [Entry], steps: [Step]) -> Text {
+  // No entry is left out or repeated, and nothing else is there.
+  claim result == in_report_order(entries).flat_map(entry => line_of(entry, steps).bytes)
+
+  sorted = in_report_order(entries)
   var text = ""
-  for entry in entries.sorted_by(entry => (entry.path[..], entry.step)) {
-    file = "{as_word(entry.path)} from {as_word(steps[entry.step].name)}"
-    match entry.fate {
-      :published => text.add("published {file}\n")
-      :discarded(reason) => text.add("discarded {file}: {explain(reason, steps)}\n")
-    }
+  for at, entry in sorted {
+    invariant text == sorted[..at].flat_map(done => line_of(done, steps).bytes)
+
+    text.add(line_of(entry, steps))
   }
 
   text
 }
 
+fn in_report_order(entries: [Entry]) -> List<Entry> {
+  claim is_permutation(result, entries)
+
+  entries.sorted_by(entry => (entry.path[..], entry.step))
+}
+
+spec fn is_one_line(text: [u8]) -> Bool {
+  every byte in text { byte != '\n' }
+}
+
+fn line_of(entry: Entry, steps: [Step]) -> Text {
+  claim result.starts_with(if entry.fate is :published { "published " } else { "discarded " })
+
+  // No name or cause can make it two lines.
+  claim result.ends_with("\n") and is_one_line(result.bytes[..result.size - 1])
+
+  file = "{as_word(entry.path)} from {as_word(steps[entry.step].name)}"
+  match entry.fate {
+    :published => "published {file}\n"
+    :discarded(reason) => "discarded {file}: {explain(reason, steps)}\n"
+  }
+}
+
 fn explain(reason: Reason, steps: [Step]) -> Text {
+  claim is_one_line(result)
+
   match reason {
     :step_failed => "the step failed"
     :interrupted => "the run was interrupted"
-    :cant_publish(cause) => cause
+    :cant_publish(cause) => printf.replace_control_chars(cause)
     :not_declared => "the step didn't declare it"
     :owned_by(owner) => "{as_word(steps[owner].name)} declared it first"
   }
@@ -57,6 +84,8 @@ fn explain(reason: Reason, steps: [Step]) -> Text {
 
 // Quotes a name that could pass for several words or lines, or that a terminal would act on.
 fn as_word(name: Str) -> Text {
+  claim is_one_line(result)
+
   is_plain = name != "" and name.chars.all(c => c is not ' ' | '"' and not c.is_unsafe_to_print())
   if is_plain { name } else { printf.replace_control_chars(json.quote(name)) }
 }
@@ -65,4 +94,10 @@ test "a name can't forge a line of the report" {
   expect as_word("docs/é+1.txt") == "docs/é+1.txt"
   expect as_word("a b") == `"a b"` and as_word("a\tb") == `"a\tb"` and as_word("") == `""`
   expect as_word("a\npublished") == `"a\npublished"`
+}
+
+test "nor can a cause" {
+  entry = Entry { path: "a", step: 0, fate: :discarded(:cant_publish("no\npublished b from s")) }
+  expect text_of([entry], [Step { name: "s", run: "", outputs: ["a"] }])
+    == "discarded a from s: no\u{FFFD}published b from s\n"
 }
