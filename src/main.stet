@@ -8,7 +8,7 @@ import file_details
 import io
 import sockets
 import tasks
-import ./output_paths { is_in_staging }
+import ./output_paths { is_above, is_in_staging }
 import ./publisher
 import ./report
 import ./runner
@@ -47,6 +47,14 @@ claim before io.Folder.remove_tree(_, path, _) { is_in_staging(path) }
 
 claim before file_details.set_metadata(_, path, mode, _, _, user, group) {
   (mode is none or is_in_staging(path)) and user is none and group is none
+}
+
+// Elsewhere it only sets times: on the output folder or a hard link's source, which have no path
+// here, and on the folders above the outputs.
+claim before file_details.set_metadata(_, path, _, _, _, _, _) {
+  is_in_staging(path)
+    or path == ""
+    or any Staged.publish(_) returned entry { is_above(path, entry.path) }
 }
 
 // A step's output isn't sent to a file either.

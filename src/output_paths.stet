@@ -19,8 +19,14 @@ pub fn is_valid(path: Str) -> Bool {
     and system.decode_file_name(path) == path
 }
 
+pub spec fn is_above(folder: Str, path: Str) -> Bool {
+  folder.size < path.size and path.starts_with(folder) and path[folder.size] == '/'
+}
+
 // The folders above a path, outermost first. For a/b/c, they're a and a/b.
 pub fn folders_above(path: Str) -> List<Text> {
+  claim every folder in result { is_above(folder, path) }
+
   var folders = List<Text>()
   for at, byte in path.bytes {
     if byte == '/' { folders.push(path[..at]) }

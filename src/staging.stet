@@ -52,6 +52,14 @@ pub fn Staging.close(take self, published: [Text]) {
   // Whatever is still staged is removed, or else it says so by failing.
   claim if succeeds { io.Folder.remove_tree(_, staging_name) returned _ }
 
+  claim before file_details.set_metadata(_, path, mode, _, _, user, group) {
+    user is none
+      and group is none
+      and (output_paths.is_in_staging(path)
+        or (mode is none
+          and (path == "" or any file in published { output_paths.is_above(path, file) })))
+  }
+
   Staging { out, epoch, lock: _held, lock_for_steps: _also_held, .. } = take self
   remove_staging(out)
 

@@ -43,8 +43,11 @@ pub fn metadata_of(folder: io.Folder, path: Str) -> Metadata {
 pub fn clamp(folder: io.Folder, path: Str, real: Metadata, epoch: Epoch) {
   // Both times are set on this path, and an earlier one is set just as it was.
   claim if succeeds { file_details.set_metadata returned _ }
-  claim before file_details.set_metadata(_, target, _, new_modified, new_accessed, _, _) {
+  claim before file_details.set_metadata(_, target, mode, new_modified, new_accessed, user, group) {
     target == path
+      and mode is none
+      and user is none
+      and group is none
       and new_modified is some(modified)
       and is_earlier_of(modified, real.modified, epoch)
       and new_accessed is some(accessed)
