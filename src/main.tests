@@ -420,6 +420,61 @@ test "whatever fails, each destination has its old file or the whole new one" wi
   })
 }
 
+// These two outputs take the longer ways through sealing.
+const awkward = [
+  step("linked", "write x 1; write x 2; touch x 5 7; link x a", ["a"]),
+  step("shut", "write b 3; write b 4; chmod 200 b", ["b"]),
+]
+
+test "whatever fails, a hard link or an unreadable output is whole, with its times and mode"
+    with scenarios {
+  with_steps(awkward, () => {
+    result = simulate(() => run_command(command))
+    if result.exit_code == 0 { power_loss() }
+
+    for (name, text, times, mode) in [
+      ("a", "12", (5, 7), 0o644),
+      ("b", "34", (1000, 1000), 0o200),
+    ] {
+      path = system.any_path("out/{name}")
+      if metadata_of(path) is some(found) {
+        expect times_of(path) == times and found.mode == mode
+        expect tree().words().has("{name}={text}")
+      } else {
+        expect result.exit_code != 0
+      }
+    }
+  })
+}
+
+test "an interrupt while such an output is sealed is reported as one" with scenarios {
+  with_steps(awkward, () => {
+    operation = each(1..=140)
+    process = start_command(command)
+    (_, interrupt) = sim.pause_at_file_operation(
+      operation,
+      1s,
+      () => process.wait_for_exit(1m),
+      _ => process.signal(:term),
+    )
+
+    if operation == 140 { expect interrupt is none }  // So no operation was left out.
+    expect process.stderr() == "" and not has_staging()
+    if Signals.catch never called { return }
+
+    count = tree().words().count()
+    expect tree() == ["a=12", "b=34"][..count].join(" ")
+    for position, file in ["a from linked", "b from shut"] {
+      expect process.stdout().lines()[position]
+        == if position < count {
+          "published {file}"
+        } else {
+          "discarded {file}: the run was interrupted"
+        }
+    }
+  })
+}
+
 test "folders that a step made read-only don't keep its files staged" with scenarios {
   run = "write d/e/a A; write d/e/tmp T; chmod 444 d/e/a; chmod 555 d/e; chmod 0 d; chmod 555 ."
   with_steps([step("s", "{run}; sleep 60", ["d/e/a"])], () => {
@@ -532,7 +587,15 @@ test "the tree and the report match a model that knows nothing of timing" (
         files.push("{place.path}={position}")
         lines.push("published {place.path} from {position}")
       } else if sketch.declares.has(place) or sketch.writes(place) {
-        lines.push("discarded {place.path} from {position}")
+        cause = if not sketch.declares.has(place) {
+          "the step didn't declare it"
+        } else if first is some(owner) and owner != position {
+          "{owner} declared it first"
+        } else {
+          "the step failed"
+        }
+
+        lines.push("discarded {place.path} from {position}: {cause}")
       }
     }
   }
@@ -540,7 +603,7 @@ test "the tree and the report match a model that knows nothing of timing" (
   with_steps(List.filled_by(sketches.size, at => sketches[at].as_step(at)), () => {
     result = run_command("steps.json --out out --epoch 1000 --jobs {jobs}")
     expect result.exit_code == if sketches.all(sketch => sketch.succeeds()) { 0 } else { 1 }
-    expect result.stdout.lines().map(line => "{line.cut(':').0}") == lines
+    expect result.stdout.lines().map(line => "{line}") == lines
     expect tree() == files.join(" ") and not has_staging()
     expect before Fs.rename(_, to) {
       every Fs.rename(_, earlier) returned _ { name_of(earlier) < name_of(to) }

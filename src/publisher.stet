@@ -140,7 +140,11 @@ fn try_to_seal(edit file: Staged, ending: Ending, staging: Staging) -> Reason? {
     :succeeded => if is_interrupted() { return :interrupted }
   }
 
-  file.seal(staging) catch e { return :cant_publish("{e}") }
+  // An interrupt makes a copy or a sync fail, which isn't the disk's fault.
+  file.seal(staging) catch e {
+    return if is_interrupted() { :interrupted } else { :cant_publish("{e}") }
+  }
+
   none
 }
 

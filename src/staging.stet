@@ -182,7 +182,7 @@ fn sync_unreadable(out: io.Folder, location: Str, mode: Int) {
   file_details.set_metadata(out, location, mode: mode | owner_may_read)
   file = out.open(location)
   file_details.set_metadata(out, location, mode: mode)
-  tasks.uncanceled(forever, () => file.sync())
+  file.sync()
 }
 
 // Makes the files' bytes and times durable, so that a power cut can't leave a partial file under a
