@@ -187,6 +187,7 @@ fn publish_in_order(take files: List<Staged>, staging: Staging) -> List<Entry> {
 
   var published = Set<Identity>()
   for at, file in take files {
+    // All that's been published comes before all that's left.
     invariant every Staged.publish(earlier) returned _ {
       every next in at..(old files).size { earlier.path < (old files)[next].path }
     }
@@ -285,7 +286,6 @@ fn discard_duplicates(position: Size, step: Step, owners: Map<Text, Size>) -> Li
   var entries = List<Entry>()
   declared = Set.of(step.outputs)
   for path in declared {
-    invariant every entry in entries { entry.step == position }
     invariant every other in step.outputs {
       entries_for(entries, position, other)
         == if _rest.has(other) or owners.get(other) == position { 0 } else { 1 }

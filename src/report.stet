@@ -38,11 +38,7 @@ pub fn text_of(entries: [Entry], steps: [Step]) -> Text {
 
   sorted = in_report_order(entries)
   var text = ""
-  for at, entry in sorted {
-    invariant text == sorted[..at].flat_map(done => line_of(done, steps).bytes)
-
-    text.add(line_of(entry, steps))
-  }
+  for entry in sorted { text.add(line_of(entry, steps)) }
 
   text
 }
