@@ -82,6 +82,24 @@ test "a step that the machine has no room for waits until another has ended" wit
   })
 }
 
+test "a step whose folder can't be made waits if that's for lack of room, or else fails"
+    with scenarios {
+  cause: system.FsError = each(:too_many, :full)
+  with_steps(crowd, () => {
+    process = start_command("steps.json --out out --epoch 1000 --jobs 2")
+    wait(1s)
+    Fs.mkdir_above.answer_next(:failed(cause))
+    (exit_code, stdout) = if cause is :too_many {
+      (0, "published a from late\n")
+    } else {
+      (1, "discarded a from late: the step failed\n")
+    }
+
+    expect process.wait_for_exit(5m) == exit_code and process.stdout() == stdout
+    expect not has_staging()
+  })
+}
+
 test "a step that may have run isn't started again" with scenarios {
   with_steps(crowd, () => {
     expect run_with_failed_start(each(:busy, :other)).stdout
