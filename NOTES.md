@@ -32,7 +32,9 @@
   `$STAGE` isn't tracked.
 - A cancelled step gets SIGTERM, and SIGKILL 3 seconds later. What it prints meanwhile isn't shown.
 - A second Ctrl-C, or 5 minutes of cleaning up, ends the program without a report.
-- A file that its step didn't declare is discarded and reported, and isn't an error.
+- A file that its step didn't declare is discarded and reported, and isn't an error. If a disk error
+  keeps those files from being listed, standard error says so, and they're removed unreported.
+- If the outputs can't be synced, they're all discarded, since a second try can't be trusted.
 - An output replaces the file or link at its destination. It's discarded if a folder is there, or if
   a file or a link is where one of its folders should be. The other outputs are still published.
 - Other files in the output folder are left alone, as is the old file at a discarded output's path.

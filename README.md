@@ -40,13 +40,33 @@ start, and otherwise with 1. On SIGINT, SIGTERM or SIGHUP it stops the steps, di
 published, prints the report and ends by that signal. NOTES.md has the finer rules.
 
 ## How it's checked
+The proofs are about the calls that the program makes, and the answers that it gets. They take it
+that the system and Stet's libraries do what those calls say. They don't cover the steps, which can
+write anywhere that their user can. What they say must happen is for runs that aren't killed and
+don't panic.
+
 **Proved**
 - Outputs are published in byte-wise order of their paths, and no path twice in a run.
-- A path is only published from the first step that declares it.
-- Nothing is published from a step that's recorded as failed or cancelled. That each step's exit is
-  recorded against the right step is only tested.
-- A file is published by a single rename, and only after its times have been clamped.
-- Clamping gives the earlier of a time and the epoch.
+- A path is only published from the first step that declares it, and only if that step succeeded:
+  the shell that was given its line and its own `$STAGE` exited with 0 and left no process behind,
+  and each of its outputs was a regular file there.
+- A step only counts as failed if it couldn't be started, didn't exit in that way, or an output
+  wasn't found. It only counts as cancelled after an interrupt.
+- Each declared output is published, unless an earlier step declares it, its step failed, the run
+  was interrupted, a file operation failed, the disk kept a later time, or the file at its
+  destination is one that this run published. A failed sync can be the cause for every output.
+- The report has just one line for each path that each step declares. The line begins with
+  "published" just when that file was renamed into place, and otherwise it's made from a cause that
+  really happened. The rest of its wording is only tested.
+- A run only gets exit code 0 if every declared path was published, the staging folder was removed
+  and the report was written. That `main` passes this code on is only tested.
+- A file is published by a single rename. Nothing else that the program does writes to, copies onto
+  or removes a file outside the staging folder, or changes its mode or owner. There it only makes
+  folders, and sets the times of the output folder, the folders above published files, and a hard
+  link's source. That the source just gets its access time back is only tested.
+- Before a file is published, its modification and access times are each set to the earlier of the
+  epoch and the time that it had when it was first looked at. For a hard link, that's before it's
+  copied. That copying one link doesn't move another's times is only tested.
 
 **Checked by the compiler:** each staged output is either published or discarded, and the
 staging folder is closed, on every path but a panic.
@@ -55,9 +75,13 @@ staging folder is closed, on every path but a panic.
 the disk kept a later one.
 
 **Only tested**
-- Every output of a successful step does get published, and the report lists each staged file.
-  Generated runs are compared with a model, and two real builds of 20,000 files with each other.
+- The tree and the report don't depend on timing. Generated runs are compared with a model, and two
+  real builds of 20,000 files with each other.
+- A step waits if there's no room to start it. Running out of descriptors is tried for real, and out
+  of processes only on the simulated machine.
+- The report lists the files that weren't declared.
 - After a signal, a kill, a power cut or a disk error, each destination has its old file or the whole
   new one, and nothing stays staged past the next run.
-- Reading the list and refusing bad paths, running and stopping steps, the folders' times, and two
-  runs on one folder.
+- Outputs and folders that their owner can't read or write, on the simulated disk alone.
+- Reading the list and refusing bad paths, stopping steps, a hard link's copy, modes, the folders'
+  times, a disk that ignores case, and two runs on one folder.
