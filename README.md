@@ -62,8 +62,9 @@ don't panic.
   and the report was written. That `main` passes this code on is only tested.
 - A file is published by a single rename. Nothing else that the program does writes to, copies onto
   or removes a file outside the staging folder, or changes its mode or owner. There it only makes
-  folders, and sets the times of the output folder, the folders above published files, and a hard
-  link's source. That the source just gets its access time back is only tested.
+  folders, and sets the times of the output folder, the folders above published files, and a file
+  that it has open. That this is just a hard link's source getting its access time back is only
+  tested.
 - Before a file is published, its modification and access times are each set to the earlier of the
   epoch and the time that it had when it was first looked at. For a hard link, that's before it's
   copied. That copying one link doesn't move another's times is only tested.
@@ -80,8 +81,8 @@ the disk kept a later one.
 - A step waits if there's no room to start it. Running out of descriptors is tried for real, and out
   of processes only on the simulated machine.
 - The report lists the files that weren't declared.
-- After a signal, a kill, a power cut or a disk error, each destination has its old file or the whole
-  new one, and nothing stays staged past the next run.
+- After a signal, a kill, a power cut or a disk error, each destination has its old file or the
+  whole new one, and nothing stays staged past the next run.
 - Outputs and folders that their owner can't read or write, on the simulated disk alone.
 - Reading the list and refusing bad paths, stopping steps, a hard link's copy, modes, the folders'
   times, a disk that ignores case, and two runs on one folder.

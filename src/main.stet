@@ -57,6 +57,9 @@ claim before file_details.set_metadata(_, path, _, _, _, _, _) {
     or any Staged.publish(_) returned entry { is_above(path, entry.path) }
 }
 
+// The source is reached by opening the staged link.
+claim before io.Folder.open(_, path) { is_in_staging(path) }
+
 // A step's output isn't sent to a file either.
 claim before exec.start(_, setup) { setup.output is :pipe and setup.error is :same_as_output }
 
