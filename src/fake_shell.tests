@@ -29,6 +29,7 @@ fn perform(words: [Str]) {
       file_details.set_times(staged(path), time(modified), time(accessed))
     ["link", from, at] => file_details.make_hard_link(staged(from), staged(at))
     ["chmod", mode, path] => file_details.chmod(staged(path), octal(mode))
+    ["chown", user, group, path] => file_details.chown(staged(path), number(user), number(group))
     else => panic("the fake shell has no such command")
   }
 }

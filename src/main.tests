@@ -307,6 +307,13 @@ test "outputs that are hard links of one file all keep its earlier times" with s
   })
 }
 
+test "a hard link to another user's set-user-ID program doesn't become this user's" with scenarios {
+  with_steps([step("s", "write x X; chown 12 34 x; chmod 6755 x; link x a", ["a"])], () => {
+    expect run_command(command).exit_code == 0
+    expect metadata_of("out/a").map(file => (file.user, file.group, file.mode)) == (12, 34, 0o6755)
+  })
+}
+
 test "the epoch comes from --epoch, or else from SOURCE_DATE_EPOCH" with scenarios {
   with_steps([step("s", "write a A", ["a"])], () => {
     expect run_command("SOURCE_DATE_EPOCH=77 steps.json --out out").exit_code == 0
