@@ -30,6 +30,12 @@ fn perform(words: [Str]) {
     ["link", from, at] => file_details.make_hard_link(staged(from), staged(at))
     ["chmod", mode, path] => file_details.chmod(staged(path), octal(mode))
     ["chown", user, group, path] => file_details.chown(staged(path), number(user), number(group))
+    ["setfattr", name, value, path] => {
+      file = io.open_to_write(staged(path), durable: false)
+      if FileControl.set_attribute(file.handle, name, value) is :failed(cause) {
+        fail file.error(cause)
+      }
+    }
     else => panic("the fake shell has no such command")
   }
 }

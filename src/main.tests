@@ -1,5 +1,6 @@
 // These tests run the real main on a simulated machine, where fake_shell stands in for sh.
 import file_details
+import io
 import json
 import sim
 import system
@@ -311,6 +312,46 @@ test "a hard link to another user's set-user-ID program doesn't become this user
   with_steps([step("s", "write x X; chown 12 34 x; chmod 6755 x; link x a", ["a"])], () => {
     expect run_command(command).exit_code == 0
     expect metadata_of("out/a").map(file => (file.user, file.group, file.mode)) == (12, 34, 0o6755)
+  })
+}
+
+type Mode = Int where 0 <= it <= 0o7777
+type Id = Int where 0 <= it <= 2
+
+table Attribute | key: Str {
+  origin        | "user.origin"
+  checksum      | "user.checksum"
+}
+
+// All that a step can say about a file, apart from its bytes and times.
+data Traits { mode: Mode, user: Id, group: Id, attributes: List<Attribute> }
+
+fn Traits.commands_for(self, path: Str) -> List<Text> {
+  ["write {path} X", "chown {@user} {@group} {path}"]
+    + @attributes.map(attribute => "setfattr {attribute.key} {attribute.name} {path}")
+    + ["chmod {@mode.to_radix(8, 1)} {path}"]
+}
+
+fn traits_of(path: Path) -> (Int, Int, Int, List<List<u8>?>) {
+  found = metadata_of(path) else panic("it wasn't published")
+  values = main_host().run_function(() => {
+    file = io.open(path) catch e { panic("{e}") }
+    Attribute.all.map(attribute => match FileInfo.get_attribute(file.handle, attribute.key) {
+      :ok(value) => some(value)
+      :failed(_) => none
+    })
+  })
+
+  (found.mode, found.user, found.group, values)
+}
+
+test "an output is published the same, whether or not it's a hard link" (traits: Traits)
+    with scenarios {
+  commands = traits.commands_for("plain") + traits.commands_for("source") + ["link source linked"]
+  with_steps([step("s", commands.join("; "), ["plain", "linked"])], () => {
+    main_host().edit_disk(disk => disk.ignores_modes = true)  // as it does for root
+    expect run_command(command).exit_code == 0
+    expect traits_of("out/linked") == traits_of("out/plain")
   })
 }
 
