@@ -46,8 +46,11 @@
   move its access time.
 - An output keeps the mode that its step gave it, even one that its owner can't read, and new
   folders follow the umask.
-- An output that's a hard link is published as a copy, or discarded if it can't be read. Its source
-  gets its access time back, if this user owns it.
+- An output that's a hard link is published as a copy, with the same mode, owner, group and extended
+  attributes. Its source gets its access time back, if this user owns it.
+- If this user can't give that copy the same owner or group, it gets this user's. But it isn't
+  published if it would then run as someone else or give another group its rights, or if the link
+  can't be read or an attribute can't be copied.
 - Files are staged in `.emit-staging` in the output folder. A killed run leaves that behind, and the
   next run removes it.
 - One run uses an output folder at a time. Another waits for 5 seconds, and then exits with 2. Steps

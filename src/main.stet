@@ -8,6 +8,7 @@ import file_details
 import io
 import sockets
 import tasks
+import ./hard_links
 import ./output_paths { is_above, is_in_staging }
 import ./publisher
 import ./report
@@ -34,14 +35,22 @@ claim never uses files except [
   io.Folder.sync_all,
   io.File.sync,
   io.Folder.rename,
-  io.Folder.save_with,
+  io.Folder.create_new,
   io.Folder.remove,
   io.Folder.remove_tree,
   file_details.set_metadata,
   exec.start,
+  // These three are only for the copy of a hard link, which is a new file in the staging folder.
+  io.File.add,
+  file_details.copy_permissions,
+  FileControl.set_attribute,
 ]
 
-claim before io.Folder.save_with(_, path, _, _, _) { is_in_staging(path) }
+claim never uses io.File.add except [hard_links.replace_with_copy]
+claim never uses file_details.copy_permissions except [hard_links.replace_with_copy]
+claim never uses FileControl.set_attribute except [hard_links.replace_with_copy]
+
+claim before io.Folder.create_new(_, path, _, _, _) { is_in_staging(path) }
 claim before io.Folder.remove(_, path, _) { is_in_staging(path) }
 claim before io.Folder.remove_tree(_, path, _) { is_in_staging(path) }
 

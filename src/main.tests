@@ -355,6 +355,33 @@ test "an output is published the same, whether or not it's a hard link" (traits:
   })
 }
 
+test "a link to another user's file is only published as this user's if that grants nothing"
+    with scenarios {
+  (mode, is_published) =
+    each((0o444, true), (0o755, true), (0o4755, false), (0o2755, false), (0o664, false))
+
+  with_steps([step("s", "link ../../../theirs a", ["a"])], () => {
+    write_file("theirs", "T")
+    main_host().run_function(() => {
+      {
+        file_details.chown("theirs", 12, 34)
+        file_details.chmod("theirs", mode)
+      } catch e {
+        panic("{e}")
+      }
+    })
+
+    main_host().edit_disk(disk => {
+      disk.user = 1000
+      disk.group = 1000
+    })
+
+    expect (run_command(command).exit_code == 0) == is_published
+    expect metadata_of("out/a").map(file => (file.user, file.mode))
+      == if is_published { some((1000, mode)) } else { none }
+  })
+}
+
 test "the epoch comes from --epoch, or else from SOURCE_DATE_EPOCH" with scenarios {
   with_steps([step("s", "write a A", ["a"])], () => {
     expect run_command("SOURCE_DATE_EPOCH=77 steps.json --out out").exit_code == 0

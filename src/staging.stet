@@ -4,7 +4,7 @@ import file_details
 import io
 import net
 import tasks
-import unix { Metadata }
+import ./hard_links { replace_with_copy }
 import ./output_paths { staging_name }
 import ./report { Entry, Reason }
 import ./times { Epoch }
@@ -109,8 +109,6 @@ spec fn has_disk_refused() -> Bool {
     or file_details.set_metadata failed _
     or io.Folder.stat failed _
     or io.Folder.open failed _
-    or io.Folder.remove failed _
-    or io.Folder.save_with failed _
     or io.Folder.make_folders failed _
     or io.Folder.rename failed _
     or io.File.sync failed _
@@ -124,7 +122,9 @@ pub fn Staged.seal(edit self, staging: Staging) {
     times.clamp(path: @location(), epoch: staging.epoch) returned _
   }
 
-  claim if fails { has_disk_refused() or times.clamp failed times.TooEarly(_) }
+  claim if fails {
+    has_disk_refused() or replace_with_copy failed _ or times.clamp failed times.TooEarly(_)
+  }
 
   // The times that are clamped are the ones that the step left. They're read just once, before
   // anything could move them.
@@ -151,17 +151,6 @@ pub fn Staged.seal(edit self, staging: Staging) {
     sync_unreadable(staging.out, location, real.mode)
     @is_synced = true
   }
-}
-
-fn replace_with_copy(out: io.Folder, location: Str, real: Metadata) {
-  original = out.open(location)
-  out.remove(location, durable: false)
-  out.save_with(location, durable: false, add => original.read_with(add))
-  file_details.set_metadata(out, location, mode: real.mode)
-
-  // Reading moved the original's access time, which another output or the next run may still need.
-  // Only its owner can put that back, and this copy is right either way.
-  file_details.set_metadata(original, accessed: real.accessed) catch _ {}
 }
 
 // A file has to be opened to sync it, so this one would fail the sync of all the others. It's made
