@@ -382,6 +382,19 @@ test "a link to another user's file is only published as this user's if that gra
   })
 }
 
+test "a failed step's write to a hard link's source isn't published" with scenarios {
+  list = [
+    step("release", "write ../../../app whole; link ../../../app app", ["app"]),
+    step("debug", "write ../../../app half; exit 1"),
+  ]
+
+  with_steps(list, () => {
+    expect run_command("steps.json --out out --epoch 1000 --jobs 1").stdout
+      == "published app from release\n"
+    expect tree() == "app=whole"
+  })
+}
+
 test "the epoch comes from --epoch, or else from SOURCE_DATE_EPOCH" with scenarios {
   with_steps([step("s", "write a A", ["a"])], () => {
     expect run_command("SOURCE_DATE_EPOCH=77 steps.json --out out").exit_code == 0
