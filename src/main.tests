@@ -716,3 +716,32 @@ test "the tree and the report match a model that knows nothing of timing" (
     }
   })
 }
+
+// A step that adds its number to a file in the working folder, and stages links to such files.
+type Scratch = Int where 0 <= it <= 1
+data Sharer { adds_to: Scratch, links: List<Scratch>, is_broken: Bool }
+type Sharers = List<Sharer> where it.size <= 4
+
+test "an output has the bytes that it had when its step ended" (sharers: Sharers) with scenarios {
+  var list = List<Step>(), files = List<Text>(), scratch: List<Text> = ["", ""]
+  for position, sharer in sharers {
+    var commands: List<Text> = ["write ../../../{sharer.adds_to} {position}"]
+    var outputs = List<Text>()
+    scratch[sharer.adds_to].add("{position}")
+    for at, source in sharer.links {
+      path = "{position}/{at}"
+      commands.push("link ../../../{source} {path}")
+      outputs.push(path)
+      if not sharer.is_broken { files.push("{path}={scratch[source]}") }
+    }
+
+    if sharer.is_broken { commands.push("exit 1") }
+    list.push(step("{position}", commands.join("; "), outputs))
+  }
+
+  with_steps(list, () => {
+    for name in ["0", "1"] { write_file(name, "") }
+    _ = run_command("steps.json --out out --epoch 1000 --jobs 1")
+    expect tree() == files.sorted().join(" ")
+  })
+}
