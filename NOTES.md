@@ -46,11 +46,12 @@
   move its access time.
 - An output keeps the mode that its step gave it, even one that its owner can't read, and new
   folders follow the umask.
-- An output that's a hard link is published as a copy, with the same mode, owner, group and extended
-  attributes. Its source gets its access time back, if this user owns it.
-- If this user can't give that copy the same owner or group, it gets this user's. But it isn't
-  published if it would then run as someone else or give another group its rights, or if the link
-  can't be read or an attribute can't be copied.
+- An output that's a hard link is copied as soon as its step ends, with the bytes, times, mode,
+  owner, group and extended attributes that it has then. So another step that uses the source at the
+  same time can still change those. The source gets its access time back, if this user owns it.
+- If this user can't give that copy the same owner or group, it gets this user's. But the step fails
+  if the copy would then run as someone else or give another group its rights, or if the link or one
+  of its attributes can't be copied.
 - Files are staged in `.emit-staging` in the output folder. A killed run leaves that behind, and the
   next run removes it.
 - One run uses an output folder at a time. Another waits for 5 seconds, and then exits with 2. Steps

@@ -14,13 +14,23 @@ spec fn is_new(file: io.File) -> Bool {
   any io.Folder.create_new(_) returned made { made.name == file.name }
 }
 
-// The copy differs from the link only in its times, and in an owner or a group that this user can't
-// give it and that grants no rights.
+// The copy differs from the link only in an owner or a group that this user can't give it, and that
+// grants no rights.
 pub fn replace_with_copy(out: io.Folder, location: Str, real: Metadata) {
   // Only the new file is written to.
   claim before io.File.add(file, _) { is_new(file) }
   claim before copy_attributes(_, file) { is_new(file) }
   claim before copy_ownership(_, file, _) { is_new(file) }
+
+  claim if succeeds {
+    last file_details.set_metadata(
+      _,
+      location,
+      some(real.mode),
+      some(real.modified),
+      some(real.accessed),
+    ) returned _
+  }
 
   original = out.open(location)
   out.remove(location, durable: false)
@@ -35,7 +45,7 @@ pub fn replace_with_copy(out: io.Folder, location: Str, real: Metadata) {
   copy_ownership(original, duplicate, real)
   file_details.set_metadata(out, location, mode: (real.mode & 0o777) | owner_may_write)
   copy_attributes(original, duplicate)
-  file_details.set_metadata(out, location, mode: real.mode)
+  file_details.set_metadata(out, location, real.mode, real.modified, real.accessed)
 }
 
 // Fails if the copy would run as someone else, or give the group's rights to another group.

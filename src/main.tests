@@ -609,7 +609,7 @@ test "an output that its owner can't read is published, and so are the others" w
   })
 }
 
-test "a hard link that can't be read to copy it is discarded alone" with scenarios {
+test "a hard link that can't be read to copy it fails just its own step" with scenarios {
   list = [step("open", "write a A", ["a"]), step("shut", "write y Y; link y z; chmod 0 y", ["z"])]
   with_steps(list, () => {
     expect run_command(command) == CommandResult {
@@ -617,9 +617,10 @@ test "a hard link that can't be read to copy it is discarded alone" with scenari
       stdout: """
         published a from open
         discarded y from shut: the step didn't declare it
-        discarded z from shut: "out/.emit-staging/1/z": access is denied
+        discarded z from shut: the step failed
 
         """,
+      stderr: "emit: step shut failed: \"out/.emit-staging/1/z\": access is denied\n",
     }
 
     expect tree() == "a=A" and not has_staging()

@@ -140,7 +140,7 @@ fn try_to_seal(edit file: Staged, ending: Ending, staging: Staging) -> Reason? {
     :succeeded => if is_interrupted() { return :interrupted }
   }
 
-  // An interrupt makes a copy or a sync fail, which isn't the disk's fault.
+  // An interrupt makes a sync fail, which isn't the disk's fault.
   file.seal(staging) catch e {
     return if is_interrupted() { :interrupted } else { :cant_publish("{e}") }
   }

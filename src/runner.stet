@@ -38,6 +38,7 @@ spec fn has_cause_to_fail(position: Int) -> Bool {
     or (any missing_output(checked, _, _) returned missing {
       checked == position and missing is not none
     })
+    or (any Staging.detach(_, copied) failed _ { copied == position })
     or (any start(_, tried, _, _) returned outcome { tried == position and outcome is not :added })
 }
 
@@ -59,6 +60,15 @@ pub fn run_all(steps: [Step], staging: Staging, jobs: Jobs) -> List<Ending> {
     }
   }
 
+  // By then, its outputs share nothing with a file that another step could write to.
+  claim before Staging.detach(_, position, outputs) {
+    steps.get(position) is some(step) and step.outputs == outputs
+  }
+
+  claim every position in 0..result.size {
+    if result[position] is :succeeded { Staging.detach(_, position) returned _ }
+  }
+
   // No step is given up on for nothing.
   claim every position in 0..result.size {
     if result[position] is :failed { has_cause_to_fail(position) }
@@ -74,7 +84,7 @@ pub fn run_all(steps: [Step], staging: Staging, jobs: Jobs) -> List<Ending> {
   while (next < steps.size or running.size > 0) and not is_interrupted() {
     invariant endings.size == steps.size and next <= steps.size
     invariant every position in 0..next {
-      if endings[position] is :cancelled { running.has(position) }
+      if endings[position] is :cancelled { running.has(position) or is_interrupted returned true }
     }
 
     if next < steps.size and running.size < jobs and not is_machine_full {
@@ -184,9 +194,19 @@ fn is_lack_of_room(cause: FsError) -> Bool {
 fn ending_of(position: Size, step: Step, run: exec.RunResult, staging: Staging) -> Ending {
   claim if result is :succeeded { run.status is :exited(0) and run.complete }
 
-  reason = failure_of(run) else missing_output(position, step, staging) else return :succeeded
-  log_failure(step, reason)
-  :failed
+  if (failure_of(run) else missing_output(position, step, staging)) is some(reason) {
+    log_failure(step, reason)
+    return :failed
+  }
+
+  staging.detach(position, step.outputs) catch e {
+    // An interrupt makes a copy fail, which isn't the step's fault.
+    if is_interrupted() { return :cancelled }
+    log_failure(step, "{e}")
+    return :failed
+  }
+
+  :succeeded
 }
 
 fn failure_of(run: exec.RunResult) -> LogLine? {

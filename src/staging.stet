@@ -92,6 +92,34 @@ pub fn Staging.collect(self, step: Size) -> List<io.Entry> {
   reclaim(@out, folder_of(step)).filter(entry => entry.stat.kind is not :folder)
 }
 
+// Replaces each output that's a hard link with a copy, as soon as its step has ended. A link shares
+// its bytes and times with another name, which a later step may write to and clamping would change.
+pub fn Staging.detach(self, step: Size, outputs: [Text]) {
+  claim if succeeds {
+    every path in outputs { is_detached(location_of(step, path)) }
+  }
+
+  claim if fails { times.metadata_of failed _ or replace_with_copy failed _ }
+
+  // A copy gets the times that its link had before it was read.
+  claim before replace_with_copy(_, location, real) {
+    last file_details.metadata_in(_, location) returned some(real)
+  }
+
+  for path in outputs {
+    location = location_of(step, path)
+    real = times.metadata_of(@out, location)
+    if real.links > 1 { replace_with_copy(@out, location, real) }
+  }
+}
+
+spec fn is_detached(location: Str) -> Bool {
+  replace_with_copy(_, location) returned _
+    or any file_details.metadata_in(_, path) returned found {
+      path == location and found is some(file) and file.links <= 1
+    }
+}
+
 // A path in a step's folder. It has to be published or discarded, and either gives its entry in the
 // report.
 pub unique type Staged {
@@ -122,9 +150,7 @@ pub fn Staged.seal(edit self, staging: Staging) {
     times.clamp(path: @location(), epoch: staging.epoch) returned _
   }
 
-  claim if fails {
-    has_disk_refused() or replace_with_copy failed _ or times.clamp failed times.TooEarly(_)
-  }
+  claim if fails { has_disk_refused() or times.clamp failed times.TooEarly(_) }
 
   // The times that are clamped are the ones that the step left. They're read just once, before
   // anything could move them.
@@ -133,18 +159,11 @@ pub fn Staged.seal(edit self, staging: Staging) {
       and last file_details.metadata_in(_, old @location()) returned some(real)
   }
 
-  claim before replace_with_copy(_, _, _) {
-    file_details.metadata_in returned _ and times.clamp never called
-  }
-
   claim before sync_unreadable(_, _, _) { times.clamp returned _ }
-  claim never uses files except [times.metadata_of, replace_with_copy, times.clamp, sync_unreadable]
+  claim never uses files except [times.metadata_of, times.clamp, sync_unreadable]
 
   location = @location()
   real = times.metadata_of(staging.out, location)
-
-  // A hard link shares its times with another name, such as a source file's.
-  if real.links > 1 { replace_with_copy(staging.out, location, real) }
   times.clamp(staging.out, location, real, staging.epoch)
 
   if (real.mode & owner_may_read) == 0 {
@@ -233,13 +252,15 @@ pub fn Staged.discard(take self, take reason: Reason) -> Entry {
   Entry { path, step, fate: :discarded(reason) }
 }
 
-fn Staged.location(self) -> Text { "{folder_of(@step)}/{@path}" }
+fn Staged.location(self) -> Text { location_of(@step, @path) }
 
 fn Staging.identity_at(self, path: Str) -> Identity? {
   @out.stat(path).map(found => (found.device, found.inode))
 }
 
 fn folder_of(step: Size) -> Text { "{staging_name}/{step}" }
+
+fn location_of(step: Size, path: Str) -> Text { "{folder_of(step)}/{path}" }
 
 fn remove_staging(out: io.Folder) {
   out.remove_tree(staging_name, durable: false) catch io.Error { reason: :denied, .. } {
