@@ -32,3 +32,13 @@ for limit in 128 129; do
   cat "out/$deep"* | sort -n | diff expected -
   [ "$(grep -c '^published ' report)" = 100 ]
 done
+
+# One step ends alone, while the others still hold every descriptor that they can.
+seq 70 | awk '{
+  printf "%s{\"name\": \"s%d\", \"outputs\": [\"%d\"],", (NR > 1 ? "," : "["), $1, $1
+  printf "\"run\": \"sleep %d; echo > $STAGE/%d\"}\n", ($1 == 4 ? 1 : 2), $1
+} END { print "]" }' > steps.json
+
+rm -rf out
+(ulimit -n 128; "$PROGRAM" steps.json --out out --epoch 0 --jobs 70 > report)
+[ "$(grep -c '^published ' report)" = 70 ]
