@@ -33,12 +33,28 @@ for limit in 128 129; do
   [ "$(grep -c '^published ' report)" = 100 ]
 done
 
-# One step ends alone, while the others still hold every descriptor that they can.
+# Whatever the limit, the tree and the report are those of a run with descriptors to spare. Every
+# fourth step ends alone, while the others still hold all that they can, and half stage a hard link.
 seq 70 | awk '{
-  printf "%s{\"name\": \"s%d\", \"outputs\": [\"%d\"],", (NR > 1 ? "," : "["), $1, $1
-  printf "\"run\": \"sleep %d; echo > $STAGE/%d\"}\n", ($1 == 4 ? 1 : 2), $1
+  printf "%s{\"name\": \"s%d\", \"outputs\": [\"a/b/%d\"], ", (NR > 1 ? "," : "["), $1, $1
+  printf "\"run\": \"sleep %.2f; echo %d > %d; ", ($1 % 4 ? 2 : 0.8 + $1 / 60), $1, $1
+  printf "%s %d $STAGE/a/b\"}\n", ($1 % 8 < 4 ? "ln" : "cp"), $1
 } END { print "]" }' > steps.json
 
-rm -rf out
-(ulimit -n 128; "$PROGRAM" steps.json --out out --epoch 0 --jobs 70 > report)
-[ "$(grep -c '^published ' report)" = 70 ]
+run_within() (
+  mkdir "within$1"
+  cd "within$1"
+  ulimit -n "$1"
+  "$PROGRAM" ../steps.json --out out --epoch 0 --jobs 70 > report
+  tar --sort=name -cf tree.tar out
+)
+
+limits="82 83 84 85 100 101 128 129"
+for limit in 1000 $limits; do run_within "$limit" & done
+wait
+
+[ "$(grep -c '^published ' within1000/report)" = 70 ]
+for limit in $limits; do
+  diff within1000/report "within$limit/report"
+  cmp within1000/tree.tar "within$limit/tree.tar"
+done
