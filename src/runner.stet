@@ -80,6 +80,9 @@ pub fn run_all(steps: [Step], staging: Staging, jobs: Jobs) -> List<Ending> {
 
   var endings = List.filled(steps.size, Ending.cancelled)
   var shells = children.Children<Size>.new(max_queued_bytes: 0)
+
+  // Starting and watching the steps can take every descriptor that's free.
+  var reserve = staging.reserve_descriptors()
   var next: Size = 0, running = Set<Size>(), is_machine_full = false
   while (next < steps.size or running.size > 0) and not is_interrupted() {
     invariant endings.size == steps.size and next <= steps.size
@@ -112,7 +115,9 @@ pub fn run_all(steps: [Step], staging: Staging, jobs: Jobs) -> List<Ending> {
         :output(_, bytes) | :error(_, bytes) => _ = Stderr.write(bytes)
         :writable(_) => panic("no step is sent any input")
         :exited(position, run) => {
+          reserve.clear()
           endings[position] = ending_of(position, steps[position], run, staging)
+          reserve = staging.reserve_descriptors()
           running.swap_remove(position)
           is_machine_full = false
         }

@@ -85,6 +85,19 @@ pub fn Staging.prepare(self, step: Size, outputs: [Text]) -> Text {
   "{@real_path}/{folder_of(step)}"
 }
 
+// More than `collect` and `detach` have open at once.
+const descriptors_needed = 8
+
+// Holds descriptors for those two, until the result is dropped.
+pub fn Staging.reserve_descriptors(self) -> List<net.Conn> {
+  var reserved = List<net.Conn>()
+  while reserved.size < descriptors_needed and Exec.from_file(@lock.file, 0) is :ok(conn) {
+    reserved.push(conn)
+  }
+
+  reserved
+}
+
 // Takes back the folder of a step that has ended, and lists what's in it, apart from folders.
 pub fn Staging.collect(self, step: Size) -> List<io.Entry> {
   claim before io.Folder.walk(_, top, _, _) { top == folder_of(step) }
