@@ -47,6 +47,10 @@ spec fn has_cause_to_fail(position: Int) -> Bool {
 pub fn run_all(steps: [Step], staging: Staging, jobs: Jobs) -> List<Ending> {
   claim result.size == steps.size
 
+  // A print blocks until it's read, and meanwhile no signal or step would be attended to.
+  claim never uses Log
+  claim never uses Stdout
+
   // Each child runs the step whose position is its key, and that step's outputs are looked for.
   claim never uses exec.start except [start]
   claim never uses children.Children.add except [start]
