@@ -3,6 +3,7 @@ import children
 import exec
 import system { FsError }
 import tasks
+import ./build_log { BuildLog }
 import ./staging { Staging }
 import ./steps { Step }
 
@@ -15,6 +16,9 @@ const straggler_time = 2s
 
 // How long a cancelled step has between SIGTERM and SIGKILL.
 const grace = 3s
+
+// How often to try again, while the log's reader is behind.
+const log_retry = 20ms
 
 // Above the numbers that scripts and make's jobserver use.
 const lock_descriptor = 63
@@ -48,7 +52,7 @@ pub fn run_all(steps: [Step], staging: Staging, jobs: Jobs) -> List<Ending> {
   claim result.size == steps.size
 
   // A print blocks until it's read, and meanwhile no signal or step would be attended to.
-  claim never uses Log
+  claim never uses Log except [build_log.write_blocking]
   claim never uses Stdout
 
   // Each child runs the step whose position is its key, and that step's outputs are looked for.
@@ -84,6 +88,7 @@ pub fn run_all(steps: [Step], staging: Staging, jobs: Jobs) -> List<Ending> {
 
   var endings = List.filled(steps.size, Ending.cancelled)
   var shells = children.Children<Size>.new(max_queued_bytes: 0)
+  var log = BuildLog.open()
 
   // Starting and watching the steps can take every descriptor that's free.
   var reserve = staging.reserve_descriptors()
@@ -103,7 +108,7 @@ pub fn run_all(steps: [Step], staging: Staging, jobs: Jobs) -> List<Ending> {
           continue
         }
         :no_room(reason) | :no_folder(reason) => {
-          log_failure(steps[next], reason)
+          log_failure(edit log, steps[next], reason)
           endings[next] = :failed
         }
       }
@@ -112,15 +117,15 @@ pub fn run_all(steps: [Step], staging: Staging, jobs: Jobs) -> List<Ending> {
       continue
     }
 
-    shells.wait()
+    wait_for_event(edit shells, edit log)
     while shells.next() is some(event) {
       match event {
-        // Standard output is kept for the report. A log that can't be written doesn't fail a step.
-        :output(_, bytes) | :error(_, bytes) => _ = Stderr.write(bytes)
+        // Standard output is kept for the report.
+        :output(_, bytes) | :error(_, bytes) => log.add(bytes)
         :writable(_) => panic("no step is sent any input")
         :exited(position, run) => {
           reserve.clear()
-          endings[position] = ending_of(position, steps[position], run, staging)
+          endings[position] = ending_of(position, steps[position], run, staging, edit log)
           reserve = staging.reserve_descriptors()
           running.swap_remove(position)
           is_machine_full = false
@@ -130,7 +135,16 @@ pub fn run_all(steps: [Step], staging: Staging, jobs: Jobs) -> List<Ending> {
   }
 
   shells.stop_all()
+  log.flush()
   endings
+}
+
+// It may return without one, while there's still some of the log to write.
+fn wait_for_event(edit shells: children.Children<Size>, edit log: BuildLog) {
+  if not log.is_behind() { return shells.wait() }
+
+  tasks.limit_waits(log_retry, () => shells.wait())
+  log.write_what_fits()
 }
 
 type Start =
@@ -200,18 +214,24 @@ fn is_lack_of_room(cause: FsError) -> Bool {
   cause is :too_many or (cause is :busy and FileInfo.take_cause(cause)?.name() == "EAGAIN")
 }
 
-fn ending_of(position: Size, step: Step, run: exec.RunResult, staging: Staging) -> Ending {
+fn ending_of(
+  position: Size,
+  step: Step,
+  run: exec.RunResult,
+  staging: Staging,
+  edit log: BuildLog,
+) -> Ending {
   claim if result is :succeeded { run.status is :exited(0) and run.complete }
 
   if (failure_of(run) else missing_output(position, step, staging)) is some(reason) {
-    log_failure(step, reason)
+    log_failure(edit log, step, reason)
     return :failed
   }
 
   staging.detach(position, step.outputs) catch e {
     // An interrupt makes a copy fail, which isn't the step's fault.
     if is_interrupted() { return :cancelled }
-    log_failure(step, "{e}")
+    log_failure(edit log, step, "{e}")
     return :failed
   }
 
@@ -249,4 +269,6 @@ fn missing_output(position: Size, step: Step, staging: Staging) -> LogLine? {
   "it wrote no regular file at {missing}"
 }
 
-fn log_failure(step: Step, reason: LogLine) { Log.line("emit: step {step.name} failed: {reason}") }
+fn log_failure(edit log: BuildLog, step: Step, reason: LogLine) {
+  log.line("emit: step {step.name} failed: {reason}")
+}

@@ -22,20 +22,24 @@ start() {
   exec 3< pipe
 }
 
-# A signal still stops the steps, and discards what they staged.
+# A signal still stops the steps, and discards what they staged, however much they've printed.
 cat > steps.json <<'END'
 [{"name": "loud", "outputs": ["a"],
-  "run": "echo half > \"$STAGE/a\"; seq 200000 & sleep 1; touch ready; sleep 60"}]
+  "run": "echo half > \"$STAGE/a\"; $PRINT & sleep 1; touch ready; sleep 60"}]
 END
-start
-wait_until test -e ready
-kill -TERM "$emit"
-wait_until test -s report || fail "the signal was ignored"
-code=0
-wait "$emit" || code=$?
-[ "$code" = 143 ] || fail "expected to end by SIGTERM, but got exit code $code"
-echo 'discarded a from loud: the run was interrupted' | diff - report
-[ -z "$(ls -A out)" ] || fail "a cancelled step left a file"
+for PRINT in "seq 200000" yes; do
+  export PRINT
+  rm -f ready
+  start
+  wait_until test -e ready
+  kill -TERM "$emit"
+  wait_until test -s report || fail "the signal was ignored"
+  code=0
+  wait "$emit" || code=$?
+  [ "$code" = 143 ] || fail "expected to end by SIGTERM, but got exit code $code"
+  echo 'discarded a from loud: the run was interrupted' | diff - report
+  [ -z "$(ls -A out)" ] || fail "a cancelled step left a file"
+done
 
 # A process that outlasts its shell, as tee does in `exec > >(tee log)`, isn't kept from ending. The
 # log is still whole, and in order.
