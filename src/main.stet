@@ -102,6 +102,9 @@ fn emit(list: [Step], out: Path, epoch: Epoch, jobs: runner.Jobs) -> u8 {
     given == list and last runner.run_all(list) returned endings
   }
 
+  // Files are clamped to this epoch, and no other.
+  claim before Staged.seal(_, used) { used.epoch == epoch }
+
   // Unless it couldn't start, it prints the report of what the publisher did, once.
   claim Staging.open failed _ or io.write_stdout.calls.size == 1
   claim before io.write_stdout(printed) {

@@ -31,6 +31,8 @@ InUse is Shown {
 
 // Creates the output folder if it's missing, and clears what a killed run left staged there.
 pub fn Staging.open(path: Path, epoch: Epoch) -> Staging {
+  claim if succeeds { result.epoch == epoch }
+
   out = io.Folder.open_or_create(path)
   lock = out.lock(lock_wait) catch io.Error { reason: :busy, .. } {
     fail InUse { folder: out.name }
@@ -272,6 +274,11 @@ fn Staging.identity_at(self, path: Str) -> Identity? {
 }
 
 fn folder_of(step: Size) -> Text { "{staging_name}/{step}" }
+
+// No two steps are given the same folder.
+claim every one: Size, other: Size {
+  if folder_of(one) == folder_of(other) { one == other }
+}
 
 fn location_of(step: Size, path: Str) -> Text { "{folder_of(step)}/{path}" }
 
