@@ -7,6 +7,11 @@
   the list, and that isn't an error. If that step fails, the other's file isn't used in its place,
   since the same path would then have different bytes on different runs.
 - **Can an output be a folder or a link?** Here it has to be a regular file.
+- **Should a folder keep the mode that a step gave it?** Here it doesn't, so a folder that a step
+  made private is published as the umask has it.
+- **Should one folder that can't be tidied stop the rest?** Here, if the staging folder can't be
+  removed or a folder's times can't be set, the run exits with 1. The files stay published, but the
+  remaining folders aren't clamped, and the new names aren't synced.
 
 ## Rules that must always hold
 1. Outputs are published in byte-wise order of their paths, whatever order the steps finish in.
@@ -24,12 +29,14 @@
   that has any other, that declares both `a` and `a/b`, or that has an unknown field, is refused
   before any step runs.
 - A step fails if it exits with an error, leaves out a declared output, or has a process still
-  running 2 seconds after its shell ends. That process is killed.
+  running 2 seconds after its shell ends. That process is killed. A step also fails if its folder
+  can't be listed when it ends.
 - If the machine has no descriptors or processes left to start a step's shell, the step waits until
   another has ended, so fewer than `--jobs` may run. It only fails if no other is running. What a
   step can't start itself, once it's running, is its own failure.
 - A step has no standard input and no time limit, and isn't sandboxed. What it writes outside
-  `$STAGE` isn't tracked.
+  `$STAGE` isn't tracked. It doesn't get the descriptors that this program inherited, such as those
+  of make's jobserver.
 - If standard error isn't being read, up to 64 MiB of what the steps print is kept for it. Past that
   the steps wait, and those 2 seconds still run. Publishing waits until it has all been written, and
   an interrupt drops what's left.
@@ -37,6 +44,7 @@
 - A second Ctrl-C, or 5 minutes of cleaning up, ends the program without a report.
 - A file that its step didn't declare is discarded and reported, and isn't an error. If a disk error
   keeps those files from being listed, standard error says so, and they're removed unreported.
+- If a rename fails, the folders that were made for it stay, empty and with their times unclamped.
 - If the outputs can't be synced, they're all discarded, since a second try can't be trusted.
 - An output replaces the file or link at its destination. It's discarded if a folder is there, or if
   a file or a link is where one of its folders should be. The other outputs are still published.

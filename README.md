@@ -42,16 +42,18 @@ published, prints the report and ends by that signal. NOTES.md has the finer rul
 ## How it's checked
 The proofs are about the calls that the program makes, and the answers that it gets. They take it
 that the system and Stet's libraries do what those calls say. They don't cover the steps, which can
-write anywhere that their user can. What they say must happen is for runs that aren't killed and
-don't panic.
+write anywhere that their user can. Reading the options, and noticing an interrupt, are only tested.
+What the proofs say must happen is for runs that aren't killed and don't panic.
 
 **Proved**
 - Outputs are published in byte-wise order of their paths, and no path twice in a run.
 - A path is only published from the first step that declares it, and only if that step succeeded:
   the shell that was given its line and its own `$STAGE` exited with 0 and left no process behind,
   and each of its outputs was a regular file there.
+- Before a step counts as succeeded, each output that's a hard link is replaced with a copy. That
+  the copy is faithful, and is made before the next step starts, is only tested.
 - A step only counts as failed if it couldn't be started, didn't exit in that way, or an output
-  wasn't found. It only counts as cancelled after an interrupt.
+  wasn't found or couldn't be copied. It only counts as cancelled after an interrupt.
 - Each declared output is published, unless an earlier step declares it, its step failed, the run
   was interrupted, a file operation failed, the disk kept a later time, or the file at its
   destination is one that this run published. A failed sync can be the cause for every output.
@@ -78,11 +80,12 @@ the disk kept a later one.
 **Only tested**
 - The tree and the report don't depend on timing. Generated runs are compared with a model, and two
   real builds of 20,000 files with each other.
-- A step waits if there's no room to start it. Running out of descriptors is tried for real, and out
-  of processes only on the simulated machine.
+- A step waits if there's no room to start it, and doesn't fail for lack of descriptors once it has
+  ended. Running out of those is tried for real, and out of processes only on the simulated machine.
+- A standard error that nobody reads doesn't hold up a signal, or the steps until it's far behind.
 - The report lists the files that weren't declared.
 - After a signal, a kill, a power cut or a disk error, each destination has its old file or the
   whole new one, and nothing stays staged past the next run.
 - Outputs and folders that their owner can't read or write, on the simulated disk alone.
-- Reading the list and refusing bad paths, stopping steps, a hard link's copy, modes, the folders'
-  times, a disk that ignores case, and two runs on one folder.
+- Reading the list and refusing bad paths, stopping steps, modes and owners, the folders' times, a
+  disk that ignores case, and two runs on one folder.
