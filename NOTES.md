@@ -1,36 +1,44 @@
 # Notes
 
 ## Open questions about the spec
-- **Should a failed step stop the others?** Here it doesn't. The others finish, and their outputs
-  are published, so that the tree never depends on which steps had ended by then.
-- **If two steps declare a path, whose file is published?** Here it's the one that comes first in
-  the list, and that isn't an error. If that step fails, the other's file isn't used in its place,
-  since the same path would then have different bytes on different runs.
-- **Can an output be a folder or a link?** Here it has to be a regular file.
-- **Should a folder keep the mode that a step gave it?** Here it doesn't, so a folder that a step
-  made private is published as the umask has it.
-- **Should one folder that can't be tidied stop the rest?** Here, if the staging folder can't be
-  removed or a folder's times can't be set, the run exits with 1. The files stay published, but the
-  remaining folders aren't clamped, and the new names aren't synced.
+- **Which cause does a failed step's output get, if an earlier step owns its path?** The ticket gives
+  both. Here a folder that it declared, and all that's in it, get "the step failed". A file that it
+  names elsewhere gets "a declared it first", as it always has.
+- **Is a later step's folder "merged" if the owner's wasn't published?** Here it isn't, since nothing
+  was merged. It's discarded with "a declared it first", as a file would be.
+- **Should a folder keep the owner, group and ACL that its step gave it?** Here it only gets the mode
+  and the times. So a folder of mode 0750 is open to the group that it has in the output folder.
+- **Should a link to `$STAGE` itself fail its step?** Here only a target that starts with `$STAGE/`
+  does. Any other way of spelling that folder is published, and dangles.
 
 ## Rules that must always hold
-1. Outputs are published in byte-wise order of their paths, whatever order the steps finish in.
+An output is a file, a link or a folder.
+1. Outputs are published in byte-wise order of their paths, whatever order the steps finish in. A
+   folder's path ends in `/`.
 2. No path is published twice in a run, even if two steps declare it.
-3. No published file has a time later than the source epoch, and an earlier time is kept.
-4. A destination has its old file or the whole new one. Nothing that a failed or cancelled step
-   wrote is ever published.
-5. Every staged file is published or removed, and the report says which.
-6. If the steps write the same files, the tree and the report are the same, however they're timed.
+3. No published output has a time later than the source epoch, and an earlier time is kept.
+4. A destination has its old file or link, or the whole new one. Nothing that a failed or cancelled
+   step wrote is ever published.
+5. Every staged file is published or removed, and the report says which. All that a successful step
+   leaves in a declared folder is published, or the report says why not.
+6. If the steps write the same outputs, the tree and the report are the same, however they're timed.
+7. No link, whether it's staged or already in the output folder, leads the program to change anything
+   outside that folder.
+8. What's published into a private folder is never exposed meanwhile.
 
 ## Other rules
+- A failed step doesn't stop the others. They finish, and their outputs are published.
 - Nothing is published until every step has ended, so a step can't use another's outputs. An
   interrupt before then publishes nothing, and a later one publishes a first part of the order.
-- An output path is relative, with no empty, `.` or `..` part, and isn't in `.emit-staging`. A list
-  that has any other, that declares both `a` and `a/b`, or that has an unknown field, is refused
-  before any step runs.
+- An output path is relative, with no empty, `.` or `..` part, and isn't in `.emit-staging`. One
+  `/` at its end declares a folder. A list that has any other path, that declares `a` and also `a/`
+  or `a/b`, or that has an unknown field, is refused before any step runs.
 - A step fails if it exits with an error, leaves out a declared output, or has a process still
   running 2 seconds after its shell ends. That process is killed. A step also fails if its folder
   can't be listed when it ends.
+- A step fails if a folder that it declared is gone or is no longer a real folder, or holds a pipe, a
+  socket, a device or a name that couldn't be declared, such as one that isn't UTF-8. It also fails
+  if an output is a link whose target starts with its `$STAGE/`.
 - If the machine has no descriptors or processes left to start a step's shell, the step waits until
   another has ended, so fewer than `--jobs` may run. It only fails if no other is running. What a
   step can't start itself, once it's running, is its own failure.
@@ -46,8 +54,13 @@
   keeps those files from being listed, standard error says so, and they're removed unreported.
 - If a rename fails, the folders that were made for it stay, empty and with their times unclamped.
 - If the outputs can't be synced, they're all discarded, since a second try can't be trusted.
-- An output replaces the file or link at its destination. It's discarded if a folder is there, or if
-  a file or a link is where one of its folders should be. The other outputs are still published.
+- If the staging folder can't be removed, or a folder's times or mode can't be set, the run exits
+  with 1. The outputs stay published, but the remaining folders don't get their times and modes, and
+  the new names aren't synced.
+- A file or a link replaces the file or link at its destination, and is discarded if a folder is
+  there. An output is also discarded if a file or a link is where it needs a folder. The other
+  outputs are still published.
+- If a folder can't be published, every output below it is discarded with the same cause.
 - Other files in the output folder are left alone, as is the old file at a discarded output's path.
   So start with an empty folder for a tree that holds just this run's files.
 - On a disk that ignores case, only the first in order of two paths like `A` and `a` is published,
@@ -55,11 +68,15 @@
 - Modification and access times are clamped, on the outputs, the folders above them and the output
   folder itself. Linux doesn't let a program set change or birth times, and reading a file later may
   move its access time.
-- An output keeps the mode that its step gave it, even one that its owner can't read, and new
-  folders follow the umask.
+- An output keeps the mode that its step gave it, even one that its owner can't read. A folder gets
+  its step's mode and clamped times even if it was there already. One that's only above an output
+  follows the umask if it's new, and otherwise keeps its mode, even if that's read-only.
+- A folder is filled an output at a time. Meanwhile its owner has every right to it, and nobody else
+  has more than its step's mode gives them. A killed run leaves it that way, with its times unclamped.
 - An output that's a hard link is copied as soon as its step ends, with the bytes, times, mode,
   owner, group and extended attributes that it has then. So another step that uses the source at the
   same time can still change those. The source gets its access time back, if this user owns it.
+  A symbolic link that has a second name is copied too, without any extended attributes.
 - If this user can't give that copy the same owner or group, it gets this user's. But the step fails
   if the copy would then run as someone else or give another group its rights, or if the link or one
   of its attributes can't be copied.
@@ -69,3 +86,18 @@
   hold that lock as descriptor 63.
 - The report is sorted by path, and then by the steps' order. A path or a name that has a space, a
   quote or a control character is written as a JSON string.
+
+## Rules for sharing a path
+Here `a` is the earlier step in the list.
+- A path belongs to the first step that declares it by name or leaves it in a declared folder. A
+  later step's file or link there is discarded with "a declared it first", which isn't an error. It
+  isn't used even if `a` fails, since the path would then have different bytes on different runs.
+- A later step's folder there is reported as merged, and what's in it is published. The owner's mode
+  and times stand, even if the later step made its own folder private.
+- Where one step has a file or a link and another has or needs a folder, the earlier one keeps the
+  path. The later one's outputs at and below it are discarded with "a declared it first", and the run
+  exits with 1. A file that lost its path in that way doesn't keep a third step out of the folder.
+- A failed step owns every path in its declared folders that no earlier step owns. Later steps'
+  outputs there, folders too, are discarded with "a declared it first".
+- If several earlier steps stand in an output's way, the report names the first of them.
+- A step that also names a file inside its own folder has to write it, and gets one line for it.
