@@ -25,9 +25,17 @@ fn perform(words: [Str]) {
       if path.cut_last('/') is (folder, some(_)) { io.make_folders(staged(folder), durable: false) }
       io.open_to_write(staged(path), durable: false).add(text)
     }
-    ["touch", path, modified, accessed] =>
-      file_details.set_times(staged(path), time(modified), time(accessed))
+    ["touch", path, modified, accessed] => file_details.with_parent(
+      staged(path),
+      (folder, name) => {
+        file_details.set_metadata(folder, name, modified: time(modified), accessed: time(accessed))
+      },
+    )
     ["link", from, at] => file_details.make_hard_link(staged(from), staged(at))
+    ["symlink", target, at] => file_details.with_parent(staged(at), (folder, name) => {
+      bytes = target.replace("$STAGE", stage()).bytes
+      if FileControl.any_link_in(bytes, folder.handle, name) is :failed(cause) { fail cause }
+    })
     ["chmod", mode, path] => file_details.chmod(staged(path), octal(mode))
     ["chown", user, group, path] => file_details.chown(staged(path), number(user), number(group))
     ["setfattr", name, value, path] => {
@@ -40,10 +48,9 @@ fn perform(words: [Str]) {
   }
 }
 
-fn staged(path: Str) -> Path {
-  stage = Env.get("STAGE") else panic("STAGE isn't set")
-  system.any_path("{stage}/{path}")
-}
+fn stage() -> Text { "{Env.get("STAGE") else panic("STAGE isn't set")}" }
+
+fn staged(path: Str) -> Path { system.any_path("{stage()}/{path}") }
 
 fn number(word: Str) -> Int { word.to_int() else panic("expected a number") }
 

@@ -34,6 +34,7 @@ claim never uses files except [
   io.Folder.make_folders,
   io.Folder.sync_all,
   io.File.sync,
+  FileControl.sync_filesystem,
   io.Folder.rename,
   io.Folder.create_new,
   io.Folder.remove,

@@ -46,6 +46,13 @@ fn times_of(path: Path) -> (Int, Int)? {
   metadata_of(path).map(file => (file.modified.seconds, file.accessed.seconds))
 }
 
+fn target_of(path: Path) -> Text? {
+  if metadata_of(path)?.kind != :link { return none }
+  main_host()
+    .run_function(() => file_details.link_target(path) catch e { panic("{e}") })
+    .utf8_lossy()
+}
+
 fn name_of(at: system.At) -> List<u8> {
   :below(_, name) = at else panic("files are published below the open output folder")
   name
@@ -555,7 +562,7 @@ test "whatever fails, a hard link or an unreadable output is whole, with its tim
 
 test "an interrupt while such an output is sealed is reported as one" with scenarios {
   with_steps(awkward, () => {
-    operation = each(1..=140)
+    operation = each(1..=150)
     process = start_command(command)
     (_, interrupt) = sim.pause_at_file_operation(
       operation,
@@ -564,7 +571,7 @@ test "an interrupt while such an output is sealed is reported as one" with scena
       _ => process.signal(:term),
     )
 
-    if operation == 140 { expect interrupt is none }  // So no operation was left out.
+    if operation == 150 { expect interrupt is none }  // So no operation was left out.
     expect process.stderr() == "" and not has_staging()
     if Signals.catch never called { return }
 
@@ -744,5 +751,51 @@ test "an output has the bytes that it had when its step ended" (sharers: Sharers
     for name in ["0", "1"] { write_file(name, "") }
     _ = run_command("steps.json --out out --epoch 1000 --jobs 1")
     expect tree() == files.sorted().join(" ")
+  })
+}
+
+test "a link is published with its target unchanged, and its own times clamped" with scenarios {
+  target = each("v1.2", "/no/such/place", "a/./b//", "../other", "/here/other", "$STAGEs/a")
+  run = "symlink {target} d/new; symlink {target} old; touch old 5 7"
+  with_steps([step("s", run, ["d/new", "old"])], () => {
+    for path in ["other", "out/old"] { write_file(path, "mine") }
+    times = times_of("other")
+    expect run_command(command)
+      == CommandResult { stdout: "published d/new from s\npublished old from s\n" }
+
+    power_loss()
+    expect times_of("out/d/new") == (1000, 1000) and times_of("out/old") == (5, 7)
+    expect target_of("out/old") == target.replace("$STAGE", "/here/out/.emit-staging/0")
+    expect times_of("other") == times and read_file("other") == "mine"
+  })
+}
+
+test "a link into $STAGE fails its step, if it's an output" with scenarios {
+  list = [
+    step("bad", "write a A; symlink $STAGE/a b", ["a", "b"]),
+    step("good", "write c C; symlink $STAGE/c d", ["c"]),
+  ]
+
+  with_steps(list, () => {
+    expect run_command(command) == CommandResult {
+      exit_code: 1,
+      stdout: """
+        discarded a from bad: the step failed
+        discarded b from bad: the step failed
+        published c from good
+        discarded d from good: the step didn't declare it
+
+        """,
+      stderr: "emit: step bad failed: the link b points into $STAGE, so it would dangle\n",
+    }
+  })
+}
+
+test "a link doesn't replace a folder" with scenarios {
+  with_steps([step("s", "symlink x a", ["a"])], () => {
+    write_file("out/a/kept", "old")
+    expect run_command(command)
+      == CommandResult { exit_code: 1, stdout: "discarded a from s: \"out/a\": it's a folder\n" }
+    expect tree() == "a/kept=old"
   })
 }

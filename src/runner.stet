@@ -253,18 +253,18 @@ fn failure_of(run: exec.RunResult) -> LogLine? {
 }
 
 fn missing_output(position: Size, step: Step, staging: Staging) -> LogLine? {
-  // It finds nothing missing just when the step's own folder has a regular file for each output.
+  // It finds nothing missing just when the step's own folder has a file or a link for each output.
   claim Staging.collect called
   claim if Staging.collect failed _ { result is not none }
   claim every Staging.collect(_, listed) returned found {
     listed == position
       and (result is none) == every path in step.outputs {
-        any entry in found { entry.name == path and entry.stat.kind is :file }
+        any entry in found { entry.name == path and entry.stat.kind is :file | :link }
       }
   }
 
   found = staging.collect(position) catch e { return "{e}" }
-  files = Set.of(found.filter(entry => entry.stat.kind is :file).map(entry => entry.name))
+  files = Set.of(found.filter(entry => entry.stat.kind is :file | :link).map(entry => entry.name))
   missing = try step.outputs.first_where(path => not files.has(path))
   "it wrote no regular file at {missing}"
 }

@@ -3,7 +3,9 @@ import exec
 import file_details
 import io
 import net
+import system
 import tasks
+import unix { Metadata }
 import ./hard_links { replace_with_copy }
 import ./output_paths { staging_name }
 import ./report { Entry, Reason }
@@ -84,8 +86,10 @@ pub fn Staging.prepare(self, step: Size, outputs: [Text]) -> Text {
     @out.make_folders("{folder_of(step)}/{folder}", durable: false)
   }
 
-  "{@real_path}/{folder_of(step)}"
+  @stage_of(step)
 }
+
+fn Staging.stage_of(self, step: Size) -> Text { "{@real_path}/{folder_of(step)}" }
 
 // More than `collect` and `detach` have open at once.
 const descriptors_needed = 8
@@ -107,14 +111,30 @@ pub fn Staging.collect(self, step: Size) -> List<io.Entry> {
   reclaim(@out, folder_of(step)).filter(entry => entry.stat.kind is not :folder)
 }
 
+pub data WouldDangle { path: Text }
+
+WouldDangle is Shown {
+  fn text(self) -> LogLine { "the link {@path} points into $STAGE, so it would dangle" }
+}
+
 // Replaces each output that's a hard link with a copy, as soon as its step has ended. A link shares
 // its bytes and times with another name, which a later step may write to and clamping would change.
+// Fails if an output is a symbolic link into the step's folder, which is about to be removed.
 pub fn Staging.detach(self, step: Size, outputs: [Text]) {
   claim if succeeds {
     every path in outputs { is_detached(location_of(step, path)) }
   }
 
-  claim if fails { times.metadata_of failed _ or replace_with_copy failed _ }
+  claim if fails {
+    times.metadata_of failed _
+      or target_of failed _
+      or replace_with_copy failed _
+      or any target_of(_) returned target { @is_into_stage(target, step) }
+  }
+
+  claim if succeeds {
+    every target_of(_) returned target { not @is_into_stage(target, step) }
+  }
 
   // A copy gets the times that its link had before it was read.
   claim before replace_with_copy(_, location, real) {
@@ -124,8 +144,23 @@ pub fn Staging.detach(self, step: Size, outputs: [Text]) {
   for path in outputs {
     location = location_of(step, path)
     real = times.metadata_of(@out, location)
+    if real.kind is :link and @is_into_stage(target_of(@out, location, real), step) {
+      fail WouldDangle { path }
+    }
+
     if real.links > 1 { replace_with_copy(@out, location, real) }
   }
+}
+
+fn Staging.is_into_stage(self, target: [u8], step: Size) -> Bool {
+  target.starts_with(system.raw_name_bytes("{@stage_of(step)}/"))
+}
+
+// Reading a link moves its access time, so this puts back the `real` one.
+fn target_of(out: io.Folder, location: Str, real: Metadata) -> List<u8> {
+  target = file_details.link_target_in(out, location)
+  file_details.set_metadata(out, location, modified: real.modified, accessed: real.accessed)
+  target
 }
 
 spec fn is_detached(location: Str) -> Bool {
@@ -140,6 +175,7 @@ spec fn is_detached(location: Str) -> Bool {
 pub unique type Staged {
   pub readonly path: Text,
   pub readonly step: Size,
+  is_link: Bool = false,
   is_synced: Bool = false,  // whether it was synced by itself, when it was sealed
 } must finish
 
@@ -181,7 +217,9 @@ pub fn Staged.seal(edit self, staging: Staging) {
   real = times.metadata_of(staging.out, location)
   times.clamp(staging.out, location, real, staging.epoch)
 
-  if (real.mode & owner_may_read) == 0 {
+  if real.kind is :link {
+    @is_link = true
+  } else if (real.mode & owner_may_read) == 0 {
     sync_unreadable(staging.out, location, real.mode)
     @is_synced = true
   }
@@ -211,12 +249,28 @@ fn sync_unreadable(out: io.Folder, location: Str, mode: Int) {
 // Makes the files' bytes and times durable, so that a power cut can't leave a partial file under a
 // published name. Syncing them together is far quicker than a sync for each rename.
 pub fn Staging.sync(self, files: [Staged]) {
-  claim io.Folder.sync_all called and fails == (io.Folder.sync_all failed _)
+  claim io.Folder.sync_all called and fails == (io.Folder.sync_all failed _ or sync_disk failed _)
   claim before io.Folder.sync_all(_, paths) {
-    every i in 0..files.size { files[i].is_synced or paths.has(files[i].location()) }
+    every i in 0..files.size { files[i].is_synced or paths.has(files[i].path_to_sync()) }
   }
 
-  @out.sync_all(files.filter_map(file => if file.is_synced { none } else { file.location() }))
+  @out.sync_all(files.filter_map(file => if file.is_synced { none } else { file.path_to_sync() }))
+  if files.any(file => file.is_link) { sync_disk(@out) }
+}
+
+// A link can't be opened, so only this is sure to save its times. Some disks don't offer it.
+fn sync_disk(out: io.Folder) {
+  match tasks.uncanceled(forever, () => FileControl.sync_filesystem(out.handle)) {
+    :done | :failed(:invalid) => {}
+    :failed(cause) => fail out.error("", cause)
+    else => fail out.error("", :other)
+  }
+}
+
+// On those, the most that can be done for a link is to sync the folder that it's in.
+fn Staged.path_to_sync(self) -> Text {
+  location = @location()
+  if @is_link { location.cut_last('/').0 } else { location }
 }
 
 // A file's device and inode.

@@ -59,16 +59,21 @@ END
 emit_expecting 0
 [ "$(stat -c '%.2X %.2Y' out/a out/b early | uniq)" = "400.50 500.25" ] || fail "lost an early time"
 
-# A link isn't an output, and isn't followed on the way to one.
+# A link is published as it is, and is never followed, even on the way to an output.
 mkdir elsewhere
 echo mine > elsewhere/b
+touch -d @1500000000 elsewhere/b
 cat > steps.json <<'END'
-[{"name": "link", "run": "ln -s \"$PWD/elsewhere/b\" \"$STAGE/a\"", "outputs": ["a"]},
+[{"name": "link", "outputs": ["a"],
+  "run": "ln -s \"$PWD/elsewhere/b\" \"$STAGE/a\"; touch -h -a -d @400.5 \"$STAGE/a\""},
  {"name": "via", "run": "rmdir \"$STAGE/d\"; ln -s \"$PWD/elsewhere\" \"$STAGE/d\"",
   "outputs": ["d/b"]}]
 END
 emit_expecting 1
-[ -z "$(ls -A out)" ] || fail "something was published through a link"
+[ "$(ls -A out)" = a ] || fail "something was published through a link"
+[ "$(stat -c '%.1X %Y' out/a)" = "400.5 1000000000" ] || fail "a link has the wrong times"
+[ "$(readlink out/a)" = "$PWD/elsewhere/b" ] || fail "a link's target was changed"
+[ "$(stat -c '%X %Y' elsewhere/b)" = "1500000000 1500000000" ] || fail "a link was followed"
 echo mine | diff - elsewhere/b
 
 # A process that's left running may not have finished its file.
