@@ -6,3 +6,4 @@ limits src/main.stet
   may edit $--out
   may run sh -c *
   only src/runner may use exec.any_program
+  only src/hard_links may use FileControl.any_link_in

@@ -1,6 +1,7 @@
-// Turns a staged hard link into a file of its own.
+// Turns a staged hard link into a file or a symbolic link of its own.
 import file_details
 import io
+import system
 import unix { Metadata }
 
 const set_user_id = 0o4000
@@ -46,6 +47,35 @@ pub fn replace_with_copy(out: io.Folder, location: Str, real: Metadata) {
   file_details.set_metadata(out, location, mode: (real.mode & 0o777) | owner_may_write)
   copy_attributes(original, duplicate)
   file_details.set_metadata(out, location, real.mode, real.modified, real.accessed)
+}
+
+// The same, for a symbolic link that has a second name, as `cp -al` gives it.
+pub fn replace_with_link(out: io.Folder, location: Str, target: [u8], real: Metadata) {
+  claim before FileControl.any_link_in(written, _, _) { written == target }
+  claim if succeeds {
+    last file_details.set_metadata(
+      _,
+      location,
+      none,
+      some(real.modified),
+      some(real.accessed),
+    ) returned _
+  }
+
+  out.remove(location, durable: false)
+  out.with_parent(location, (folder, name) => {
+    made = FileControl.any_link_in(target, folder.handle, system.raw_name_bytes(name))
+    if made is :failed(cause) { fail cause }
+  })
+
+  // A link's owner grants no rights, so it may be this user's instead.
+  file_details.set_metadata(
+    out,
+    location,
+    user: real.user,
+    group: real.group,
+  ) catch io.Error { reason: :denied, .. } {}
+  file_details.set_metadata(out, location, modified: real.modified, accessed: real.accessed)
 }
 
 // Fails if the copy would run as someone else, or give the group's rights to another group.

@@ -45,18 +45,22 @@ claim never uses files except [
   io.File.add,
   file_details.copy_permissions,
   FileControl.set_attribute,
+  // And this is for the copy of one that's a symbolic link.
+  FileControl.any_link_in,
 ]
 
 claim never uses io.File.add except [hard_links.replace_with_copy]
 claim never uses file_details.copy_permissions except [hard_links.replace_with_copy]
 claim never uses FileControl.set_attribute except [hard_links.replace_with_copy]
+claim never uses FileControl.any_link_in except [hard_links.replace_with_link]
 
+claim before hard_links.replace_with_link(_, path, _, _) { is_in_staging(path) }
 claim before io.Folder.create_new(_, path, _, _, _) { is_in_staging(path) }
 claim before io.Folder.remove(_, path, _) { is_in_staging(path) }
 claim before io.Folder.remove_tree(_, path, _) { is_in_staging(path) }
 
 claim before file_details.set_metadata(_, path, mode, _, _, user, group) {
-  (mode is none or is_in_staging(path)) and user is none and group is none
+  is_in_staging(path) or (mode is none and user is none and group is none)
 }
 
 // Elsewhere it only sets times: on the output folder or a hard link's source, which have no path

@@ -799,3 +799,12 @@ test "a link doesn't replace a folder" with scenarios {
     expect tree() == "a/kept=old"
   })
 }
+
+test "clamping a link that has a second name leaves that one alone" with scenarios {
+  run = "symlink /x/./y ../../../theirs; touch ../../../theirs 2000 7; link ../../../theirs a"
+  with_steps([step("s", run, ["a"])], () => {
+    expect run_command(command) == CommandResult { stdout: "published a from s\n" }
+    expect times_of("theirs") == (2000, 7) and times_of("out/a") == (1000, 7)
+    expect target_of("out/a") == "/x/./y"
+  })
+}

@@ -6,7 +6,7 @@ import net
 import system
 import tasks
 import unix { Metadata }
-import ./hard_links { replace_with_copy }
+import ./hard_links { replace_with_copy, replace_with_link }
 import ./output_paths { staging_name }
 import ./report { Entry, Reason }
 import ./times { Epoch }
@@ -129,6 +129,7 @@ pub fn Staging.detach(self, step: Size, outputs: [Text]) {
     times.metadata_of failed _
       or target_of failed _
       or replace_with_copy failed _
+      or replace_with_link failed _
       or any target_of(_) returned target { @is_into_stage(target, step) }
   }
 
@@ -141,14 +142,22 @@ pub fn Staging.detach(self, step: Size, outputs: [Text]) {
     last file_details.metadata_in(_, location) returned some(real)
   }
 
+  claim before replace_with_link(_, location, target, real) {
+    last file_details.metadata_in(_, location) returned some(real)
+      and last target_of(_, location) returned read_target
+      and read_target == target
+  }
+
   for path in outputs {
     location = location_of(step, path)
     real = times.metadata_of(@out, location)
-    if real.kind is :link and @is_into_stage(target_of(@out, location, real), step) {
-      fail WouldDangle { path }
+    if real.kind is :link {
+      target = target_of(@out, location, real)
+      if @is_into_stage(target, step) { fail WouldDangle { path } }
+      if real.links > 1 { replace_with_link(@out, location, target, real) }
+    } else if real.links > 1 {
+      replace_with_copy(@out, location, real)
     }
-
-    if real.links > 1 { replace_with_copy(@out, location, real) }
   }
 }
 
@@ -165,6 +174,7 @@ fn target_of(out: io.Folder, location: Str, real: Metadata) -> List<u8> {
 
 spec fn is_detached(location: Str) -> Bool {
   replace_with_copy(_, location) returned _
+    or replace_with_link(_, location) returned _
     or any file_details.metadata_in(_, path) returned found {
       path == location and found is some(file) and file.links <= 1
     }

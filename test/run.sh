@@ -76,6 +76,20 @@ emit_expecting 1
 [ "$(stat -c '%X %Y' elsewhere/b)" = "1500000000 1500000000" ] || fail "a link was followed"
 echo mine | diff - elsewhere/b
 
+# A link that has a second name is copied, so that clamping it changes nothing outside.
+ln -s /no/./such/place theirs
+chown -h 12:34 theirs 2> /dev/null || true
+touch -h -m -d @1500000000 theirs
+touch -h -a -d @400 theirs
+cat > steps.json <<'END'
+[{"name": "twin", "run": "ln -P theirs \"$STAGE/a\"", "outputs": ["a"]}]
+END
+emit_expecting 0
+[ "$(stat -c '%X %Y %h' theirs)" = "400 1500000000 1" ] || fail "a link outside was changed"
+[ "$(stat -c '%X %Y' out/a)" = "400 1000000000" ] || fail "a link's copy has the wrong times"
+[ "$(stat -c '%u %g' out/a)" = "$(stat -c '%u %g' theirs)" ] || fail "a link's copy lost its owner"
+[ "$(readlink out/a)" = /no/./such/place ] || fail "a link's copy has another target"
+
 # A process that's left running may not have finished its file.
 cat > steps.json <<'END'
 [{"name": "hasty", "run": "(echo half; sleep 60) > \"$STAGE/a\" &", "outputs": ["a"]}]
