@@ -36,6 +36,9 @@ fn perform(words: [Str]) {
       bytes = target.replace("$STAGE", stage()).bytes
       if FileControl.any_link_in(bytes, folder.handle, name) is :failed(cause) { fail cause }
     })
+    ["mkdir", path] => io.make_folders(staged(path), durable: false)
+    ["rmdir", path] => io.remove(staged(path), durable: false)
+    ["mkfifo", path] => file_details.make_pipe(staged(path), 0o644)
     ["chmod", mode, path] => file_details.chmod(staged(path), octal(mode))
     ["chown", user, group, path] => file_details.chown(staged(path), number(user), number(group))
     ["setfattr", name, value, path] => {

@@ -104,7 +104,7 @@ const cleanup_time = 5m
 fn emit(list: [Step], out: Path, epoch: Epoch, jobs: runner.Jobs) -> u8 {
   // What's published goes by how these same steps ended.
   claim before publisher.publish_all(given, endings, _) {
-    given == list and last runner.run_all(list) returned endings
+    last runner.run_all(list) returned endings and given == publisher.with_contents(list, endings)
   }
 
   // Files are clamped to this epoch, and no other.
@@ -131,10 +131,10 @@ fn emit(list: [Step], out: Path, epoch: Epoch, jobs: runner.Jobs) -> u8 {
   }
 
   endings = runner.run_all(list, staging, jobs)
-  entries = publisher.publish_all(list, endings, staging)
+  entries = publisher.publish_all(publisher.with_contents(list, endings), endings, staging)
 
   is_whole =
-    endings.all(ending => ending is :succeeded) and not entries.any(entry => entry.is_missing())
+    endings.all(ending => ending is :succeeded(_)) and not entries.any(entry => entry.is_missing())
   is_finished = finish(staging, entries, list)
   if is_whole and is_finished { 0 } else { incomplete }
 }

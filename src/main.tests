@@ -808,3 +808,65 @@ test "clamping a link that has a second name leaves that one alone" with scenari
     expect target_of("out/a") == "/x/./y"
   })
 }
+
+test "all that's in a declared folder is published, with a line for each, in order" with scenarios {
+  run = "write usr/lib/f.1 F; symlink f.1 usr/lib/f; mkdir usr/empty; write usr/.hidden H; "
+    + "write usr.txt T; write usr0 0; write scratch S; mkdir unused"
+
+  with_steps([step("s", run, ["usr0", "usr/", "usr.txt", "usr/lib/f.1", "a/b/"])], () => {
+    write_file("out/usr/lib/kept", "old")
+    expect run_command(command) == CommandResult {
+      stdout: """
+        published a/b/ from s
+        discarded scratch from s: the step didn't declare it
+        published usr.txt from s
+        published usr/ from s
+        published usr/.hidden from s
+        published usr/empty/ from s
+        published usr/lib/ from s
+        published usr/lib/f from s
+        published usr/lib/f.1 from s
+        published usr0 from s
+
+        """,
+    }
+
+    expect tree() == "usr.txt=T usr/.hidden=H usr/lib/f.1=F usr/lib/kept=old usr0=0"
+    expect target_of("out/usr/lib/f") == "f.1" and not has_staging()
+    expect metadata_of("out/usr/empty")?.kind == :folder and metadata_of("out/a/b")?.kind == :folder
+  })
+}
+
+test "a step fails if its folder is gone, or holds what can't be published" with scenarios {
+  (run, cause) = each(
+    ("rmdir d", "it left no folder at d/"),
+    ("rmdir d; write d D", "it left no folder at d/"),
+    ("rmdir d; mkdir e; symlink e d", "it left no folder at d/"),
+    ("mkdir d/e; mkfifo d/e/p", "it left a pipe, a socket or a device at d/e/p"),
+    ("write d/\u{10FE80} X", `it left "d/\x{80}", which isn't a valid output path`),
+    ("mkdir d/\u{10FE80}", `it left "d/\x{80}/", which isn't a valid output path`),
+    ("symlink $STAGE/d d/l", "the link d/l points into $STAGE, so it would dangle"),
+  )
+
+  with_steps([step("s", run, ["d/"])], () => {
+    result = run_command(command)
+    expect result.exit_code == 1 and result.stderr == "emit: step s failed: {cause}\n"
+    expect result.stdout.lines().has("discarded d/ from s: the step failed")
+    expect metadata_of("out/d") is none and not has_staging()
+  })
+}
+
+test "a failed step's folder is discarded with all that's in it" with scenarios {
+  run = "write d/e/a A; mkfifo d/p; write x X"
+  with_steps([step("s", run, ["d/", "d/e/a", "d/never"])], () => {
+    expect run_command(command).stdout == """
+      discarded d/ from s: the step failed
+      discarded d/e/ from s: the step failed
+      discarded d/e/a from s: the step failed
+      discarded d/never from s: the step failed
+      discarded d/p from s: the step failed
+      discarded x from s: the step didn't declare it
+
+      """
+  })
+}

@@ -9,10 +9,15 @@ pub spec fn is_in_staging(path: Str) -> Bool {
   path == staging_name or path.starts_with("{staging_name}/")
 }
 
-// Whether the path names a file below the output folder. Each file has just one valid spelling, so
-// comparing two paths as text tells whether they're the same.
+pub fn is_folder(path: Str) -> Bool { path.ends_with("/") }
+
+// The path as the file calls take it.
+pub fn without_slash(path: Str) -> Str { path.strip_suffix("/") else path }
+
+// Whether the path names a file or a folder below the output folder. Each has just one valid
+// spelling, so comparing two paths as text tells whether they're the same.
 pub fn is_valid(path: Str) -> Bool {
-  path.split('/').all(name => name is not "" | "." | "..")
+  without_slash(path).split('/').all(name => name is not "" | "." | "..")
     and not path.has(0)
     and not path.cut('/').0.equals_no_case_ascii(staging_name)
     // The file calls read a few private-use characters as escapes for other bytes.
@@ -23,7 +28,7 @@ pub spec fn is_above(folder: Str, path: Str) -> Bool {
   folder.size < path.size and path.starts_with(folder) and path[folder.size] == '/'
 }
 
-// The folders above a path, outermost first. For a/b/c, they're a and a/b.
+// The folders above a path, outermost first. For a/b/c, they're a and a/b, as they are for a/b/.
 pub fn folders_above(path: Str) -> List<Text> {
   claim every folder in result { is_above(folder, path) }
 
@@ -35,9 +40,19 @@ pub fn folders_above(path: Str) -> List<Text> {
   folders
 }
 
+// Whether the path is one of these folders, or is below one. They're given without their slashes.
+pub fn is_within(path: Str, folders: Set<Text>) -> Bool {
+  not folders.is_empty() and folders_above(path).any(folder => folders.has(folder))
+}
+
 test "a path stays inside the output folder, and has one spelling" {
   expect is_valid(each("a", "a/b.txt", ".hidden", "a..b", "é ü", "a/.emit-staging"))
-  expect not is_valid(each("", "/a", "a/", "a//b", "./a", "a/../b", "..", "a\0b", "\u{10FE80}"))
+  expect not is_valid(each("", "/a", "a//b", "./a", "a/../b", "..", "a\0b", "\u{10FE80}"))
+}
+
+test "a folder's path ends in one slash, and follows the same rules" {
+  expect is_valid(each("a/", "a/b/"))
+  expect not is_valid(each("/", "./", "a//", "../", "a/./", ".emit-staging/"))
 }
 
 test "a path can't be in the staging folder" {

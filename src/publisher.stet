@@ -1,4 +1,5 @@
 // Publishes or discards what the steps staged, once they've all ended.
+import ./output_paths { is_within }
 import ./plan { Output }
 import ./report { Entry, Reason, entries_for }
 import ./runner { Ending, is_interrupted }
@@ -10,7 +11,7 @@ spec fn is_sealed(file: Staged) -> Bool {
 }
 
 spec fn has_succeeded(endings: [Ending], step: Size) -> Bool {
-  step < endings.size and endings[step] is :succeeded
+  step < endings.size and endings[step] is :succeeded(_)
 }
 
 spec fn is_in_order(files: [Staged]) -> Bool {
@@ -46,7 +47,18 @@ spec fn failed_to_seal(step: Size, path: Str) -> Bool {
   any Staged.seal(file) failed _ { file.step == step and file.path == path }
 }
 
-// If the task is canceled, all that hasn't been published yet is discarded.
+// Returns the steps as if each that succeeded had declared all that it left in its folders.
+pub fn with_contents(steps: [Step], endings: [Ending]) -> List<Step> {
+  require endings.size == steps.size
+
+  List.filled_by(steps.size, at => match endings[at] {
+    :succeeded(left) => Step { ..steps[at], outputs: steps[at].outputs + left.keys() }
+    :failed | :cancelled => steps[at]
+  })
+}
+
+// The steps are those that `with_contents` returns. If the task is canceled, all that hasn't been
+// published yet is discarded.
 pub fn publish_all(steps: [Step], endings: [Ending], staging: Staging) -> List<Entry> {
   require endings.size == steps.size
 
@@ -82,7 +94,7 @@ pub fn publish_all(steps: [Step], endings: [Ending], staging: Staging) -> List<E
   }
 
   outputs = plan.outputs_of(steps)
-  var entries = discard_extras(steps, outputs, staging)
+  var entries = discard_extras(steps, endings, outputs, staging)
   spec extras = entries
   var sealed = List<Staged>()
   for at, output in outputs {
@@ -108,8 +120,9 @@ pub fn publish_all(steps: [Step], endings: [Ending], staging: Staging) -> List<E
     invariant every entry in entries { is_true(entry, steps, endings) }
     invariant every i in 0..sealed.size { sealed[i].step < steps.size }
 
-    var file = Staged.new(output.path, output.step)
-    if try_to_seal(edit file, endings[output.step], staging) is some(reason) {
+    ending = endings[output.step]
+    var file = Staged.new(output.path, output.step, ending.folder_at(output.path))
+    if try_to_seal(edit file, ending, staging) is some(reason) {
       entries.push(file.discard(reason))
     } else {
       sealed.push(file)
@@ -132,13 +145,16 @@ pub fn publish_all(steps: [Step], endings: [Ending], staging: Staging) -> List<E
   entries
 }
 
+table reason_to_discard(ending: Ending) -> Reason? {
+  :succeeded(_) => none
+  :failed       => :step_failed
+  :cancelled    => :interrupted
+}
+
 // Returns why the file can't be published, or none if it has been sealed.
 fn try_to_seal(edit file: Staged, ending: Ending, staging: Staging) -> Reason? {
-  match ending {
-    :failed => return :step_failed
-    :cancelled => return :interrupted
-    :succeeded => if is_interrupted() { return :interrupted }
-  }
+  if reason_to_discard(ending) is some(reason) { return reason }
+  if is_interrupted() { return :interrupted }
 
   // An interrupt makes a sync fail, which isn't the disk's fault.
   file.seal(staging) catch e {
@@ -215,7 +231,12 @@ spec fn is_extra(entry: Entry, steps: [Step]) -> Bool {
 
 // Discards the files that aren't in the plan: those that an earlier step owns, and those that
 // weren't declared.
-fn discard_extras(steps: [Step], outputs: [Output], staging: Staging) -> List<Entry> {
+fn discard_extras(
+  steps: [Step],
+  endings: [Ending],
+  outputs: [Output],
+  staging: Staging,
+) -> List<Entry> {
   proved require every output in outputs {
     plan.is_first_to_declare(steps, output.step, output.path)
   }
@@ -248,7 +269,7 @@ fn discard_extras(steps: [Step], outputs: [Output], staging: Staging) -> List<En
     }
 
     duplicates = discard_duplicates(position, step, owners)
-    undeclared = discard_undeclared(position, step, staging)
+    undeclared = discard_undeclared(position, step, endings[position], staging)
     prove every path in step.outputs {
       (owners.get(path) == position) == plan.is_first_to_declare(steps, position, path)
     }
@@ -300,7 +321,7 @@ fn discard_duplicates(position: Size, step: Step, owners: Map<Text, Size>) -> Li
   entries
 }
 
-fn discard_undeclared(position: Size, step: Step, staging: Staging) -> List<Entry> {
+fn discard_undeclared(position: Size, step: Step, ending: Ending, staging: Staging) -> List<Entry> {
   claim every entry in result {
     entry.step == position
       and not step.outputs.has(entry.path)
@@ -308,17 +329,19 @@ fn discard_undeclared(position: Size, step: Step, staging: Staging) -> List<Entr
   }
 
   // The listing is only for the report. Closing the staging folder removes these files anyway.
-  found = staging.collect(position) catch e {
+  folders = step.folders()
+  found = staging.collect(position, folders) catch e {
     Log.line("emit: can't list the undeclared files of step {step.name}: {e}")
     return []
   }
 
   declared = Set.of(step.outputs)
   var entries = List<Entry>()
-  for file in found {
-    if not declared.has(file.name) {
-      entries.push(Staged.new(file.name, position).discard(:not_declared))
-    }
+  for path, _ in found {
+    if declared.has(path) { continue }
+
+    reason = if is_within(path, folders) { reason_to_discard(ending) } else { none }
+    entries.push(Staged.new(path, position).discard(reason else :not_declared))
   }
 
   entries

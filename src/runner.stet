@@ -3,13 +3,23 @@ import children
 import exec
 import system { FsError }
 import tasks
+import unix { Metadata }
 import ./build_log { BuildLog }
+import ./contents { Contents }
 import ./staging { Staging }
 import ./steps { Step }
 
 pub type Jobs = Int where it >= 1, "must be at least 1"
 
-pub type Ending = succeeded | failed | cancelled
+pub type Ending =
+  | succeeded(Contents)  // its declared folders, and all that it left in them
+  | failed
+  | cancelled
+
+// The folder that a step which succeeded has as an output at this path, if any.
+pub fn Ending.folder_at(self, path: Str) -> Metadata? {
+  if self is :succeeded(left) and left.get(path) is some(:folder(real)) { real } else { none }
+}
 
 // How long the processes that a step started may outlast its shell, as the end of a pipeline can.
 const straggler_time = 2s
@@ -39,9 +49,7 @@ spec fn has_cause_to_fail(position: Int) -> Bool {
   (any children.Children<Size>.next(_) returned event {
     event is some(:exited(key, run)) and key == position and not is_clean(run)
   })
-    or (any missing_output(checked, _, _) returned missing {
-      checked == position and missing is not none
-    })
+    or (any find_outputs(checked, _, _) failed _ { checked == position })
     or (any Staging.detach(_, copied) failed _ { copied == position })
     or (any start(_, tried, _, _) returned outcome { tried == position and outcome is not :added })
 }
@@ -59,22 +67,24 @@ pub fn run_all(steps: [Step], staging: Staging, jobs: Jobs) -> List<Ending> {
   claim never uses exec.start except [start]
   claim never uses children.Children.add except [start]
   claim before start(_, position, step, _) { steps.get(position) == step }
-  claim before missing_output(position, step, _) { steps.get(position) == step }
+  claim before find_outputs(position, step, _) { steps.get(position) == step }
 
   // A step has only succeeded if its own child exited cleanly, and wrote all of its outputs.
   claim every position in 0..result.size {
-    if result[position] is :succeeded {
-      has_exited_cleanly(position) and missing_output(position) returned none
+    if result[position] is :succeeded(left) {
+      has_exited_cleanly(position) and find_outputs(position) returned left
     }
   }
 
   // By then, its outputs share nothing with a file that another step could write to.
   claim before Staging.detach(_, position, outputs) {
-    steps.get(position) is some(step) and step.outputs == outputs
+    steps.get(position) is some(step)
+      and last find_outputs(position) returned left
+      and outputs == step.outputs + left.keys()
   }
 
   claim every position in 0..result.size {
-    if result[position] is :succeeded { Staging.detach(_, position) returned _ }
+    if result[position] is :succeeded(_) { Staging.detach(_, position) returned _ }
   }
 
   // No step is given up on for nothing.
@@ -221,21 +231,26 @@ fn ending_of(
   staging: Staging,
   edit log: BuildLog,
 ) -> Ending {
-  claim if result is :succeeded { run.status is :exited(0) and run.complete }
+  claim if result is :succeeded(_) { run.status is :exited(0) and run.complete }
 
-  if (failure_of(run) else missing_output(position, step, staging)) is some(reason) {
+  if failure_of(run) is some(reason) {
     log_failure(edit log, step, reason)
     return :failed
   }
 
-  staging.detach(position, step.outputs) catch e {
+  left = find_outputs(position, step, staging) catch e {
+    log_failure(edit log, step, "{e}")
+    return :failed
+  }
+
+  staging.detach(position, step.outputs + left.keys()) catch e {
     // An interrupt makes a copy fail, which isn't the step's fault.
     if is_interrupted() { return :cancelled }
     log_failure(edit log, step, "{e}")
     return :failed
   }
 
-  :succeeded
+  :succeeded(left)
 }
 
 fn failure_of(run: exec.RunResult) -> LogLine? {
@@ -252,21 +267,23 @@ fn failure_of(run: exec.RunResult) -> LogLine? {
   }
 }
 
-fn missing_output(position: Size, step: Step, staging: Staging) -> LogLine? {
-  // It finds nothing missing just when the step's own folder has a file or a link for each output.
-  claim Staging.collect called
-  claim if Staging.collect failed _ { result is not none }
-  claim every Staging.collect(_, listed) returned found {
-    listed == position
-      and (result is none) == every path in step.outputs {
-        any entry in found { entry.name == path and entry.stat.kind is :file | :link }
-      }
+fn find_outputs(position: Size, step: Step, staging: Staging) -> Contents {
+  // It goes by a listing of the step's own folder.
+  claim before Staging.collect(_, listed, folders) {
+    listed == position and folders == step.folders()
   }
 
-  found = staging.collect(position) catch e { return "{e}" }
-  files = Set.of(found.filter(entry => entry.stat.kind is :file | :link).map(entry => entry.name))
-  missing = try step.outputs.first_where(path => not files.has(path))
-  "it wrote no regular file at {missing}"
+  claim before contents.check(checked, given) {
+    checked == step and last Staging.collect returned found and identical(found, given)
+  }
+
+  claim if succeeds {
+    last contents.check returned left and identical(left, result)
+  } else {
+    Staging.collect failed _ or contents.check failed _
+  }
+
+  contents.check(step, staging.collect(position, step.folders()))
 }
 
 fn log_failure(edit log: BuildLog, step: Step, reason: LogLine) {

@@ -6,8 +6,9 @@ import net
 import system
 import tasks
 import unix { Metadata }
+import ./contents { Contents }
 import ./hard_links { replace_with_copy, replace_with_link }
-import ./output_paths { staging_name }
+import ./output_paths { is_folder, is_within, staging_name, without_slash }
 import ./report { Entry, Reason }
 import ./times { Epoch }
 
@@ -104,11 +105,27 @@ pub fn Staging.reserve_descriptors(self) -> List<net.Conn> {
   reserved
 }
 
-// Takes back the folder of a step that has ended, and lists what's in it, apart from folders.
-pub fn Staging.collect(self, step: Size) -> List<io.Entry> {
+// Takes back the folder of a step that has ended, and lists what's in it. Of the folders, it only
+// has those that are `declared` or below one that is.
+pub fn Staging.collect(self, step: Size, declared: Set<Text>) -> Contents {
   claim before io.Folder.walk(_, top, _, _) { top == folder_of(step) }
 
-  reclaim(@out, folder_of(step)).filter(entry => entry.stat.kind is not :folder)
+  var found = Contents()
+  entries = reclaim(@out, folder_of(step), folder => {
+    if is_within("{folder}/", declared) {
+      found["{folder}/"] = :folder(times.metadata_of(@out, location_of(step, folder)))
+    }
+  })
+
+  for entry in entries {
+    match entry.stat.kind {
+      :folder => {}
+      :file | :link => found[entry.name] = :file_or_link
+      :pipe | :socket | :char_device | :block_device | :unknown => found[entry.name] = :special
+    }
+  }
+
+  found
 }
 
 pub data WouldDangle { path: Text }
@@ -122,7 +139,7 @@ WouldDangle is Shown {
 // Fails if an output is a symbolic link into the step's folder, which is about to be removed.
 pub fn Staging.detach(self, step: Size, outputs: [Text]) {
   claim if succeeds {
-    every path in outputs { is_detached(location_of(step, path)) }
+    every path in outputs { is_folder(path) or is_detached(location_of(step, path)) }
   }
 
   claim if fails {
@@ -149,6 +166,8 @@ pub fn Staging.detach(self, step: Size, outputs: [Text]) {
   }
 
   for path in outputs {
+    if is_folder(path) { continue }
+
     location = location_of(step, path)
     real = times.metadata_of(@out, location)
     if real.kind is :link {
@@ -185,11 +204,14 @@ spec fn is_detached(location: Str) -> Bool {
 pub unique type Staged {
   pub readonly path: Text,
   pub readonly step: Size,
+  pub readonly folder: Metadata?,  // if it's a folder that's to be published, how its step left it
   is_link: Bool = false,
   is_synced: Bool = false,  // whether it was synced by itself, when it was sealed
 } must finish
 
-pub fn Staged.new(take path: Text, step: Size) -> Staged { Staged { path, step } }
+pub fn Staged.new(take path: Text, step: Size, folder: Metadata? = none) -> Staged {
+  Staged { path, step, folder }
+}
 
 // A file operation failed, or a file wasn't there to look at.
 spec fn has_disk_refused() -> Bool {
@@ -205,9 +227,9 @@ spec fn has_disk_refused() -> Bool {
 
 const owner_may_read = 0o400
 
-// Clamps the file's times.
+// Clamps the times of a file or a link. A folder's have to wait until it has been filled.
 pub fn Staged.seal(edit self, staging: Staging) {
-  claim if succeeds {
+  claim if succeeds and @folder is none {
     times.clamp(path: @location(), epoch: staging.epoch) returned _
   }
 
@@ -222,6 +244,8 @@ pub fn Staged.seal(edit self, staging: Staging) {
 
   claim before sync_unreadable(_, _, _) { times.clamp returned _ }
   claim never uses files except [times.metadata_of, times.clamp, sync_unreadable]
+
+  if @folder is not none { return }
 
   location = @location()
   real = times.metadata_of(staging.out, location)
@@ -261,10 +285,15 @@ fn sync_unreadable(out: io.Folder, location: Str, mode: Int) {
 pub fn Staging.sync(self, files: [Staged]) {
   claim io.Folder.sync_all called and fails == (io.Folder.sync_all failed _ or sync_disk failed _)
   claim before io.Folder.sync_all(_, paths) {
-    every i in 0..files.size { files[i].is_synced or paths.has(files[i].path_to_sync()) }
+    every i in 0..files.size {
+      files[i].folder is not none or files[i].is_synced or paths.has(files[i].path_to_sync())
+    }
   }
 
-  @out.sync_all(files.filter_map(file => if file.is_synced { none } else { file.path_to_sync() }))
+  @out.sync_all(files.filter_map(file => {
+    if file.folder is not none or file.is_synced { none } else { file.path_to_sync() }
+  }))
+
   if files.any(file => file.is_link) { sync_disk(@out) }
 }
 
@@ -287,7 +316,8 @@ fn Staged.path_to_sync(self) -> Text {
 pub type Identity = (Int, Int)
 
 // Moves a file that's been sealed and synced to its destination in one rename, or else discards it.
-// `published` has the files that this run has published so far.
+// A folder is made anew, since what's in it has to come later in the order. `published` has all
+// that this run has published so far.
 pub fn Staged.publish(take self, staging: Staging, edit published: Set<Identity>) -> Entry {
   claim before io.Folder.rename(_, from, to, _, into) {
     from == @location() and to == @path and into is none
@@ -307,16 +337,22 @@ pub fn Staged.publish(take self, staging: Staging, edit published: Set<Identity>
 
   {
     // On a disk that ignores case, two different paths can name the same destination.
-    if staging.identity_at(@path) is some(existing) and published.has(existing) {
-      fail staging.out.error(@path, :exists)
+    destination = without_slash(@path)
+    if staging.identity_at(destination) is some(existing) and published.has(existing) {
+      fail staging.out.error(destination, :exists)
     }
 
-    if staging.identity_at(@location()) is some(own) { published.add(own) }
-    if output_paths.folders_above(@path).last() is some(folder) {
-      staging.out.make_folders(folder, durable: false)
+    if @folder is some(left) {
+      // This finds out whether the disk can keep its times, while it can still be discarded.
+      times.clamp(staging.out, location_of(@step, destination), left, staging.epoch)
+      staging.make_folders_above(destination)
+      staging.out.make_folders(destination, durable: false)
+      if staging.identity_at(destination) is some(own) { published.add(own) }
+    } else {
+      if staging.identity_at(@location()) is some(own) { published.add(own) }
+      staging.make_folders_above(@path)
+      staging.out.rename(@location(), @path, durable: false)
     }
-
-    staging.out.rename(@location(), @path, durable: false)
   } catch e {
     return @discard(:cant_publish("{e}"))
   }
@@ -333,6 +369,12 @@ pub fn Staged.discard(take self, take reason: Reason) -> Entry {
 
 fn Staged.location(self) -> Text { location_of(@step, @path) }
 
+fn Staging.make_folders_above(self, path: Str) {
+  if output_paths.folders_above(path).last() is some(folder) {
+    @out.make_folders(folder, durable: false)
+  }
+}
+
 fn Staging.identity_at(self, path: Str) -> Identity? {
   @out.stat(path).map(found => (found.device, found.inode))
 }
@@ -348,18 +390,19 @@ fn location_of(step: Size, path: Str) -> Text { "{folder_of(step)}/{path}" }
 
 fn remove_staging(out: io.Folder) {
   out.remove_tree(staging_name, durable: false) catch io.Error { reason: :denied, .. } {
-    _ = reclaim(out, staging_name)
+    _ = reclaim(out, staging_name, _ => {})
     out.remove_tree(staging_name, durable: false)
   }
 }
 
 // Lists all that's below `top`, even after an interrupt, and makes each folder writable. A step may
 // leave read-only ones, as a copy of a read-only tree does, and nothing could be moved out of
-// those.
-fn reclaim(out: io.Folder, top: Str) -> List<io.Entry> {
+// those. `look` is given each folder's path below `top`, before its mode or its times are changed.
+fn reclaim(out: io.Folder, top: Str, look: fn(Str) fails io.Error) -> List<io.Entry> {
   if out.stat(top)?.kind != :folder { return [] }
   file_details.set_metadata(out, top, mode: 0o700)
   tasks.uncanceled(forever, () => out.walk(top, below => {
+    look(below)
     file_details.set_metadata(out, "{top}/{below}", mode: 0o700)
     true
   }))

@@ -8,6 +8,11 @@ pub data Step is Json {
   outputs: List<Text>,
 }
 
+// The outputs that are folders, without their slashes.
+pub fn Step.folders(self) -> Set<Text> {
+  Set.of(@outputs.filter_map(path => "{try path.strip_suffix("/")}"))
+}
+
 pub type Problem = malformed(json.Error) | invalid_path(Text) | file_and_folder(Text)
 
 pub Problem is Shown {
@@ -36,7 +41,7 @@ pub fn parse(source: [u8]) -> List<Step> {
   steps
 }
 
-// Finds a declared path that has another below it, since no tree can hold both.
+// Finds a declared file that another path needs as a folder, since no tree can hold both.
 fn path_used_as_folder(steps: [Step]) -> Text? {
   paths = Set.of(steps.flat_map(step => step.outputs))
   for path in paths {

@@ -24,3 +24,7 @@ expect parse_declaring("a/b/c", "a") fails :file_and_folder("a")
 expect parse_declaring("a/b", "a/b/c") fails :file_and_folder("a/b")
 expect parse_declaring("a", "ab/c") succeeds
 expect parse_declaring("a", "a") succeeds
+expect parse_declaring("a/", "a") fails :file_and_folder("a")
+expect parse_declaring("a", "a/b/") fails :file_and_folder("a")
+expect parse_declaring("a/", "a/b") succeeds
+expect parse_declaring("a/", "a/") succeeds
