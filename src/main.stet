@@ -8,8 +8,9 @@ import file_details
 import io
 import sockets
 import tasks
+import unix { Metadata }
 import ./hard_links
-import ./output_paths { is_above, is_in_staging }
+import ./output_paths { is_above, is_in_staging, without_slash }
 import ./publisher
 import ./report
 import ./runner
@@ -60,15 +61,18 @@ claim before io.Folder.remove(_, path, _) { is_in_staging(path) }
 claim before io.Folder.remove_tree(_, path, _) { is_in_staging(path) }
 
 claim before file_details.set_metadata(_, path, mode, _, _, user, group) {
-  is_in_staging(path) or (mode is none and user is none and group is none)
+  is_in_staging(path) or (user is none and group is none and (mode is none or is_real_folder(path)))
 }
 
-// Elsewhere it only sets times: on the output folder or a hard link's source, which have no path
-// here, and on the folders above the outputs.
+spec fn is_real_folder(path: Str) -> Bool { io.Folder.make_folders(_, path) returned _ }
+
+// Elsewhere it only sets them on the output folder or a hard link's source, which have no path
+// here, and on the folders that are outputs or are above one.
 claim before file_details.set_metadata(_, path, _, _, _, _, _) {
   is_in_staging(path)
     or path == ""
     or any Staged.publish(_) returned entry { is_above(path, entry.path) }
+    or is_real_folder(path)
 }
 
 // The source is reached by opening the staged link.
@@ -135,16 +139,28 @@ fn emit(list: [Step], out: Path, epoch: Epoch, jobs: runner.Jobs) -> u8 {
 
   is_whole =
     endings.all(ending => ending is :succeeded(_)) and not entries.any(entry => entry.is_missing())
-  is_finished = finish(staging, entries, list)
+  is_finished = finish(staging, entries, list, endings)
   if is_whole and is_finished { 0 } else { incomplete }
 }
 
 // Closes the staging folder and prints the report, even after an interrupt. Returns false if either
 // failed.
-fn finish(take staging: Staging, entries: [report.Entry], list: [Step]) -> Bool {
+fn finish(
+  take staging: Staging,
+  entries: [report.Entry],
+  list: [Step],
+  endings: [runner.Ending],
+) -> Bool {
   var is_finished = true
-  published = entries.filter(entry => entry.fate is :published).map(entry => entry.path)
-  staging.close(published) catch e {
+  published = entries.filter(entry => entry.fate is :published)
+  var folders = Map<Text, Metadata>()
+  for entry in published {
+    if endings[entry.step].folder_at(entry.path) is some(left) {
+      folders[without_slash(entry.path)] = left
+    }
+  }
+
+  staging.close(published.map(entry => entry.path), folders) catch e {
     Log.line("emit: {e}")
     is_finished = false
   }

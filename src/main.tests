@@ -870,3 +870,89 @@ test "a failed step's folder is discarded with all that's in it" with scenarios 
       """
   })
 }
+
+fn mode_of(path: Path) -> Int? { metadata_of(path)?.mode }
+
+// Lets a test look below a folder whose mode shuts its owner out.
+fn as_root(look: fn()) {
+  main_host().edit_disk(disk => disk.ignores_modes = true)
+  look()
+  main_host().edit_disk(disk => disk.ignores_modes = false)
+}
+
+test "a folder gets its step's mode and clamped times, even if it was there already"
+    with scenarios {
+  (first, second) = (each(0o755, 0o555, 0, 0o1777), each(0o700, 0o555, 0o300, 0o600, 0o3777))
+  with_steps([], () => {
+    for (mode, text) in [(first, "1"), (second, "2")] {
+      octal = mode.to_radix(8, 1)
+      run = "write a/d/e/f {text}; link a/d/e/f a/d/e/g; touch a/d/e 5 7; touch a/d 999 1001; "
+        + "chmod {octal} a/d/e; chmod {octal} a/d; chmod 700 a"
+
+      write_file("steps.json", json.encode([step("s", run, ["a/d/"])]))
+      expect run_command(command).exit_code == 0
+      power_loss()
+      as_root(() => {
+        expect mode_of("out/a/d") == mode and mode_of("out/a/d/e") == mode
+        expect times_of("out/a/d") == (999, 1000) and times_of("out/a/d/e") == (5, 7)
+        expect mode_of("out/a") == 0o755 and times_of("out/a") == (1000, 1000)
+        expect tree() == "a/d/e/f={text} a/d/e/g={text}" and not has_staging()
+      })
+    }
+  })
+}
+
+test "a folder doesn't replace a file or a link, and nothing is put through one" with scenarios {
+  run = "write file/a A; write link/b/c C; chmod 700 link; write ok/d D"
+  with_steps([step("s", run, ["file/", "link/", "ok/"])], () => {
+    for path in ["out/file", "other/kept"] { write_file(path, "old") }
+    main_host().run_function(() => {
+      file_details.make_symlink("../other", "out/link") catch e { panic("{e}") }
+    })
+
+    before = (metadata_of("other"), metadata_of("out/file"))
+    expect run_command(command) == CommandResult {
+      exit_code: 1,
+      stdout: """
+        discarded file/ from s: "out/file": it isn't a folder
+        discarded file/a from s: "out/file": it isn't a folder
+        discarded link/ from s: "out/link": it's a symbolic link, which isn't followed
+        discarded link/b/ from s: "out/link": it's a symbolic link, which isn't followed
+        discarded link/b/c from s: "out/link": it's a symbolic link, which isn't followed
+        published ok/ from s
+        published ok/d from s
+
+        """,
+    }
+
+    expect (metadata_of("other"), metadata_of("out/file")) == before
+    expect tree() == "file=old ok/d=D" and target_of("out/link") == "../other"
+  })
+}
+
+test "a folder isn't published if the disk doesn't keep its clamped time" with scenarios {
+  with_steps([step("s", "", ["d/"])], () => {
+    FileControl.set_times_in.answer_next(:done)
+    expect run_command(command).stdout
+      == "discarded d/ from s: the disk can't store a time as early as the source epoch\n"
+    expect metadata_of("out/d") is none
+  })
+}
+
+test "a folder is published once on a disk that ignores case" with scenarios {
+  list = [step("one", "write a/x 1", ["a/"]), step("two", "chmod 700 A", ["A/"])]
+  with_steps(list, () => {
+    main_host().edit_disk(disk => disk.ignores_case = true)
+    expect run_command(command) == CommandResult {
+      exit_code: 1,
+      stdout: """
+        published A/ from two
+        discarded a/ from one: "out/a": it already exists
+        discarded a/x from one: "out/a": it already exists
+
+        """,
+    }
+
+    expect mode_of("out/A") == 0o700
+  })
+}

@@ -1,5 +1,5 @@
 // Publishes or discards what the steps staged, once they've all ended.
-import ./output_paths { is_within }
+import ./output_paths { is_folder, is_within }
 import ./plan { Output }
 import ./report { Entry, Reason, entries_for }
 import ./runner { Ending, is_interrupted }
@@ -201,23 +201,34 @@ fn publish_in_order(take files: List<Staged>, staging: Staging) -> List<Entry> {
     return entries
   }
 
-  var published = Set<Identity>()
+  var published = Set<Identity>(), refused: Entry? = none
   for at, file in take files {
     // All that's been published comes before all that's left.
     invariant every Staged.publish(earlier) returned _ {
       every next in at..(old files).size { earlier.path < (old files)[next].path }
     }
 
-    entries.push(
-      if is_interrupted() {
-        file.discard(:interrupted)
-      } else {
-        file.publish(staging, edit published)
-      }
-    )
+    if is_interrupted() {
+      entries.push(file.discard(:interrupted))
+    } else if cause_from_folder(refused, file.path) is some(cause) {
+      entries.push(file.discard(:cant_publish(cause)))
+    } else {
+      entry = file.publish(staging, edit published)
+      if is_folder(entry.path) and entry.fate is not :published { refused = entry }
+      entries.push(entry)
+    }
   }
 
   entries
+}
+
+// A folder that couldn't be published may not be as private as it should be, so nothing is put in
+// it. All that's below it comes straight after it in the order, so only the latest such folder
+// matters.
+fn cause_from_folder(refused: Entry?, path: Str) -> Text? {
+  folder = try refused
+  :discarded(:cant_publish(cause)) = folder.fate else return none
+  if path.starts_with(folder.path) { cause } else { none }
 }
 
 spec fn is_extra(entry: Entry, steps: [Step]) -> Bool {

@@ -7,6 +7,7 @@ import system
 import tasks
 import unix { Metadata }
 import ./contents { Contents }
+import ./folder_modes
 import ./hard_links { replace_with_copy, replace_with_link }
 import ./output_paths { is_folder, is_within, staging_name, without_slash }
 import ./report { Entry, Reason }
@@ -52,8 +53,9 @@ pub fn Staging.open(path: Path, epoch: Epoch) -> Staging {
 }
 
 // Removes the staging folder, and clamps the times of the folders that the run has changed, since
-// an archive of the tree would hold those too. Then makes the published names durable.
-pub fn Staging.close(take self, published: [Text]) {
+// an archive of the tree would hold those too. Then makes the published names durable. `left` has
+// the folders that were published, without their slashes, and they end up as their steps left them.
+pub fn Staging.close(take self, published: [Text], left: Map<Text, Metadata>) {
   // Whatever is still staged is removed, or else it says so by failing.
   claim if succeeds { io.Folder.remove_tree(_, staging_name) returned _ }
 
@@ -61,20 +63,38 @@ pub fn Staging.close(take self, published: [Text]) {
     user is none
       and group is none
       and (output_paths.is_in_staging(path)
-        or (mode is none
+        or ((mode is none or left.has(path))
           and (path == "" or any file in published { output_paths.is_above(path, file) })))
   }
 
   Staging { out, epoch, lock: _held, lock_for_steps: _also_held, .. } = take self
   remove_staging(out)
 
-  var folders = Set.of(published.flat_map(path => output_paths.folders_above(path)))
-  folders.add("")
+  var touched = Set.of(published.flat_map(path => output_paths.folders_above(path)))
+  touched.add("")
+
+  // The innermost come first, since a folder's mode may bar the way to those below it.
+  folders = touched.keys().sorted().reversed()
   for folder in folders {
-    times.clamp(out, folder, times.metadata_of(out, folder), epoch)
+    if left.get(folder) is some(real) {
+      times.clamp(out, folder, real, epoch)
+      file_details.set_metadata(out, folder, mode: folder_modes.until_synced(real.mode))
+    } else {
+      times.clamp(out, folder, times.metadata_of(out, folder), epoch)
+    }
   }
 
-  out.sync_all(folders.keys())
+  out.sync_all(folders)
+
+  var has_shut_any = false
+  for folder in folders {
+    if left.get(folder) is some(real) and real.mode != folder_modes.until_synced(real.mode) {
+      file_details.set_metadata(out, folder, mode: real.mode)
+      has_shut_any = true
+    }
+  }
+
+  if has_shut_any { sync_disk(out) }
 }
 
 // Makes a step's folder, and the folders in it that its outputs need. Returns its absolute path,
@@ -297,7 +317,8 @@ pub fn Staging.sync(self, files: [Staged]) {
   if files.any(file => file.is_link) { sync_disk(@out) }
 }
 
-// A link can't be opened, so only this is sure to save its times. Some disks don't offer it.
+// Only this is sure to save the times or the mode of what can't be opened. Some disks don't offer
+// it.
 fn sync_disk(out: io.Folder) {
   match tasks.uncanceled(forever, () => FileControl.sync_filesystem(out.handle)) {
     :done | :failed(:invalid) => {}
@@ -306,7 +327,8 @@ fn sync_disk(out: io.Folder) {
   }
 }
 
-// On those, the most that can be done for a link is to sync the folder that it's in.
+// A link can't be opened. Where the disk can't be synced, the most that can be done is to sync the
+// folder that it's in.
 fn Staged.path_to_sync(self) -> Text {
   location = @location()
   if @is_link { location.cut_last('/').0 } else { location }
@@ -346,7 +368,7 @@ pub fn Staged.publish(take self, staging: Staging, edit published: Set<Identity>
       // This finds out whether the disk can keep its times, while it can still be discarded.
       times.clamp(staging.out, location_of(@step, destination), left, staging.epoch)
       staging.make_folders_above(destination)
-      staging.out.make_folders(destination, durable: false)
+      folder_modes.open_for_filling(staging.out, destination, left.mode)
       if staging.identity_at(destination) is some(own) { published.add(own) }
     } else {
       if staging.identity_at(@location()) is some(own) { published.add(own) }

@@ -1,0 +1,45 @@
+// Gives a published folder its step's mode, in a way that lets it be filled first.
+import file_details
+import io
+import ./times
+
+pub type Mode = Int where 0 <= it <= 0o7777
+
+const all_for_owner = 0o700
+const owner_may_open = 0o500
+const others_may_write = 0o002
+const all_for_group_and_others = 0o077
+
+// Nobody but the owner has a right with this mode that they lack with that one.
+pub spec fn exposes_no_more(mode: Int, than: Int) -> Bool { (mode & 0o077 & ~than) == 0 }
+
+// Stet won't replace some files in a folder that's like /tmp, so not everyone may write meanwhile.
+fn while_filling(mode: Mode) -> Mode {
+  claim exposes_no_more(result, mode) and (result & 0o700) == 0o700
+
+  (mode | all_for_owner) & ~others_may_write
+}
+
+// Creates the folder if it's missing. Then its owner can fill it, and it's as private as `mode`.
+pub fn open_for_filling(out: io.Folder, folder: Str, mode: Mode) {
+  claim before io.Folder.make_folders(_, _, given, _) { given == 0o700 }
+  claim before file_details.set_metadata(_, path, given, _, _, _, _) {
+    path == folder and given is some(bits) and exposes_no_more(bits, mode)
+  }
+
+  claim if succeeds { file_details.set_metadata returned _ }
+
+  out.make_folders(folder, mode: all_for_owner, durable: false)
+  before = times.metadata_of(out, folder).mode
+  file_details.set_metadata(out, folder, mode: while_filling(mode))
+
+  // Otherwise a power cut could keep the new files, and bring back the mode that exposes them.
+  if (before & ~mode & all_for_group_and_others) != 0 { out.sync_all([folder]) }
+}
+
+// The folder and those below it can only be synced while their owner can open them.
+pub fn until_synced(mode: Mode) -> Mode {
+  claim exposes_no_more(result, mode)
+
+  mode | owner_may_open
+}
