@@ -956,3 +956,60 @@ test "a folder is published once on a disk that ignores case" with scenarios {
     expect mode_of("out/A") == 0o700
   })
 }
+
+test "steps that declare one folder have its contents merged, whichever ends first" with scenarios {
+  (first, second, third) = each((3, 2, 1), (1, 2, 3))
+  list = [
+    step("notice", "sleep {first}; write usr/NOTICE n", ["usr/NOTICE"]),
+    step(
+      "a",
+      "sleep {second}; write usr/bin/a a; write usr/bin/same a; write usr/NOTICE a; "
+        + "chmod 750 usr/bin; touch usr/bin 5 7",
+      ["usr/"],
+    ),
+    step(
+      "b",
+      "sleep {third}; write usr/bin/b b; symlink b usr/bin/same; write usr/man/b.1 b; "
+        + "chmod 777 usr/bin; touch usr/bin 3 3",
+      ["usr/"],
+    ),
+    step("c", "write usr/bin/b c; write usr/bin/c c", ["usr/bin/b", "usr/bin/c"]),
+  ]
+
+  with_steps(list, () => {
+    expect run_command(command) == CommandResult {
+      stdout: """
+        published usr/ from a
+        merged usr/ from b
+        published usr/NOTICE from notice
+        discarded usr/NOTICE from a: notice declared it first
+        published usr/bin/ from a
+        merged usr/bin/ from b
+        published usr/bin/a from a
+        published usr/bin/b from b
+        discarded usr/bin/b from c: b declared it first
+        published usr/bin/c from c
+        published usr/bin/same from a
+        discarded usr/bin/same from b: a declared it first
+        published usr/man/ from b
+        published usr/man/b.1 from b
+
+        """,
+    }
+
+    expect mode_of("out/usr/bin") == 0o750 and times_of("out/usr/bin") == (5, 7)
+    expect tree() == "usr/NOTICE=n usr/bin/a=a usr/bin/b=b usr/bin/c=c usr/bin/same=a usr/man/b.1=b"
+  })
+}
+
+test "a folder isn't merged with one that couldn't be published" with scenarios {
+  with_steps([step("a", "", ["d/"]), step("b", "write d/b B", ["d/"])], () => {
+    write_file("out/d", "old")
+    expect run_command(command).stdout == """
+      discarded d/ from a: "out/d": it isn't a folder
+      discarded d/ from b: a declared it first
+      discarded d/b from b: "out/d": it isn't a folder
+
+      """
+  })
+}

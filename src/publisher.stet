@@ -28,6 +28,8 @@ spec fn files_for(files: [Staged], step: Int, path: Str) -> Int {
 spec fn is_true(entry: Entry, steps: [Step], endings: [Ending]) -> Bool {
   entry.step < steps.size and entry.step < endings.size and match entry.fate {
     :published => Staged.publish returned entry
+    :merged =>
+      is_folder(entry.path) and has_succeeded(endings, entry.step) and is_published(entry.path)
     :discarded(:not_declared) => not steps[entry.step].outputs.has(entry.path)
     :discarded(:owned_by(owner)) =>
       owner != entry.step and plan.is_first_to_declare(steps, owner, entry.path)
@@ -142,7 +144,22 @@ pub fn publish_all(steps: [Step], endings: [Ending], staging: Staging) -> List<E
     }
   }
 
-  entries
+  with_merges(entries, endings)
+}
+
+// A later step's folder counts as merged, once the owner's has been published.
+fn with_merges(entries: [Entry], endings: [Ending]) -> List<Entry> {
+  folders = Set.of(entries.filter_map(entry => {
+    if entry.fate is :published and is_folder(entry.path) { entry.path } else { none }
+  }))
+
+  entries.map(entry => {
+    is_merged = entry.fate is :discarded(:owned_by(_))
+      and folders.has(entry.path)
+      and endings[entry.step] is :succeeded(_)
+
+    if is_merged { Entry { ..entry, fate: :merged } } else { entry }
+  })
 }
 
 table reason_to_discard(ending: Ending) -> Reason? {

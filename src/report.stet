@@ -10,7 +10,10 @@ pub type Reason =
   | not_declared
   | owned_by(Size)  // the position of an earlier step that declares the same path
 
-pub type Fate = published | discarded(Reason)
+pub type Fate =
+  | published
+  | merged  // a folder that was published from an earlier step
+  | discarded(Reason)
 
 pub data Entry {
   path: Text,
@@ -26,7 +29,7 @@ pub spec fn entries_for(entries: [Entry], step: Int, path: Str) -> Int {
 // Whether the tree lacks a file that it should have had.
 pub fn Entry.is_missing(self) -> Bool {
   match @fate {
-    :published | :discarded(:not_declared | :owned_by(_)) => false
+    :published | :merged | :discarded(:not_declared | :owned_by(_)) => false
     :discarded(:step_failed | :interrupted | :cant_publish(_)) => true
   }
 }
@@ -54,7 +57,11 @@ spec fn is_one_line(text: [u8]) -> Bool {
 }
 
 fn line_of(entry: Entry, steps: [Step]) -> Text {
-  claim result.starts_with(if entry.fate is :published { "published " } else { "discarded " })
+  claim result.starts_with(match entry.fate {
+    :published => "published "
+    :merged => "merged "
+    :discarded(_) => "discarded "
+  })
 
   // No name or cause can make it two lines.
   claim result.ends_with("\n") and is_one_line(result.bytes[..result.size - 1])
@@ -62,6 +69,7 @@ fn line_of(entry: Entry, steps: [Step]) -> Text {
   file = "{as_word(entry.path)} from {as_word(steps[entry.step].name)}"
   match entry.fate {
     :published => "published {file}\n"
+    :merged => "merged {file}\n"
     :discarded(reason) => "discarded {file}: {explain(reason, steps)}\n"
   }
 }
