@@ -1013,3 +1013,75 @@ test "a folder isn't merged with one that couldn't be published" with scenarios 
       """
   })
 }
+
+test "of a file or a link and a folder, the earlier step's is kept, and the run fails"
+    with scenarios {
+  list = [
+    step("a", "symlink ../.. usr/lib; write usr/share/a a", ["usr/"]),
+    step("b", "write usr/lib/b b; write usr/share b; write usr/tool b", ["usr/"]),
+  ]
+
+  with_steps(list, () => {
+    expect run_command(command) == CommandResult {
+      exit_code: 1,
+      stdout: """
+        published usr/ from a
+        merged usr/ from b
+        published usr/lib from a
+        discarded usr/lib/ from b: a declared it first
+        discarded usr/lib/b from b: a declared it first
+        discarded usr/share from b: a declared it first
+        published usr/share/ from a
+        published usr/share/a from a
+        published usr/tool from b
+
+        """,
+    }
+
+    expect tree() == "usr/share/a=a usr/tool=b" and read_file("b") is none
+  })
+}
+
+test "a failed step owns all of its folder that no earlier step does" with scenarios {
+  list = [
+    step("first", "write usr/lib/f f", ["usr/lib/f"]),
+    step("broken", "write usr/lib/half half; exit 3", ["usr/lib/"]),
+    step("last", "write usr/lib/f l; write usr/lib/l l; write usr/tool l", ["usr/"]),
+  ]
+
+  with_steps(list, () => {
+    expect run_command(command) == CommandResult {
+      exit_code: 1,
+      stdout: """
+        published usr/ from last
+        discarded usr/lib/ from broken: the step failed
+        discarded usr/lib/ from last: broken declared it first
+        published usr/lib/f from first
+        discarded usr/lib/f from last: first declared it first
+        discarded usr/lib/half from broken: the step failed
+        discarded usr/lib/l from last: broken declared it first
+        published usr/tool from last
+
+        """,
+      stderr: "emit: step broken failed: exit code 3\n",
+    }
+
+    expect tree() == "usr/lib/f=f usr/tool=l"
+  })
+}
+
+test "a failed step's folder isn't merged, and only its other files are someone else's"
+    with scenarios {
+  run = "write d/x X; write y Y"
+  with_steps([step("a", run, ["d/", "y"]), step("b", "{run}; exit 1", ["d/", "y"])], () => {
+    expect run_command(command).stdout == """
+      published d/ from a
+      discarded d/ from b: the step failed
+      published d/x from a
+      discarded d/x from b: the step failed
+      published y from a
+      discarded y from b: a declared it first
+
+      """
+  })
+}

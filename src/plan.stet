@@ -58,7 +58,7 @@ proof fn planned_at_most_once(outputs: [Output], step: Int, path: Str) {
   claim times_planned(outputs, step, path) <= 1
 }
 
-fn owners_of(steps: [Step]) -> Map<Text, Size> {
+pub fn owners_of(steps: [Step]) -> Map<Text, Size> {
   claim every path, step in result { is_first_to_declare(steps, step, path) }
   claim every step in steps {
     every path in step.outputs { result.has(path) }

@@ -4,6 +4,7 @@ import ./plan { Output }
 import ./report { Entry, Reason, entries_for }
 import ./runner { Ending, is_interrupted }
 import ./staging { Identity, Staged, Staging }
+import ./stakes { Stakes }
 import ./steps { Step }
 
 spec fn is_sealed(file: Staged) -> Bool {
@@ -33,6 +34,7 @@ spec fn is_true(entry: Entry, steps: [Step], endings: [Ending]) -> Bool {
     :discarded(:not_declared) => not steps[entry.step].outputs.has(entry.path)
     :discarded(:owned_by(owner)) =>
       owner != entry.step and plan.is_first_to_declare(steps, owner, entry.path)
+    :discarded(:blocked_by(other)) => other < entry.step
     :discarded(:step_failed) => endings[entry.step] is :failed
     :discarded(:interrupted) => endings[entry.step] is :cancelled or is_interrupted returned true
     :discarded(:cant_publish(_)) => failed_to_seal(entry.step, entry.path)
@@ -96,7 +98,9 @@ pub fn publish_all(steps: [Step], endings: [Ending], staging: Staging) -> List<E
   }
 
   outputs = plan.outputs_of(steps)
-  var entries = discard_extras(steps, endings, outputs, staging)
+  stakes = Stakes(steps, endings.map(ending => ending is :failed))
+  folders = steps.map(step => step.folders())
+  var entries = discard_extras(steps, endings, outputs, stakes, staging)
   spec extras = entries
   var sealed = List<Staged>()
   for at, output in outputs {
@@ -124,11 +128,10 @@ pub fn publish_all(steps: [Step], endings: [Ending], staging: Staging) -> List<E
 
     ending = endings[output.step]
     var file = Staged.new(output.path, output.step, ending.folder_at(output.path))
-    if try_to_seal(edit file, ending, staging) is some(reason) {
-      entries.push(file.discard(reason))
-    } else {
-      sealed.push(file)
-    }
+    refusal = ruled_out(output.path, ending, folders[output.step], stakes)
+      else try_to_seal(edit file, ending, staging)
+
+    if refusal is some(reason) { entries.push(file.discard(reason)) } else { sealed.push(file) }
   }
 
   entries += publish_in_order(sealed, staging)
@@ -144,20 +147,17 @@ pub fn publish_all(steps: [Step], endings: [Ending], staging: Staging) -> List<E
     }
   }
 
-  with_merges(entries, endings)
+  with_merges(entries)
 }
 
 // A later step's folder counts as merged, once the owner's has been published.
-fn with_merges(entries: [Entry], endings: [Ending]) -> List<Entry> {
+fn with_merges(entries: [Entry]) -> List<Entry> {
   folders = Set.of(entries.filter_map(entry => {
     if entry.fate is :published and is_folder(entry.path) { entry.path } else { none }
   }))
 
   entries.map(entry => {
-    is_merged = entry.fate is :discarded(:owned_by(_))
-      and folders.has(entry.path)
-      and endings[entry.step] is :succeeded(_)
-
+    is_merged = entry.fate is :discarded(:owned_by(_)) and folders.has(entry.path)
     if is_merged { Entry { ..entry, fate: :merged } } else { entry }
   })
 }
@@ -166,6 +166,13 @@ table reason_to_discard(ending: Ending) -> Reason? {
   :succeeded(_) => none
   :failed       => :step_failed
   :cancelled    => :interrupted
+}
+
+// Returns why a step's output is discarded, whether or not it's the first to have that path.
+// `folders` has the step's own.
+fn ruled_out(path: Str, ending: Ending, folders: Set<Text>, stakes: Stakes) -> Reason? {
+  if reason_to_discard(ending) is some(reason) and is_within(path, folders) { return reason }
+  :blocked_by(try stakes.blocker(path))
 }
 
 // Returns why the file can't be published, or none if it has been sealed.
@@ -263,6 +270,7 @@ fn discard_extras(
   steps: [Step],
   endings: [Ending],
   outputs: [Output],
+  stakes: Stakes,
   staging: Staging,
 ) -> List<Entry> {
   proved require every output in outputs {
@@ -296,7 +304,7 @@ fn discard_extras(
       }
     }
 
-    duplicates = discard_duplicates(position, step, owners)
+    duplicates = discard_duplicates(position, step, endings[position], owners, stakes)
     undeclared = discard_undeclared(position, step, endings[position], staging)
     prove every path in step.outputs {
       (owners.get(path) == position) == plan.is_first_to_declare(steps, position, path)
@@ -318,7 +326,13 @@ fn discard_extras(
   entries
 }
 
-fn discard_duplicates(position: Size, step: Step, owners: Map<Text, Size>) -> List<Entry> {
+fn discard_duplicates(
+  position: Size,
+  step: Step,
+  ending: Ending,
+  owners: Map<Text, Size>,
+  stakes: Stakes,
+) -> List<Entry> {
   proved require every path in step.outputs { owners.has(path) }
 
   claim every entry in result {
@@ -334,6 +348,7 @@ fn discard_duplicates(position: Size, step: Step, owners: Map<Text, Size>) -> Li
 
   var entries = List<Entry>()
   declared = Set.of(step.outputs)
+  folders = step.folders()
   for path in declared {
     invariant every other in step.outputs {
       entries_for(entries, position, other)
@@ -342,7 +357,8 @@ fn discard_duplicates(position: Size, step: Step, owners: Map<Text, Size>) -> Li
 
     owner = owners[path]
     if owner != position {
-      entries.push(Staged.new(path, position).discard(:owned_by(owner)))
+      reason = ruled_out(path, ending, folders, stakes) else :owned_by(owner)
+      entries.push(Staged.new(path, position).discard(reason))
     }
   }
 

@@ -8,7 +8,8 @@ pub type Reason =
   | interrupted
   | cant_publish(Text)
   | not_declared
-  | owned_by(Size)  // the position of an earlier step that declares the same path
+  | owned_by(Size)    // the position of an earlier step that declares the same path
+  | blocked_by(Size)  // that of one that's in the path's way, so that nothing is published there
 
 pub type Fate =
   | published
@@ -30,7 +31,7 @@ pub spec fn entries_for(entries: [Entry], step: Int, path: Str) -> Int {
 pub fn Entry.is_missing(self) -> Bool {
   match @fate {
     :published | :merged | :discarded(:not_declared | :owned_by(_)) => false
-    :discarded(:step_failed | :interrupted | :cant_publish(_)) => true
+    :discarded(:step_failed | :interrupted | :cant_publish(_) | :blocked_by(_)) => true
   }
 }
 
@@ -82,7 +83,7 @@ fn explain(reason: Reason, steps: [Step]) -> Text {
     :interrupted => "the run was interrupted"
     :cant_publish(cause) => printf.replace_control_chars(cause)
     :not_declared => "the step didn't declare it"
-    :owned_by(owner) => "{as_word(steps[owner].name)} declared it first"
+    :owned_by(owner) | :blocked_by(owner) => "{as_word(steps[owner].name)} declared it first"
   }
 }
 
