@@ -1085,3 +1085,158 @@ test "a failed step's folder isn't merged, and only its other files are someone 
       """
   })
 }
+
+// What generated installers may declare. No file among these is above another, so no list is
+// refused.
+table Declared | path: Str {
+  top          | "u/"
+  inner        | "u/x/"
+  deep_file    | "u/x/f"
+  file         | "u/g"
+}
+
+// What they may leave in a declared folder, as a file or a link unless it ends in a slash.
+table Thing | path: Str {
+  x         | "u/x"
+  x_folder  | "u/x/"
+  x_dot     | "u/x.1"
+  f         | "u/x/f"
+  below_f   | "u/x/f/e"
+  g         | "u/g"
+  g_folder  | "u/g/"
+  below_g   | "u/g/h"
+}
+
+table FolderMode  | bits: Int {
+  private         | 0o700
+  shared_by_group | 0o775
+  read_only       | 0o555
+}
+
+data Installer {
+  declares: List<Declared>,
+  leaves: List<Thing>,
+  makes_links: Bool,
+  mode: FolderMode,
+  takes: Seconds,
+  is_broken: Bool,
+}
+
+type Installers = List<Installer> where it.size <= 4
+
+fn is_inside(path: Str, folder: Str) -> Bool { folder.ends_with("/") and path.starts_with(folder) }
+
+// Whether one is a file where the other is a folder, or needs one.
+fn clash(one: Str, other: Str) -> Bool {
+  one.starts_with("{other}/") or other.starts_with("{one}/")
+}
+
+fn Installer.is_in_own_folder(self, path: Str) -> Bool {
+  @declares.any(declared => is_inside(path, declared.path))
+}
+
+fn Installer.outputs(self) -> List<Text> {
+  var paths = @declares.map(declared => "{declared.path}")
+  for thing in @leaves {
+    if @is_in_own_folder(thing.path) and not paths.any(path => clash(path, thing.path)) {
+      paths.push(thing.path)
+    }
+  }
+
+  folders = paths.flat_map(path => output_paths.folders_above(path)).map(name => "{name}/")
+  Set.of(paths + folders.filter(folder => @is_in_own_folder(folder))).keys().sorted()
+}
+
+// Its position is its name, the contents of its files, the target of its links and its folders'
+// time.
+fn Installer.as_step(self, position: Int) -> Step {
+  var commands = List<Text>()
+  for path in @outputs() {
+    commands.push(match path.strip_suffix("/") {
+      some(folder) => "mkdir {folder}"
+      none if @makes_links => "symlink {position} {path}"
+      none => "write {path} {position}"
+    })
+  }
+
+  for folder in @outputs().filter_map(path => "{try path.strip_suffix("/")}") {
+    commands.push(
+      "touch {folder} {position} {position}; chmod {@mode.bits.to_radix(8, 1)} {folder}"
+    )
+  }
+
+  commands.push("sleep {@takes}; exit {if @is_broken { 1 } else { 0 }}")
+  step("{position}", commands.join("; "), @declares.map(declared => "{declared.path}"))
+}
+
+// The ticket's rules for sharing, applied to one step after another.
+data Sharing {
+  kept: List<(Int, Text)> = [],  // each path that a step got, in the order of the steps
+  lines: List<(Text, Int, Text)> = [],
+  is_whole: Bool = true,
+}
+
+fn Sharing.add(edit self, installers: [Installer], position: Int, path: Str) {
+  installer = installers[position]
+  owner = @kept.first_where(((_, other)) => other == path).map(found => found.0)
+  in_the_way = @kept
+    .first_where(((earlier, other)) => {
+      earlier != position
+        and (clash(other, path)
+          or (owner is none and installers[earlier].is_broken and is_inside(path, other)))
+    })
+    .map(found => found.0)
+
+  first = in_the_way else owner
+  if first is none { @kept.push((position, path)) }
+  if in_the_way is not none or installer.is_broken { @is_whole = false }
+
+  output = "{path} from {position}"
+  line = if installer.is_broken and (first is none or installer.is_in_own_folder(path)) {
+    "discarded {output}: the step failed"
+  } else if first is some(earlier) {
+    if path.ends_with("/") and in_the_way is none and not installers[earlier].is_broken {
+      "merged {output}"
+    } else {
+      "discarded {output}: {earlier} declared it first"
+    }
+  } else {
+    "published {output}"
+  }
+
+  @lines.push((path, position, line))
+}
+
+test "shared folders and their report match a model that knows nothing of timing" (
+  installers: Installers,
+  jobs: FewJobs,
+) with scenarios {
+  var model = Sharing { is_whole: not installers.any(installer => installer.is_broken) }
+  for position, installer in installers {
+    for path in installer.outputs() { model.add(installers, position, path) }
+  }
+
+  published = model.kept.filter(((position, _)) => not installers[position].is_broken)
+  with_steps(List.filled_by(installers.size, at => installers[at].as_step(at)), () => {
+    result = run_command("steps.json --out out --epoch 1000 --jobs {jobs}")
+    expect result.stdout.lines().map(line => "{line}") == model.lines.sorted().map(line => line.2)
+    expect result.exit_code == if model.is_whole { 0 } else { 1 }
+
+    for (position, path) in published {
+      at = system.any_path("out/{path.trim_suffix("/")}")
+      if path.ends_with("/") {
+        expect times_of(at) == (position, position)
+          and mode_of(at) == installers[position].mode.bits
+      } else {
+        expect times_of(at) == (1000, 1000)
+        expect (target_of(at) else read_file("out/{path}")) == "{position}"
+      }
+    }
+
+    // Nothing else is there, but the folders above those.
+    found = main_host().run_function(() => io.walk("out", _ => true) catch e { panic("{e}") })
+    for entry in found {
+      expect published.any(((_, path)) => path == entry.name or path.starts_with("{entry.name}/"))
+    }
+  })
+}
