@@ -206,8 +206,10 @@ fn start(
     group: :tree(straggler_time),
   }
 
+  // A start that's canceled may still have run, and would leave no child to wait for.
   FileInfo.forget_causes()
-  started = exec.start(exec.any_program("sh", ["-c", "--", step.run]), setup)
+  shell = exec.any_program("sh", ["-c", "--", step.run])
+  started = tasks.uncanceled(forever, () => exec.start(shell, setup))
   if started is :failed(cause) and is_lack_of_room(cause) {
     return :no_room("sh didn't start: {cause}")
   }
