@@ -53,6 +53,9 @@ An output is a file, a link or a folder.
 - A file that its step didn't declare is discarded and reported, and isn't an error. If a disk error
   keeps those files from being listed, standard error says so, and they're removed unreported.
 - If a rename fails, the folders that were made for it stay, empty and with their times unclamped.
+- A link, or a folder that its owner can't open, can only be synced with its whole disk. Where that
+  isn't offered, as on FUSE, a power cut soon after the run may undo the link's clamped times, or
+  leave the folder open to its owner.
 - If the outputs can't be synced, they're all discarded, since a second try can't be trusted.
 - If the staging folder can't be removed, or a folder's times or mode can't be set, the run exits
   with 1. The outputs stay published, but the remaining folders don't get their times and modes, and

@@ -1240,3 +1240,120 @@ test "shared folders and their report match a model that knows nothing of timing
     }
   })
 }
+
+const private_tree = [
+  step(
+    "s",
+    "chmod 700 d; write d/key 1; write d/key 2; symlink key d/link; write d/ro/r R; "
+      + "touch d/ro 5 7; chmod 500 d/ro",
+    ["d/"],
+  ),
+]
+
+const private_paths = ["d/", "d/key", "d/link", "d/ro/", "d/ro/r"]
+
+// However the run ended, what's there is whole and private, and a second run completes it.
+fn check_private_tree() {
+  if read_file("out/d/key") is some(key) and key != "old" {
+    expect key == "12" and mode_of("out/d") == 0o700
+  }
+
+  if metadata_of("out/d/link") is not none {
+    expect target_of("out/d/link") == "key" and mode_of("out/d") == 0o700
+
+    // Where the whole disk can't be synced, no call can save a link's times.
+    expect times_of("out/d/link") == (1000, 1000)
+      or FileControl.sync_filesystem never returned :done
+  }
+
+  expect run_command(command).exit_code == 0
+  expect tree() == "d/key=12 d/ro/r=R" and not has_staging()
+}
+
+test "wherever the power fails, a private folder's files aren't exposed" with scenarios {
+  with_steps(private_tree, () => {
+    if each(false, true) { write_file("out/d/key", "old") }
+    operation = each(1..=260)
+    process = start_command(command)
+    (_, cut) =
+      sim.pause_at_file_operation(operation, 1s, () => process.wait_for_exit(1m), _ => power_loss())
+
+    if operation == 260 { expect cut is none }  // So no operation was left out.
+    check_private_tree()
+  })
+}
+
+test "whatever fails, a private folder's files aren't exposed, and exit code 0 means it's all saved"
+    with scenarios {
+  with_steps(private_tree, () => {
+    write_file("out/d/key", "old")
+    if simulate(() => run_command(command)).exit_code == 0 {
+      power_loss()
+      expect times_of("out/d") == (1000, 1000) and times_of("out/d/ro") == (5, 7)
+      expect mode_of("out/d/ro") == 0o500 and metadata_of("out/d/link") is not none
+      expect tree() == "d/key=12 d/ro/r=R"
+    }
+
+    check_private_tree()
+  })
+}
+
+test "nothing is put in a folder that couldn't be made private" with scenarios {
+  with_steps([step("s", "write d/key K; chmod 700 d; sleep 2", ["d/"])], () => {
+    write_file("out/d/key", "old")
+    process = start_command(command)
+    wait(1s)
+
+    // The step's folder and d are each taken back twice, and the next change of mode is out/d's.
+    for _ in 0..4 { FileControl.chmod_in.answer_next(:done) }
+    FileControl.chmod_in.answer_next(:failed(:denied))
+    expect process.wait_for_exit(1m) == 1
+    expect process.stdout() == """
+      discarded d/ from s: "out/d": access is denied
+      discarded d/key from s: "out/d": access is denied
+
+      """
+
+    expect tree() == "d/key=old"
+  })
+}
+
+test "an interrupt publishes a first part of a folder, which still gets its mode and times"
+    with scenarios {
+  with_steps(private_tree, () => {
+    operation = each(1..=260)
+    process = start_command(command)
+    (_, interrupt) = sim.pause_at_file_operation(
+      operation,
+      1s,
+      () => process.wait_for_exit(1m),
+      _ => process.signal(:term),
+    )
+
+    if operation == 260 { expect interrupt is none }  // So no operation was left out.
+    expect process.stderr() == "" and not has_staging()
+    if Signals.catch never called { return }
+
+    there = private_paths.filter(
+      path => metadata_of(system.any_path("out/{path.trim_suffix("/")}")) is not none
+    )
+
+    expect there == private_paths[..there.size] and process.stdout().contains(" d/ from s")
+    for position, line in process.stdout().lines() {
+      expect line
+        == if position < there.size {
+          "published {private_paths[position]} from s"
+        } else {
+          "discarded {private_paths[position]} from s: the run was interrupted"
+        }
+    }
+
+    if there.has("d/") {
+      expect times_of("out/d") == (1000, 1000) and mode_of("out/d") == 0o700
+    }
+
+    if there.has("d/ro/") {
+      expect times_of("out/d/ro") == (5, 7) and mode_of("out/d/ro") == 0o500
+    }
+  })
+}
