@@ -27,6 +27,22 @@ pub Fault is Shown {
 // Returns the step's declared folders and all that's in them. Fails if that has something that
 // can't be published, or if a declared output isn't there.
 pub fn check(step: Step, found: Contents) -> Contents {
+  claim succeeds
+    == ((every path in step.outputs { found.has(path) and found[path] is not :special })
+      and every path, kind in found {
+        if step.covers(path) { kind is not :special and is_valid(path) }
+      })
+
+  claim if succeeds {
+    every path, kind in found {
+      if step.covers(path) { result.get(path) == kind }
+    }
+  }
+
+  claim if succeeds {
+    every path, _ in result { found.has(path) and step.covers(path) }
+  }
+
   for path in step.outputs {
     if found.get(path) is none | some(:special) { fail Fault.missing(path) }
   }

@@ -1,6 +1,7 @@
 // Gives a published folder its step's mode, in a way that lets it be filled first.
 import file_details
 import io
+import unix { Metadata }
 import ./times
 
 pub type Mode = Int where 0 <= it <= 0o7777
@@ -21,20 +22,27 @@ fn while_filling(mode: Mode) -> Mode {
 }
 
 // Creates the folder if it's missing. Then its owner can fill it, and it's as private as `mode`.
-pub fn open_for_filling(out: io.Folder, folder: Str, mode: Mode) {
+// Returns its metadata from before that.
+pub fn open_for_filling(out: io.Folder, folder: Str, mode: Mode) -> Metadata {
   claim before io.Folder.make_folders(_, _, given, _) { given == 0o700 }
-  claim before file_details.set_metadata(_, path, given, _, _, _, _) {
-    path == folder and given is some(bits) and exposes_no_more(bits, mode)
+  claim before file_details.set_metadata(_, path, given, _, _, user, group) {
+    path == folder
+      and last io.Folder.make_folders(_, folder, some(0o700)) returned _
+      and given is some(bits)
+      and exposes_no_more(bits, mode)
+      and user is none
+      and group is none
   }
 
   claim if succeeds { file_details.set_metadata returned _ }
 
   out.make_folders(folder, mode: all_for_owner, durable: false)
-  before = times.metadata_of(out, folder).mode
+  before = times.metadata_of(out, folder)
   file_details.set_metadata(out, folder, mode: while_filling(mode))
 
   // Otherwise a power cut could keep the new files, and bring back the mode that exposes them.
-  if (before & ~mode & all_for_group_and_others) != 0 { out.sync_all([folder]) }
+  if (before.mode & ~mode & all_for_group_and_others) != 0 { out.sync_all([folder]) }
+  before
 }
 
 // The folder and those below it can only be synced while their owner can open them.

@@ -8,9 +8,8 @@ import file_details
 import io
 import sockets
 import tasks
-import unix { Metadata }
 import ./hard_links
-import ./output_paths { is_above, is_in_staging, without_slash }
+import ./output_paths { is_above, is_in_staging }
 import ./publisher
 import ./report
 import ./runner
@@ -61,10 +60,15 @@ claim before io.Folder.remove(_, path, _) { is_in_staging(path) }
 claim before io.Folder.remove_tree(_, path, _) { is_in_staging(path) }
 
 claim before file_details.set_metadata(_, path, mode, _, _, user, group) {
-  is_in_staging(path) or (user is none and group is none and (mode is none or is_real_folder(path)))
+  is_in_staging(path)
+    or (user is none and group is none and (mode is none or is_output_folder(path)))
 }
 
-spec fn is_real_folder(path: Str) -> Bool { io.Folder.make_folders(_, path) returned _ }
+// It has just been found to be a folder, so that it can be published, or it has been.
+spec fn is_output_folder(path: Str) -> Bool {
+  (last io.Folder.make_folders(_, path, some(0o700)) returned _)
+    or any Staged.publish(_) returned entry { entry.path == "{path}/" and entry.fate is :published }
+}
 
 // Elsewhere it only sets them on the output folder or a hard link's source, which have no path
 // here, and on the folders that are outputs or are above one.
@@ -72,7 +76,7 @@ claim before file_details.set_metadata(_, path, _, _, _, _, _) {
   is_in_staging(path)
     or path == ""
     or any Staged.publish(_) returned entry { is_above(path, entry.path) }
-    or is_real_folder(path)
+    or is_output_folder(path)
 }
 
 // The source is reached by opening the staged link.
@@ -127,6 +131,12 @@ fn emit(list: [Step], out: Path, epoch: Epoch, jobs: runner.Jobs) -> u8 {
     }
   }
 
+  claim if result == 0 {
+    last runner.run_all returned endings and every ending in endings {
+      ending is :succeeded(left) and every path, _ in left { publisher.is_published(path) }
+    }
+  }
+
   claim if result == 0 { Staging.close returned _ and io.write_stdout returned _ }
 
   // An early interrupt gets the same report as any other.
@@ -152,15 +162,8 @@ fn finish(
   endings: [runner.Ending],
 ) -> Bool {
   var is_finished = true
-  published = entries.filter(entry => entry.fate is :published)
-  var folders = Map<Text, Metadata>()
-  for entry in published {
-    if endings[entry.step].folder_at(entry.path) is some(left) {
-      folders[without_slash(entry.path)] = left
-    }
-  }
-
-  staging.close(published.map(entry => entry.path), folders) catch e {
+  published = entries.filter(entry => entry.fate is :published).map(entry => entry.path)
+  staging.close(published, publisher.published_folders(entries, endings)) catch e {
     Log.line("emit: {e}")
     is_finished = false
   }

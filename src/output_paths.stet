@@ -31,6 +31,9 @@ pub spec fn is_above(folder: Str, path: Str) -> Bool {
 // The folders above a path, outermost first. For a/b/c, they're a and a/b, as they are for a/b/.
 pub fn folders_above(path: Str) -> List<Text> {
   claim every folder in result { is_above(folder, path) }
+  claim every folder: Text {
+    if is_above(folder, path) { result.has(folder) }
+  }
 
   var folders = List<Text>()
   for at, byte in path.bytes {
@@ -42,6 +45,8 @@ pub fn folders_above(path: Str) -> List<Text> {
 
 // Whether the path is one of these folders, or is below one. They're given without their slashes.
 pub fn is_within(path: Str, folders: Set<Text>) -> Bool {
+  claim result == any folder in folders { is_above(folder, path) }
+
   not folders.is_empty() and folders_above(path).any(folder => folders.has(folder))
 }
 

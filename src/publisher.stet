@@ -1,10 +1,11 @@
 // Publishes or discards what the steps staged, once they've all ended.
-import ./output_paths { is_folder, is_within }
+import unix { Metadata }
+import ./output_paths { folders_above, is_above, is_folder, is_within, without_slash }
 import ./plan { Output }
 import ./report { Entry, Reason, entries_for }
 import ./runner { Ending, is_interrupted }
 import ./staging { Identity, Staged, Staging }
-import ./stakes { Stakes }
+import ./stakes { is_in_the_way }
 import ./steps { Step }
 
 spec fn is_sealed(file: Staged) -> Bool {
@@ -13,6 +14,10 @@ spec fn is_sealed(file: Staged) -> Bool {
 
 spec fn has_succeeded(endings: [Ending], step: Size) -> Bool {
   step < endings.size and endings[step] is :succeeded(_)
+}
+
+spec fn is_clear(steps: [Step], endings: [Ending], path: Str) -> Bool {
+  every step in 0..steps.size { not is_in_the_way(steps, endings, step, path) }
 }
 
 spec fn is_in_order(files: [Staged]) -> Bool {
@@ -32,14 +37,27 @@ spec fn is_true(entry: Entry, steps: [Step], endings: [Ending]) -> Bool {
     :merged =>
       is_folder(entry.path) and has_succeeded(endings, entry.step) and is_published(entry.path)
     :discarded(:not_declared) => not steps[entry.step].outputs.has(entry.path)
-    :discarded(:owned_by(owner)) =>
-      owner != entry.step and plan.is_first_to_declare(steps, owner, entry.path)
-    :discarded(:blocked_by(other)) => other < entry.step
+    :discarded(:owned_by(owner)) => is_duplicate(entry, owner, steps, endings)
+    :discarded(:blocked_by(other)) => is_in_the_way(steps, endings, other, entry.path)
     :discarded(:step_failed) => endings[entry.step] is :failed
     :discarded(:interrupted) => endings[entry.step] is :cancelled or is_interrupted returned true
     :discarded(:cant_publish(_)) => failed_to_seal(entry.step, entry.path)
       or Staging.sync failed _
       or Staged.publish returned entry
+      or is_below_refused_folder(entry)
+  }
+}
+
+// A failed or cancelled step's folder has another cause, so it's never taken to be merged.
+spec fn is_duplicate(entry: Entry, owner: Size, steps: [Step], endings: [Ending]) -> Bool {
+  owner != entry.step
+    and plan.is_first_to_declare(steps, owner, entry.path)
+    and (has_succeeded(endings, entry.step) or not is_folder(entry.path))
+}
+
+spec fn is_below_refused_folder(entry: Entry) -> Bool {
+  any Staged.publish(_) returned folder {
+    folder.fate == entry.fate and is_above(without_slash(folder.path), entry.path)
   }
 }
 
@@ -54,6 +72,14 @@ spec fn failed_to_seal(step: Size, path: Str) -> Bool {
 // Returns the steps as if each that succeeded had declared all that it left in its folders.
 pub fn with_contents(steps: [Step], endings: [Ending]) -> List<Step> {
   require endings.size == steps.size
+
+  claim result.size == steps.size
+  claim every at, step in steps {
+    every path: Text {
+      result[at].outputs.has(path)
+        == (step.outputs.has(path) or (endings[at] is :succeeded(left) and left.has(path)))
+    }
+  }
 
   List.filled_by(steps.size, at => match endings[at] {
     :succeeded(left) => Step { ..steps[at], outputs: steps[at].outputs + left.keys() }
@@ -73,6 +99,9 @@ pub fn publish_all(steps: [Step], endings: [Ending], staging: Staging) -> List<E
 
   // If several steps declare a path, only the first one's file can be published there.
   claim before Staged.publish(file) { plan.is_first_to_declare(steps, file.step, file.path) }
+
+  // Nor is it published if another step is in its way.
+  claim before Staged.publish(file) { is_clear(steps, endings, file.path) }
 
   // A failed or cancelled step has nothing published, and a file's times are clamped first.
   claim before Staged.publish(file) { has_succeeded(endings, file.step) }
@@ -98,9 +127,9 @@ pub fn publish_all(steps: [Step], endings: [Ending], staging: Staging) -> List<E
   }
 
   outputs = plan.outputs_of(steps)
-  stakes = Stakes(steps, endings.map(ending => ending is :failed))
+  blockers = stakes.blockers_of(steps, endings)
   folders = steps.map(step => step.folders())
-  var entries = discard_extras(steps, endings, outputs, stakes, staging)
+  var entries = discard_extras(steps, endings, outputs, blockers, staging)
   spec extras = entries
   var sealed = List<Staged>()
   for at, output in outputs {
@@ -115,6 +144,7 @@ pub fn publish_all(steps: [Step], endings: [Ending], staging: Staging) -> List<E
     }
 
     invariant every i in 0..sealed.size { is_sealed(sealed[i]) }
+    invariant every i in 0..sealed.size { is_clear(steps, endings, sealed[i].path) }
 
     invariant every position, step in steps {
       every path in step.outputs {
@@ -128,7 +158,7 @@ pub fn publish_all(steps: [Step], endings: [Ending], staging: Staging) -> List<E
 
     ending = endings[output.step]
     var file = Staged.new(output.path, output.step, ending.folder_at(output.path))
-    refusal = ruled_out(output.path, ending, folders[output.step], stakes)
+    refusal = ruled_out(output.path, ending, folders[output.step], blockers)
       else try_to_seal(edit file, ending, staging)
 
     if refusal is some(reason) { entries.push(file.discard(reason)) } else { sealed.push(file) }
@@ -150,16 +180,60 @@ pub fn publish_all(steps: [Step], endings: [Ending], staging: Staging) -> List<E
   with_merges(entries)
 }
 
+spec fn is_merged(entry: Entry, entries: [Entry]) -> Bool {
+  is_folder(entry.path)
+    and entry.fate is :discarded(:owned_by(_))
+    and any owned in entries { owned.path == entry.path and owned.fate is :published }
+}
+
 // A later step's folder counts as merged, once the owner's has been published.
 fn with_merges(entries: [Entry]) -> List<Entry> {
+  claim result.size == entries.size
+  claim every at, entry in entries {
+    result[at].path == entry.path
+      and result[at].step == entry.step
+      and if is_merged(entry, entries) { result[at].fate is :merged } else { result[at] == entry }
+  }
+
+  claim every step: Size, path: Text {
+    entries_for(result, step, path) == entries_for(entries, step, path)
+  }
+
   folders = Set.of(entries.filter_map(entry => {
     if entry.fate is :published and is_folder(entry.path) { entry.path } else { none }
   }))
 
   entries.map(entry => {
-    is_merged = entry.fate is :discarded(:owned_by(_)) and folders.has(entry.path)
-    if is_merged { Entry { ..entry, fate: :merged } } else { entry }
+    is_later = entry.fate is :discarded(:owned_by(_))
+    if is_later and folders.has(entry.path) { Entry { ..entry, fate: :merged } } else { entry }
   })
+}
+
+// Returns the folders that were published, as their own steps left them.
+pub fn published_folders(entries: [Entry], endings: [Ending]) -> Map<Text, Metadata> {
+  claim every path, left in result {
+    any entry in entries {
+      entry.path == path
+        and entry.fate is :published
+        and endings.get(entry.step) is some(ending)
+        and ending.folder_at(path) == left
+    }
+  }
+
+  claim every entry in entries {
+    if entry.fate is :published and endings.get(entry.step) is some(ending) {
+      ending.folder_at(entry.path) is none or result.has(entry.path)
+    }
+  }
+
+  var folders = Map<Text, Metadata>()
+  for entry in entries {
+    if entry.fate is :published and endings[entry.step].folder_at(entry.path) is some(left) {
+      folders[entry.path] = left
+    }
+  }
+
+  folders
 }
 
 table reason_to_discard(ending: Ending) -> Reason? {
@@ -170,9 +244,9 @@ table reason_to_discard(ending: Ending) -> Reason? {
 
 // Returns why a step's output is discarded, whether or not it's the first to have that path.
 // `folders` has the step's own.
-fn ruled_out(path: Str, ending: Ending, folders: Set<Text>, stakes: Stakes) -> Reason? {
+fn ruled_out(path: Str, ending: Ending, folders: Set<Text>, blockers: Map<Text, Size>) -> Reason? {
   if reason_to_discard(ending) is some(reason) and is_within(path, folders) { return reason }
-  :blocked_by(try stakes.blocker(path))
+  :blocked_by(try blockers.get(path))
 }
 
 // Returns why the file can't be published, or none if it has been sealed.
@@ -203,6 +277,16 @@ fn publish_in_order(take files: List<Staged>, staging: Staging) -> List<Entry> {
 
   claim before Staged.publish(_) { Staging.sync returned _ }
 
+  // Nothing is put in a folder that couldn't be published, which may not be as private as it
+  // should.
+  claim before Staged.publish(file) {
+    every Staged.publish(_) returned earlier {
+      if is_folder(earlier.path) and is_above(without_slash(earlier.path), file.path) {
+        earlier.fate is :published
+      }
+    }
+  }
+
   claim every step: Size, path: Text {
     entries_for(result, step, path) == files_for(old files, step, path)
   }
@@ -214,7 +298,8 @@ fn publish_in_order(take files: List<Staged>, staging: Staging) -> List<Entry> {
     match entry.fate {
       :published => Staged.publish returned entry
       :discarded(:interrupted) => is_interrupted returned true
-      :discarded(:cant_publish(_)) => Staging.sync failed _ or Staged.publish returned entry
+      :discarded(:cant_publish(_)) =>
+        Staging.sync failed _ or Staged.publish returned entry or is_below_refused_folder(entry)
       else => false
     }
   }
@@ -225,11 +310,24 @@ fn publish_in_order(take files: List<Staged>, staging: Staging) -> List<Entry> {
     return entries
   }
 
-  var published = Set<Identity>(), refused: Entry? = none
+  var published = Set<Identity>()
+  var refused = Map<Text, Text>()  // why each such folder wasn't, by its path without the slash
   for at, file in take files {
     // All that's been published comes before all that's left.
     invariant every Staged.publish(earlier) returned _ {
       every next in at..(old files).size { earlier.path < (old files)[next].path }
+    }
+
+    invariant every Staged.publish(_) returned entry {
+      not is_folder(entry.path)
+        or entry.fate is :published
+        or refused.has(without_slash(entry.path))
+    }
+
+    invariant every folder, cause in refused {
+      any Staged.publish(_) returned entry {
+        without_slash(entry.path) == folder and entry.fate == :discarded(:cant_publish(cause))
+      }
     }
 
     if is_interrupted() {
@@ -238,7 +336,10 @@ fn publish_in_order(take files: List<Staged>, staging: Staging) -> List<Entry> {
       entries.push(file.discard(:cant_publish(cause)))
     } else {
       entry = file.publish(staging, edit published)
-      if is_folder(entry.path) and entry.fate is not :published { refused = entry }
+      if is_folder(entry.path) and entry.fate is :discarded(:cant_publish(cause)) {
+        refused[without_slash(entry.path)] = cause
+      }
+
       entries.push(entry)
     }
   }
@@ -246,20 +347,29 @@ fn publish_in_order(take files: List<Staged>, staging: Staging) -> List<Entry> {
   entries
 }
 
-// A folder that couldn't be published may not be as private as it should be, so nothing is put in
-// it. All that's below it comes straight after it in the order, so only the latest such folder
-// matters.
-fn cause_from_folder(refused: Entry?, path: Str) -> Text? {
-  folder = try refused
-  :discarded(:cant_publish(cause)) = folder.fate else return none
-  if path.starts_with(folder.path) { cause } else { none }
+fn cause_from_folder(refused: Map<Text, Text>, path: Str) -> Text? {
+  claim if result is some(cause) {
+    any folder, given in refused { is_above(folder, path) and given == cause }
+  } else {
+    every folder, _ in refused { not is_above(folder, path) }
+  }
+
+  if refused.is_empty() { return none }
+  refused.get(try folders_above(path).first_where(folder => refused.has(folder)))
 }
 
-spec fn is_extra(entry: Entry, steps: [Step]) -> Bool {
-  entry.step < steps.size and match entry.fate {
+spec fn is_extra(
+  entry: Entry,
+  steps: [Step],
+  endings: [Ending],
+  blockers: Map<Text, Size>,
+) -> Bool {
+  entry.step < steps.size and entry.step < endings.size and match entry.fate {
     :discarded(:not_declared) => not steps[entry.step].outputs.has(entry.path)
-    :discarded(:owned_by(owner)) =>
-      owner != entry.step and plan.is_first_to_declare(steps, owner, entry.path)
+    :discarded(:owned_by(owner)) => is_duplicate(entry, owner, steps, endings)
+    :discarded(:blocked_by(other)) => blockers.get(entry.path) == other
+    :discarded(:step_failed) => endings[entry.step] is :failed
+    :discarded(:interrupted) => endings[entry.step] is :cancelled
     else => false
   }
 }
@@ -270,7 +380,7 @@ fn discard_extras(
   steps: [Step],
   endings: [Ending],
   outputs: [Output],
-  stakes: Stakes,
+  blockers: Map<Text, Size>,
   staging: Staging,
 ) -> List<Entry> {
   proved require every output in outputs {
@@ -290,13 +400,16 @@ fn discard_extras(
     }
   }
 
-  claim every entry in result { is_extra(entry, steps) }
+  claim every entry in result { is_extra(entry, steps, endings, blockers) }
 
   owners = Map.of(outputs, output => (output.path, output.step))
   prove every path, owner in owners { plan.is_first_to_declare(steps, owner, path) }
   var entries = List<Entry>()
   for position, step in steps {
-    invariant every entry in entries { entry.step < position and is_extra(entry, steps) }
+    invariant every entry in entries {
+      entry.step < position and is_extra(entry, steps, endings, blockers)
+    }
+
     invariant every earlier in 0..position {
       every path in steps[earlier].outputs {
         entries_for(entries, earlier, path)
@@ -304,7 +417,7 @@ fn discard_extras(
       }
     }
 
-    duplicates = discard_duplicates(position, step, endings[position], owners, stakes)
+    duplicates = discard_duplicates(position, step, endings[position], owners, blockers)
     undeclared = discard_undeclared(position, step, endings[position], staging)
     prove every path in step.outputs {
       (owners.get(path) == position) == plan.is_first_to_declare(steps, position, path)
@@ -331,15 +444,19 @@ fn discard_duplicates(
   step: Step,
   ending: Ending,
   owners: Map<Text, Size>,
-  stakes: Stakes,
+  blockers: Map<Text, Size>,
 ) -> List<Entry> {
   proved require every path in step.outputs { owners.has(path) }
 
   claim every entry in result {
-    entry.step == position
-      and entry.fate is :discarded(:owned_by(owner))
-      and owner != position
-      and owners.get(entry.path) == owner
+    entry.step == position and match entry.fate {
+      :discarded(:owned_by(owner)) => owner != position
+        and owners.get(entry.path) == owner
+        and (ending is :succeeded(_) or not is_folder(entry.path))
+      :discarded(:blocked_by(other)) => blockers.get(entry.path) == other
+      :discarded(reason) => reason_to_discard(ending) == reason
+      else => false
+    }
   }
 
   claim every path in step.outputs {
@@ -357,7 +474,7 @@ fn discard_duplicates(
 
     owner = owners[path]
     if owner != position {
-      reason = ruled_out(path, ending, folders, stakes) else :owned_by(owner)
+      reason = ruled_out(path, ending, folders, blockers) else :owned_by(owner)
       entries.push(Staged.new(path, position).discard(reason))
     }
   }
@@ -369,7 +486,8 @@ fn discard_undeclared(position: Size, step: Step, ending: Ending, staging: Stagi
   claim every entry in result {
     entry.step == position
       and not step.outputs.has(entry.path)
-      and entry.fate is :discarded(:not_declared)
+      and entry.fate is :discarded(reason)
+      and (reason is :not_declared or reason_to_discard(ending) == reason)
   }
 
   // The listing is only for the report. Closing the staging folder removes these files anyway.

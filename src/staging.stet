@@ -54,7 +54,7 @@ pub fn Staging.open(path: Path, epoch: Epoch) -> Staging {
 
 // Removes the staging folder, and clamps the times of the folders that the run has changed, since
 // an archive of the tree would hold those too. Then makes the published names durable. `left` has
-// the folders that were published, without their slashes, and they end up as their steps left them.
+// the folders that were published, and they end up as their steps left them.
 pub fn Staging.close(take self, published: [Text], left: Map<Text, Metadata>) {
   // Whatever is still staged is removed, or else it says so by failing.
   claim if succeeds { io.Folder.remove_tree(_, staging_name) returned _ }
@@ -63,8 +63,21 @@ pub fn Staging.close(take self, published: [Text], left: Map<Text, Metadata>) {
     user is none
       and group is none
       and (output_paths.is_in_staging(path)
-        or ((mode is none or left.has(path))
+        or ((mode is none or left.has("{path}/"))
           and (path == "" or any file in published { output_paths.is_above(path, file) })))
+  }
+
+  // A published folder's times are clamped from those that its step left, and it gets that mode.
+  claim before times.clamp(_, path, real, used) {
+    used == @epoch and (left.get("{path}/") is none or left.get("{path}/") == real)
+  }
+
+  claim if succeeds {
+    every file in published {
+      every folder in output_paths.folders_above(file) {
+        is_clamped(folder) and has_mode(folder, left)
+      }
+    }
   }
 
   Staging { out, epoch, lock: _held, lock_for_steps: _also_held, .. } = take self
@@ -75,8 +88,14 @@ pub fn Staging.close(take self, published: [Text], left: Map<Text, Metadata>) {
 
   // The innermost come first, since a folder's mode may bar the way to those below it.
   folders = touched.keys().sorted().reversed()
-  for folder in folders {
-    if left.get(folder) is some(real) {
+  prove every file in published {
+    every folder in output_paths.folders_above(file) { folders.has(folder) }
+  }
+
+  for at, folder in folders {
+    invariant every done in folders[..at] { is_clamped(done) and has_mode_until_synced(done, left) }
+
+    if left.get("{folder}/") is some(real) {
       times.clamp(out, folder, real, epoch)
       file_details.set_metadata(out, folder, mode: folder_modes.until_synced(real.mode))
     } else {
@@ -87,14 +106,31 @@ pub fn Staging.close(take self, published: [Text], left: Map<Text, Metadata>) {
   out.sync_all(folders)
 
   var has_shut_any = false
-  for folder in folders {
-    if left.get(folder) is some(real) and real.mode != folder_modes.until_synced(real.mode) {
+  for at, folder in folders {
+    invariant every done in folders { is_clamped(done) and has_mode_until_synced(done, left) }
+    invariant every done in folders[..at] { has_mode(done, left) }
+
+    if left.get("{folder}/") is some(real) and real.mode != folder_modes.until_synced(real.mode) {
       file_details.set_metadata(out, folder, mode: real.mode)
       has_shut_any = true
     }
   }
 
   if has_shut_any { sync_disk(out) }
+}
+
+spec fn is_clamped(folder: Str) -> Bool { times.clamp(_, folder) returned _ }
+
+spec fn has_mode(folder: Str, left: Map<Text, Metadata>) -> Bool {
+  if left.get("{folder}/") is some(real) {
+    file_details.set_metadata(_, folder, some(real.mode)) returned _
+  }
+}
+
+spec fn has_mode_until_synced(folder: Str, left: Map<Text, Metadata>) -> Bool {
+  if left.get("{folder}/") is some(real) {
+    file_details.set_metadata(_, folder, some(real.mode | 0o500)) returned _
+  }
 }
 
 // Makes a step's folder, and the folders in it that its outputs need. Returns its absolute path,
@@ -129,6 +165,17 @@ pub fn Staging.reserve_descriptors(self) -> List<net.Conn> {
 // has those that are `declared` or below one that is.
 pub fn Staging.collect(self, step: Size, declared: Set<Text>) -> Contents {
   claim before io.Folder.walk(_, top, _, _) { top == folder_of(step) }
+
+  // It leaves out nothing but folders, and goes by what the listing says that each thing is.
+  claim if succeeds {
+    last reclaim returned entries
+      and (every entry in entries { entry.stat.kind is :folder or result.has(entry.name) })
+      and every path, kind in result {
+        kind is :folder(_) or any entry in entries {
+          entry.name == path and (kind is :file_or_link) == (entry.stat.kind is :file | :link)
+        }
+      }
+  }
 
   var found = Contents()
   entries = reclaim(@out, folder_of(step), folder => {
@@ -346,15 +393,24 @@ pub fn Staged.publish(take self, staging: Staging, edit published: Set<Identity>
   }
 
   claim io.Folder.rename.calls.size <= 1
-  claim result.path == @path and (result.fate is :published) == (io.Folder.rename returned _)
-  claim result.step == @step
+  claim result.path == @path and result.step == @step
+  claim (result.fate is :published)
+    == (io.Folder.rename returned _ or folder_modes.open_for_filling returned _)
+
+  // A folder isn't renamed with its contents, and is opened with its own step's mode.
+  claim if @folder is not none { io.Folder.rename never called }
+  claim before folder_modes.open_for_filling(_, path, mode) {
+    path == without_slash(@path) and @folder is some(left) and mode == left.mode
+  }
 
   // It's only discarded if the disk refused, or if this run has already published to that place.
   claim result.fate is :published
     or (result.fate is :discarded(:cant_publish(_))
       and (has_disk_refused()
+        or (@folder is not none
+          and (times.clamp failed times.TooEarly(_) or io.Folder.sync_all failed _))
         or any Staging.identity_at(_, path) returned found {
-          path == @path and found is some(existing) and (old published).has(existing)
+          path == without_slash(@path) and found is some(existing) and (old published).has(existing)
         }))
 
   {
@@ -368,8 +424,8 @@ pub fn Staged.publish(take self, staging: Staging, edit published: Set<Identity>
       // This finds out whether the disk can keep its times, while it can still be discarded.
       times.clamp(staging.out, location_of(@step, destination), left, staging.epoch)
       staging.make_folders_above(destination)
-      folder_modes.open_for_filling(staging.out, destination, left.mode)
-      if staging.identity_at(destination) is some(own) { published.add(own) }
+      own = folder_modes.open_for_filling(staging.out, destination, left.mode)
+      published.add((own.device, own.inode))
     } else {
       if staging.identity_at(@location()) is some(own) { published.add(own) }
       staging.make_folders_above(@path)

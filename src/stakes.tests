@@ -4,7 +4,9 @@ fn blocker_among(lines: [Str], path: Str) -> Size? {
     Step { name: "s", run: "", outputs: line.trim_prefix("!").words().map(word => "{word}") }
   })
 
-  Stakes(steps, lines.map(line => line.starts_with("!"))).blocker(path)
+  endings = lines.map(line => if line.starts_with("!") { Ending.failed } else { :succeeded(Map()) })
+  expect steps.any(step => step.outputs.has(path))
+  blockers_of(steps, endings).get(path)
 }
 
 test "of a file and a folder at one path, the earlier keeps it" {

@@ -8,8 +8,17 @@ pub data Step is Json {
   outputs: List<Text>,
 }
 
+// The path is a folder that the step declares, or is below one.
+pub spec fn Step.covers(self, path: Str) -> Bool {
+  any folder: Text {
+    @outputs.has("{folder}/") and output_paths.is_above(folder, path)
+  }
+}
+
 // The outputs that are folders, without their slashes.
 pub fn Step.folders(self) -> Set<Text> {
+  claim every folder: Text { result.has(folder) == @outputs.has("{folder}/") }
+
   Set.of(@outputs.filter_map(path => "{try path.strip_suffix("/")}"))
 }
 
