@@ -27,6 +27,26 @@ discarded notes from broken: the step failed
 published version from version
 ```
 
+An output may be a symbolic link, which is published as it is and never followed. One that ends in
+`/` declares a folder, and every file, link and folder that the step leaves in it is published.
+Folders keep their modes, and several steps may install into the same one:
+
+```json
+[
+  {"name": "lib", "run": "make -C lib install DESTDIR=\"$STAGE\"", "outputs": ["usr/"]},
+  {"name": "cli", "run": "make -C cli install DESTDIR=\"$STAGE\"", "outputs": ["usr/"]}
+]
+```
+```text
+published usr/ from lib
+merged usr/ from cli
+published usr/bin/ from cli
+published usr/bin/f from cli
+published usr/lib/ from lib
+published usr/lib/libf.so from lib
+published usr/lib/libf.so.1 from lib
+```
+
 The report goes to standard output. Errors, and all that the steps print, go to standard error.
 
 | Option | Meaning |
@@ -35,7 +55,7 @@ The report goes to standard output. Errors, and all that the steps print, go to 
 | `--epoch SECONDS` | The source epoch, which steps get as `$SOURCE_DATE_EPOCH`. That variable is also its default. |
 | `-j`, `--jobs N` | The most steps to run at once. The default is one for each CPU. |
 
-It exits with 0 if every step succeeded and every declared path was published, with 2 if it couldn't
+It exits with 0 if every step succeeded and every output's path was published, with 2 if it couldn't
 start, and otherwise with 1. On SIGINT, SIGTERM or SIGHUP it stops the steps, discards what it hasn't
 published, prints the report and ends by that signal. NOTES.md has the finer rules.
 
@@ -43,49 +63,64 @@ published, prints the report and ends by that signal. NOTES.md has the finer rul
 The proofs are about the calls that the program makes, and the answers that it gets. They take it
 that the system and Stet's libraries do what those calls say. They don't cover the steps, which can
 write anywhere that their user can. Reading the options, and noticing an interrupt, are only tested.
-What the proofs say must happen is for runs that aren't killed and don't panic.
+What the proofs say must happen is for runs that aren't killed and don't panic. A step's outputs
+are the paths that it declares and, if it succeeds, all that's listed in its declared folders.
 
 **Proved**
 - Outputs are published in byte-wise order of their paths, and no path twice in a run.
-- A path is only published from the first step that declares it, and only if that step succeeded:
-  the shell that was given its line and its own `$STAGE` exited with 0 and left no process behind,
-  and each of its outputs was a regular file there.
+- A path is only published from the first step that has it as an output, and only if that step
+  succeeded: the shell that was given its line and its own `$STAGE` exited with 0 and left no process
+  behind, each path that it declares was listed there, and none of its outputs was a pipe, a socket
+  or a device, or had an invalid name. That the listing has every folder is only tested.
+- A path isn't published if an earlier step is in its way: with a file or a link where it needs a
+  folder, with a folder where it's a file or a link, or by failing with a declared folder above it.
 - Before a step counts as succeeded, each output that's a hard link is replaced with a copy. That
   the copy is faithful, and is made before the next step starts, is only tested.
-- A step only counts as failed if it couldn't be started, didn't exit in that way, or an output
-  wasn't found or couldn't be copied. It only counts as cancelled after an interrupt.
-- Each declared output is published, unless an earlier step declares it, its step failed, the run
-  was interrupted, a file operation failed, the disk kept a later time, or the file at its
-  destination is one that this run published. A failed sync can be the cause for every output.
-- The report has just one line for each path that each step declares. The line begins with
-  "published" just when that file was renamed into place, and otherwise it's made from a cause that
-  really happened. The rest of its wording is only tested.
-- A run only gets exit code 0 if every declared path was published, the staging folder was removed
+- A step only counts as failed if it couldn't be started, didn't exit in that way, left outputs that
+  break those rules or couldn't be listed, read or copied, or left a link into its `$STAGE`. It only
+  counts as cancelled after an interrupt.
+- Each output is published, unless an earlier step has it or is in its way, its step failed, the run
+  was interrupted, a file operation failed, the disk kept a later time, what's at its destination is
+  something that this run published, or a folder above it was refused for one of the last three
+  causes. A failed sync can be the cause for every output.
+- The report has just one line for each output of each step. The line begins with "published" just
+  when that output was renamed or made in its place, and with "merged" only for a successful step's
+  folder whose path was published. Otherwise it's made from a cause that really happened. The rest of
+  its wording is only tested.
+- A run only gets exit code 0 if every output's path was published, the staging folder was removed
   and the report was written. That `main` passes this code on is only tested.
-- A file is published by a single rename. Nothing else that the program does writes to, copies onto
-  or removes a file outside the staging folder, or changes its mode or owner. There it only makes
-  folders, and sets the times of the output folder, the folders above published files, and a file
-  that it has open. That this is just a hard link's source getting its access time back is only
-  tested.
-- Before a file is published, its modification and access times are each set to the earlier of the
-  epoch and the time that it had when it was first looked at. For a hard link, that's before it's
-  copied. That copying one link doesn't move another's times is only tested.
+- A file or a link is published by a single rename. Nothing else that the program does writes to,
+  copies onto or removes a file outside the staging folder, or changes its mode or owner. There it
+  only makes folders, sets the modes of those that are outputs, and sets the times of those, the
+  output folder, the folders above outputs, and a file that it has open. That this is just a hard
+  link's source getting its access time back is only tested. So is that reading a link with a second
+  name leaves its times as they were.
+- Before a file or a link is published, its modification and access times are each set to the earlier
+  of the epoch and the time that it had when it was first looked at. For a hard link, that's before
+  it's copied. That copying one link doesn't move another's times is only tested.
+- Unless tidying up fails, each published folder is given the mode and the clamped times that were
+  recorded for its own step. That those are recorded before anything moves them, and that nothing
+  changes them once they're set, is only tested.
+- Nothing is published below a folder that was refused. While a folder is filled, it gives others no
+  right beyond the mode that it's opened with. That this is its step's mode is only tested.
 
 **Checked by the compiler:** each staged output is either published or discarded, and the
 staging folder is closed, on every path but a panic.
 
-**Checked on every run:** a file's times are read back after they're set, and it isn't published if
-the disk kept a later one.
+**Checked on every run:** an output's times are read back after they're set, and it isn't published
+if the disk kept a later one.
 
 **Only tested**
-- The tree and the report don't depend on timing. Generated runs are compared with a model, and two
-  real builds of 20,000 files with each other.
+- The tree and the report don't depend on timing. Generated runs are compared with models, and real
+  builds of 20,000 files with each other, both with named files and with shared folders.
+- No link is followed, a link keeps its target, and one into `$STAGE` fails its step.
+- A private folder's files aren't exposed by a power cut or a disk error.
 - A step waits if there's no room to start it, and doesn't fail for lack of descriptors once it has
   ended. Running out of those is tried for real, and out of processes only on the simulated machine.
 - A standard error that nobody reads doesn't hold up a signal, or the steps until it's far behind.
-- The report lists the files that weren't declared.
+- The report lists the files that weren't declared, and all that's in a failed step's folder.
 - After a signal, a kill, a power cut or a disk error, each destination has its old file or the
   whole new one, and nothing stays staged past the next run.
 - Outputs and folders that their owner can't read or write, on the simulated disk alone.
-- Reading the list and refusing bad paths, stopping steps, modes and owners, the folders' times, a
-  disk that ignores case, and two runs on one folder.
+- Reading the list and refusing bad paths, stopping steps, files' modes and owners, the times of
+  folders that aren't outputs, a disk that ignores case, and two runs on one folder.
