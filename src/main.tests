@@ -1179,13 +1179,12 @@ data Sharing {
 fn Sharing.add(edit self, installers: [Installer], position: Int, path: Str) {
   installer = installers[position]
   owner = @kept.first_where(((_, other)) => other == path).map(found => found.0)
-  in_the_way = @kept
-    .first_where(((earlier, other)) => {
-      earlier != position
-        and (clash(other, path)
-          or (owner is none and installers[earlier].is_broken and is_inside(path, other)))
-    })
-    .map(found => found.0)
+  in_the_way = List.filled_by(position, at => at).find_where(earlier => {
+    @kept.any(((keeper, other)) => keeper == earlier and clash(other, path))
+      or (owner is none
+        and installers[earlier].is_broken
+        and installers[earlier].is_in_own_folder(path))
+  })
 
   first = in_the_way else owner
   if first is none { @kept.push((position, path)) }

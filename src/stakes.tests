@@ -25,6 +25,10 @@ test "a failed step is in the way of what no earlier step has in its folder" {
   expect blocker_among(lines, each("a/", "a/b/", "a/c/d", "a0")) is none
 }
 
+test "it's in the way even if an earlier step owns the folder itself" {
+  expect blocker_among(["a/", "!a/", "a/b/c"], "a/b/c") == 1
+}
+
 test "of several steps that are in the way, the first is named" {
   expect blocker_among(["a/b", "!a/", "a/b/c"], "a/b/c") == 0
   expect blocker_among(["!a/", "a/b", "a/b/c"], "a/b/c") == 0
