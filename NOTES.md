@@ -1,15 +1,14 @@
 # Notes
 
 ## Open questions about the spec
-- **Which cause does a failed step's output get, if an earlier step owns its path?** The ticket gives
-  both. Here a folder that it declared, and all that's in it, get "the step failed". A file that it
-  names elsewhere gets "a declared it first", as it always has.
-- **Is a later step's folder "merged" if the owner's wasn't published?** Here it isn't, since nothing
-  was merged. It's discarded with "a declared it first", as a file would be.
-- **Should a folder keep the owner, group and ACL that its step gave it?** Here it only gets the mode
-  and the times. So a folder of mode 0750 is open to the group that it has in the output folder.
-- **Should a link to `$STAGE` itself fail its step?** Here only a target that starts with `$STAGE/`
-  does. Any other way of spelling that folder is published, and dangles.
+- **What should `--prune` do when an output isn't published?** The ticket removes all that the run
+  didn't publish, but rule 4 promises a destination its old file. Here whatever is at that output's
+  destination stays, and the rest is pruned. So a failed step's declared folder isn't pruned at all.
+- **Should `--prune` make room for an output?** Here it doesn't, since it comes after publishing. If
+  a file has become a folder, or a folder a file, the old one stays and every run exits with 1 until
+  it's removed by hand. A stale file that's only above an output is pruned, so the next run works.
+- **Should `--prune` stop at a disk that's mounted in the output folder?** Here it empties it, as
+  `rm -r` would, and then fails to remove the mount point.
 
 ## Rules that must always hold
 An output is a file, a link or a folder.
@@ -25,6 +24,10 @@ An output is a file, a link or a folder.
 7. No link, whether it's staged or already in the output folder, leads the program to change anything
    outside that folder.
 8. What's published into a private folder is never exposed meanwhile.
+9. With `--prune`, a run that exits with 0 leaves the same paths as it would in an empty folder.
+10. Pruning never removes what this run published, and the report names all that it does remove.
+11. `--prune` is refused before any step runs if the output folder is or holds the current folder, or
+    holds the list of steps, however the paths are spelled.
 
 ## Other rules
 - A failed step doesn't stop the others. They finish, and their outputs are published.
@@ -38,7 +41,8 @@ An output is a file, a link or a folder.
   can't be listed when it ends.
 - A step fails if a folder that it declared is gone or is no longer a real folder, or holds a pipe, a
   socket, a device or a name that couldn't be declared, such as one that isn't UTF-8. It also fails
-  if an output is a link whose target starts with its `$STAGE/`.
+  if an output is a link whose target is its `$STAGE`, or starts with `$STAGE/`. A link that spells
+  that folder in any other way is published, and dangles.
 - If the machine has no descriptors or processes left to start a step's shell, the step waits until
   another has ended, so fewer than `--jobs` may run. It only fails if no other is running. What a
   step can't start itself, once it's running, is its own failure.
@@ -64,8 +68,8 @@ An output is a file, a link or a folder.
   there. An output is also discarded if a file or a link is where it needs a folder. The other
   outputs are still published.
 - If a folder can't be published, every output below it is discarded with the same cause.
-- Other files in the output folder are left alone, as is the old file at a discarded output's path.
-  So start with an empty folder for a tree that holds just this run's files.
+- Without `--prune`, other files in the output folder are left alone, as is the old file at a
+  discarded output's path.
 - On a disk that ignores case, only the first in order of two paths like `A` and `a` is published,
   and the run fails.
 - Modification and access times are clamped, on the outputs, the folders above them and the output
@@ -73,7 +77,8 @@ An output is a file, a link or a folder.
   move its access time.
 - An output keeps the mode that its step gave it, even one that its owner can't read. A folder gets
   its step's mode and clamped times even if it was there already. One that's only above an output
-  follows the umask if it's new, and otherwise keeps its mode, even if that's read-only.
+  follows the umask if it's new, and otherwise keeps its mode, even if that's read-only. No folder
+  gets the owner, group or ACL that its step gave it.
 - A folder is filled an output at a time. Meanwhile its owner has every right to it, and nobody else
   has more than its step's mode gives them. A killed run leaves it that way, with its times unclamped.
 - An output that's a hard link is copied as soon as its step ends, with the bytes, times, mode,
@@ -96,11 +101,28 @@ Here `a` is the earlier step in the list.
   later step's file or link there is discarded with "a declared it first", which isn't an error. It
   isn't used even if `a` fails, since the path would then have different bytes on different runs.
 - A later step's folder there is reported as merged, and what's in it is published. The owner's mode
-  and times stand, even if the later step made its own folder private.
+  and times stand, even if the later step made its own folder private. If the owner's folder wasn't
+  published, the later one is discarded with "a declared it first".
 - Where one step has a file or a link and another has or needs a folder, the earlier one keeps the
   path. The later one's outputs at and below it are discarded with "a declared it first", and the run
   exits with 1. A file that lost its path in that way doesn't keep a third step out of the folder.
 - A failed step owns every path in its declared folders that no earlier step owns. Later steps'
   outputs there, folders too, are discarded with "a declared it first".
+- A failed step's declared folder, and all that's in it, are discarded with "the step failed", even
+  where an earlier step owns the path. A file that it names elsewhere gets "a declared it first".
 - If several earlier steps stand in an output's way, the report names the first of them.
 - A step that also names a file inside its own folder has to write it, and gets one line for it.
+
+## Rules for `--prune`
+- A link is removed and never followed. A `removed` line comes after the other lines for its path.
+- Whatever is at the destination of an output that wasn't published stays, with all that's in it and
+  the folders above it. A file that its step didn't declare isn't an output, and protects nothing.
+- An interrupt stops the pruning, and one that comes before it removes nothing.
+- A read-only folder isn't opened if it's only above a published output, or is the output folder
+  itself. So what's stale in it can't be removed.
+- A stale folder that has to stay keeps its mode, and has its times clamped. A killed run may leave
+  it open to its owner, and doesn't report what it had removed.
+- On a disk that ignores case, an old name that an output was published under stays as it's spelled.
+- It's also refused if the list is given as a link that's in the output folder, or if a disk error
+  keeps it from finding out where the list or the current folder is. A copy of the list, or another
+  link to it, is pruned like anything else.
