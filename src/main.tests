@@ -755,7 +755,8 @@ test "an output has the bytes that it had when its step ended" (sharers: Sharers
 }
 
 test "a link is published with its target unchanged, and its own times clamped" with scenarios {
-  target = each("v1.2", "/no/such/place", "a/./b//", "../other", "/here/other", "$STAGEs/a")
+  target =
+    each("v1.2", "/no/such/place", "a/./b//", "../other", "/here/other", "$STAGEs/a", "$STAGE.old")
   run = "symlink {target} d/new; symlink {target} old; touch old 5 7"
   with_steps([step("s", run, ["d/new", "old"])], () => {
     for path in ["other", "out/old"] { write_file(path, "mine") }
@@ -770,9 +771,10 @@ test "a link is published with its target unchanged, and its own times clamped" 
   })
 }
 
-test "a link into $STAGE fails its step, if it's an output" with scenarios {
+test "a link to or into $STAGE fails its step, if it's an output" with scenarios {
+  target = each("$STAGE/a", "$STAGE/", "$STAGE")
   list = [
-    step("bad", "write a A; symlink $STAGE/a b", ["a", "b"]),
+    step("bad", "write a A; symlink {target} b", ["a", "b"]),
     step("good", "write c C; symlink $STAGE/c d", ["c"]),
   ]
 

@@ -203,7 +203,7 @@ WouldDangle is Shown {
 
 // Replaces each output that's a hard link with a copy, as soon as its step has ended. A link shares
 // its bytes and times with another name, which a later step may write to and clamping would change.
-// Fails if an output is a symbolic link into the step's folder, which is about to be removed.
+// Fails if an output is a symbolic link to or into the step's folder, which will be removed.
 pub fn Staging.detach(self, step: Size, outputs: [Text]) {
   claim if succeeds {
     every path in outputs { is_folder(path) or is_detached(location_of(step, path)) }
@@ -248,7 +248,8 @@ pub fn Staging.detach(self, step: Size, outputs: [Text]) {
 }
 
 fn Staging.is_into_stage(self, target: [u8], step: Size) -> Bool {
-  target.starts_with(system.raw_name_bytes("{@stage_of(step)}/"))
+  stage = system.raw_name_bytes(@stage_of(step))
+  target.strip_prefix(stage) is some([] | ['/', ..])
 }
 
 // Reading a link moves its access time, so this puts back the `real` one.
