@@ -93,7 +93,7 @@ An output is a file, a link or a folder.
 - One run uses an output folder at a time. Another waits for 5 seconds, and then exits with 2. Steps
   hold that lock as descriptor 63.
 - The report is sorted by path, and then by the steps' order. A path or a name that has a space, a
-  quote or a control character is written as a JSON string.
+  quote or a control character is written as a JSON string, with U+FFFD for a byte that isn't UTF-8.
 
 ## Rules for sharing a path
 Here `a` is the earlier step in the list.

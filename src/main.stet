@@ -1,4 +1,4 @@
-// emit STEPS --out FOLDER [--epoch SECONDS] [--jobs N]
+// emit STEPS --out FOLDER [--epoch SECONDS] [--jobs N] [--prune]
 //
 // Runs build steps at the same time, and then publishes their outputs in sorted order.
 import cli
@@ -10,6 +10,7 @@ import sockets
 import tasks
 import ./hard_links
 import ./output_paths { is_above, is_in_staging }
+import ./pruning { Pruned }
 import ./publisher
 import ./report
 import ./runner
@@ -26,7 +27,8 @@ claim never uses io.Folder.rename except [Staged.publish]
 claim never uses Staged.publish except [publisher.publish_all]
 
 // Nothing but that rename writes to a destination or removes it. These are all the ways that the
-// program touches a file, and those that could harm one are kept to the staging folder.
+// program touches a file, and those that could harm one are kept to the staging folder, or to what
+// it was asked to prune.
 claim never uses files except [
   files.read,
   io.Folder.open_or_create,
@@ -56,7 +58,7 @@ claim never uses FileControl.any_link_in except [hard_links.replace_with_link]
 
 claim before hard_links.replace_with_link(_, path, _, _) { is_in_staging(path) }
 claim before io.Folder.create_new(_, path, _, _, _) { is_in_staging(path) }
-claim before io.Folder.remove(_, path, _) { is_in_staging(path) }
+claim before io.Folder.remove(_, path, _) { is_in_staging(path) or pruning.prune called }
 claim before io.Folder.remove_tree(_, path, _) { is_in_staging(path) }
 
 claim before file_details.set_metadata(_, path, mode, _, _, user, group) {
@@ -96,6 +98,7 @@ data Options {
   out: cli.File,       // the folder to publish in
   epoch: Epoch?,       // the latest time that an output may have (default: $SOURCE_DATE_EPOCH)
   jobs: runner.Jobs?,  // how many steps to run at once (default: one for each CPU)
+  prune: Bool,         // then remove all that's in the folder and that this run didn't publish
 }
 
 Options is cli.Cli {
@@ -109,7 +112,7 @@ const couldnt_start: u8 = 2
 // After a signal, how long there is to stop the steps, remove their files and print the report.
 const cleanup_time = 5m
 
-fn emit(list: [Step], out: Path, epoch: Epoch, jobs: runner.Jobs) -> u8 {
+fn emit(list: [Step], out: Path, epoch: Epoch, jobs: runner.Jobs, should_prune: Bool) -> u8 {
   // What's published goes by how these same steps ended.
   claim before publisher.publish_all(given, endings, _) {
     last runner.run_all(list) returned endings and given == publisher.with_contents(list, endings)
@@ -121,7 +124,13 @@ fn emit(list: [Step], out: Path, epoch: Epoch, jobs: runner.Jobs) -> u8 {
   // Unless it couldn't start, it prints the report of what the publisher did, once.
   claim Staging.open failed _ or io.write_stdout.calls.size == 1
   claim before io.write_stdout(printed) {
-    last publisher.publish_all returned entries and printed == report.text_of(entries, list).bytes
+    last publisher.publish_all returned entries
+      and if should_prune {
+        last pruning.prune returned pruned
+          and printed == report.text_of(entries, pruned.removed, list).bytes
+      } else {
+        printed == report.text_of(entries, [], list).bytes
+      }
   }
 
   // Nobody is told that a release is complete when it lacks a file, or has some still staged.
@@ -149,8 +158,9 @@ fn emit(list: [Step], out: Path, epoch: Epoch, jobs: runner.Jobs) -> u8 {
 
   is_whole =
     endings.all(ending => ending is :succeeded(_)) and not entries.any(entry => entry.is_missing())
-  is_finished = finish(staging, entries, list, endings)
-  if is_whole and is_finished { 0 } else { incomplete }
+  pruned = if should_prune { staging.prune(entries) } else { Pruned {} }
+  is_finished = finish(staging, entries, pruned.removed, list, endings)
+  if is_whole and pruned.is_complete and is_finished { 0 } else { incomplete }
 }
 
 // Closes the staging folder and prints the report, even after an interrupt. Returns false if either
@@ -158,6 +168,7 @@ fn emit(list: [Step], out: Path, epoch: Epoch, jobs: runner.Jobs) -> u8 {
 fn finish(
   take staging: Staging,
   entries: [report.Entry],
+  removed: [Text],
   list: [Step],
   endings: [runner.Ending],
 ) -> Bool {
@@ -168,7 +179,7 @@ fn finish(
     is_finished = false
   }
 
-  tasks.uncanceled(forever, () => io.write_stdout(report.text_of(entries, list))) catch e {
+  tasks.uncanceled(forever, () => io.write_stdout(report.text_of(entries, removed, list))) catch e {
     Log.line("emit: the report was lost: {e}")
     is_finished = false
   }
@@ -196,7 +207,7 @@ fn main() -> u8 {
   }
 
   (exit_code, received) = sockets.until_signal([:int, :term, :hup], cleanup_time, () => {
-    emit(list, options.out.path(), epoch, options.jobs else cores.count())
+    emit(list, options.out.path(), epoch, options.jobs else cores.count(), options.prune)
   })
 
   if received is some(signal) { Signals.exit_with_signal(signal) }

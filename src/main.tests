@@ -1358,3 +1358,161 @@ test "an interrupt publishes a first part of a folder, which still gets its mode
     }
   })
 }
+
+const prune_command = "{command} --prune"
+
+// Every path below a folder, as in "a b/ b/c".
+fn paths_in(folder: Path) -> Text {
+  was_root = main_host().edit_disk(disk => replace(edit disk.ignores_modes, true))
+  found = main_host().run_function(() => io.walk(folder, _ => true) catch e { panic("{e}") })
+  main_host().edit_disk(disk => disk.ignores_modes = was_root)
+  found
+    .map(entry => if entry.stat.kind is :folder { "{entry.name}/" } else { entry.name })
+    .sorted()
+    .join(" ")
+}
+
+fn write_old(paths: [Text]) {
+  for path in paths { write_file("out/{path}", "old") }
+}
+
+// Sets up the machine's files with calls that mustn't fail.
+fn arrange(calls: fn() fails io.Error) {
+  main_host().run_function(() => calls() catch e { panic("{e}") })
+}
+
+test "--prune removes all that this run didn't publish, and reports it in order" with scenarios {
+  with_steps([step("a", "write d/e/f new; write scratch junk", ["d/e/f"])], () => {
+    write_old([".hidden", "a.txt", "a/b", "a0", "d/e/f", "d/e/g", "d/gone/z", "scratch", "x y"])
+    before = paths_in("out")
+    expect run_command(command).exit_code == 0 and paths_in("out") == before
+    expect run_command(prune_command) == CommandResult {
+      stdout: """
+        removed .hidden
+        removed a.txt
+        removed a/
+        removed a/b
+        removed a0
+        published d/e/f from a
+        removed d/e/g
+        removed d/gone/
+        removed d/gone/z
+        discarded scratch from a: the step didn't declare it
+        removed scratch
+        removed "x y"
+
+        """,
+    }
+
+    power_loss()
+    expect paths_in("out") == "d/ d/e/ d/e/f" and tree() == "d/e/f=new"
+  })
+}
+
+test "anything can be pruned, and no link is followed" with scenarios {
+  with_steps([], () => {
+    write_file("other/kept", "mine")
+    write_old(["d/.emit-staging/a", "new\nline", "\u{10FE80}"])
+    arrange(() => {
+      file_details.make_symlink("../other", "out/soft")
+      file_details.make_hard_link("other/kept", "out/hard")
+      file_details.make_pipe("out/pipe", 0o644)
+      file_details.chmod("other", 0o555)
+    })
+
+    before = metadata_of("other")
+    expect run_command(prune_command) == CommandResult {
+      stdout: """
+        removed d/
+        removed d/.emit-staging/
+        removed d/.emit-staging/a
+        removed hard
+        removed "new\\nline"
+        removed pipe
+        removed soft
+        removed "\u{FFFD}"
+
+        """,
+    }
+
+    expect metadata_of("other") == before and read_file("other/kept") == "mine"
+    expect paths_in("out") == "" and times_of("out") == (1000, 1000)
+  })
+}
+
+test "a failed step's destinations keep what they have, and the rest is pruned" with scenarios {
+  list = [
+    step("good", "write usr/lib/new N; write usr/tool T", ["usr/"]),
+    step("broken", "write x X; exit 1", ["doc/a", "never/b", "usr/lib/"]),
+  ]
+
+  with_steps(list, () => {
+    write_old(["doc/a", "doc/z", "never/z", "usr/lib/d/e", "usr/z", "x"])
+    expect run_command(prune_command) == CommandResult {
+      exit_code: 1,
+      stdout: """
+        discarded doc/a from broken: the step failed
+        removed doc/z
+        removed never/
+        discarded never/b from broken: the step failed
+        removed never/z
+        published usr/ from good
+        published usr/lib/ from good
+        discarded usr/lib/ from broken: the step failed
+        published usr/lib/new from good
+        published usr/tool from good
+        removed usr/z
+        discarded x from broken: the step didn't declare it
+        removed x
+
+        """,
+      stderr: "emit: step broken failed: exit code 1\n",
+    }
+
+    expect tree() == "doc/a=old usr/lib/d/e=old usr/lib/new=N usr/tool=T"
+  })
+}
+
+test "what's in an output's way is only pruned if it isn't at the destination" with scenarios {
+  with_steps([step("s", "write a A; write b/c C", ["a", "b/c", "d/"])], () => {
+    write_old(["a/kept", "b", "d"])
+    expect run_command(prune_command) == CommandResult {
+      exit_code: 1,
+      stdout: """
+        discarded a from s: "out/a": it's a folder
+        removed b
+        discarded b/c from s: "out/b": it isn't a folder
+        discarded d/ from s: "out/d": it isn't a folder
+
+        """,
+    }
+
+    expect tree() == "a/kept=old d=old"
+  })
+}
+
+test "what can't be pruned is logged and fails the run, and the rest is removed" with scenarios {
+  with_steps([step("s", "write ro/d/m M", ["ro/d/m"])], () => {
+    write_old(["a", "ro/d/e", "ro/f", "ro/g/h", "z"])
+    arrange(() => file_details.chmod("out/ro", 0o555))
+    expect run_command(prune_command) == CommandResult {
+      exit_code: 1,
+      stdout: """
+        removed a
+        removed ro/d/e
+        published ro/d/m from s
+        removed ro/g/h
+        removed z
+
+        """,
+      stderr: """
+        emit: can't prune "out/ro/f": access is denied
+        emit: can't prune "out/ro/g": access is denied
+
+        """,
+    }
+
+    expect paths_in("out") == "ro/ ro/d/ ro/d/m ro/f ro/g/"
+    expect mode_of("out/ro") == 0o555 and times_of("out/ro") == (1000, 1000)
+  })
+}

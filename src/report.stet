@@ -1,4 +1,4 @@
-// What became of each staged file.
+// What became of each staged file, and what was pruned.
 import json
 import printf
 import ./steps { Step }
@@ -35,22 +35,43 @@ pub fn Entry.is_missing(self) -> Bool {
   }
 }
 
-// Returns a line for each entry, sorted by path and then by step.
-pub fn text_of(entries: [Entry], steps: [Step]) -> Text {
-  // No entry is left out or repeated, and nothing else is there.
-  claim result == in_report_order(entries).flat_map(entry => line_of(entry, steps).bytes)
+type Line = staged(Entry) | removed(Text)
 
-  sorted = in_report_order(entries)
+// Returns a line for each entry and each removed path, sorted by path and then by step. A removal
+// comes after every step.
+pub fn text_of(entries: [Entry], removed: [Text], steps: [Step]) -> Text {
+  // None is left out or repeated, and nothing else is there.
+  claim result == in_report_order(entries, removed).flat_map(line => line.text(steps).bytes)
+
+  sorted = in_report_order(entries, removed)
   var text = ""
-  for entry in sorted { text.add(line_of(entry, steps)) }
+  for line in sorted { text.add(line.text(steps)) }
 
   text
 }
 
-fn in_report_order(entries: [Entry]) -> List<Entry> {
-  claim is_permutation(result, entries)
+fn in_report_order(entries: [Entry], removed: [Text]) -> List<Line> {
+  claim is_permutation(
+    result,
+    entries.map(entry => Line.staged(entry)) + removed.map(path => Line.removed(path)),
+  )
 
-  entries.sorted_by(entry => (entry.path[..], entry.step))
+  var lines = entries.map(entry => Line.staged(entry)) + removed.map(path => Line.removed(path))
+  lines.sort_by(line => match line {
+    :staged(entry) => (entry.path[..], Int(entry.step))
+    :removed(path) => (path[..], Int.max_value())
+  })
+
+  lines
+}
+
+fn Line.text(self, steps: [Step]) -> Text {
+  claim if self is :removed(path) { result == "removed {as_word(path)}\n" }
+
+  match self {
+    :staged(entry) => line_of(entry, steps)
+    :removed(path) => "removed {as_word(path)}\n"
+  }
 }
 
 spec fn is_one_line(text: [u8]) -> Bool {
@@ -103,6 +124,6 @@ test "a name can't forge a line of the report" {
 
 test "nor can a cause" {
   entry = Entry { path: "a", step: 0, fate: :discarded(:cant_publish("no\npublished b from s")) }
-  expect text_of([entry], [Step { name: "s", run: "", outputs: ["a"] }])
+  expect text_of([entry], [], [Step { name: "s", run: "", outputs: ["a"] }])
     == "discarded a from s: no\u{FFFD}published b from s\n"
 }

@@ -10,6 +10,7 @@ import ./contents { Contents }
 import ./folder_modes
 import ./hard_links { replace_with_copy, replace_with_link }
 import ./output_paths { is_folder, is_within, staging_name, without_slash }
+import ./pruning { Pruned }
 import ./report { Entry, Reason }
 import ./times { Epoch }
 
@@ -51,6 +52,9 @@ pub fn Staging.open(path: Path, epoch: Epoch) -> Staging {
   remove_staging(out)
   Staging { out, real_path, epoch, lock, lock_for_steps }
 }
+
+// This comes before `close`, while the published folders are still open to their owner.
+pub fn Staging.prune(self, entries: [Entry]) -> Pruned { pruning.prune(@out, entries) }
 
 // Removes the staging folder, and clamps the times of the folders that the run has changed, since
 // an archive of the tree would hold those too. Then makes the published names durable. `left` has
