@@ -14,6 +14,7 @@ import ./pruning { Pruned }
 import ./publisher
 import ./report
 import ./runner
+import ./sources
 import ./staging { Staged, Staging }
 import ./steps { Step }
 import ./times { Epoch }
@@ -206,8 +207,22 @@ fn main() -> u8 {
     return io.report(couldnt_start, "emit: {options.steps}: {e}")
   }
 
+  out = options.out.path()
+  if options.prune {
+    at_risk = sources.at_risk(out, options.steps.path()) catch e {
+      return io.report(couldnt_start, "emit: --prune is refused, since it may not be safe: {e}")
+    }
+
+    if at_risk is some(found) {
+      return io.report(
+        couldnt_start,
+        "emit: --prune is refused, since the output folder {found.description}",
+      )
+    }
+  }
+
   (exit_code, received) = sockets.until_signal([:int, :term, :hup], cleanup_time, () => {
-    emit(list, options.out.path(), epoch, options.jobs else cores.count(), options.prune)
+    emit(list, out, epoch, options.jobs else cores.count(), options.prune)
   })
 
   if received is some(signal) { Signals.exit_with_signal(signal) }

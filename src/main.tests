@@ -1516,3 +1516,89 @@ test "what can't be pruned is logged and fails the run, and the rest is removed"
     expect mode_of("out/ro") == 0o555 and times_of("out/ro") == (1000, 1000)
   })
 }
+
+// Expects --prune to be refused, with no step run and nothing removed or added.
+fn check_refusal(arguments: Str, cause: Str) {
+  before = paths_in(".")
+  expect run_command("{arguments} --epoch 1000 --prune")
+    == CommandResult { exit_code: 2, stderr: "emit: --prune is refused, since {cause}\n" }
+  expect Exec.spawn never called and paths_in(".") == before
+}
+
+test "--prune is refused if the output folder is or holds the current folder" with scenarios {
+  out = each(".", "./", "src/..", "..", "/", "/here", "../here/", "to_here", "to_here/src/..")
+  with_steps([step("s", "write a A", ["a"])], () => {
+    write_file("src/main.c", "mine")
+    write_file("/tmp/steps.json", "[]")
+    arrange(() => file_details.make_symlink(".", "to_here"))
+    check_refusal(
+      "{each("steps.json", "/tmp/steps.json")} --out {out}",
+      "the output folder is or holds the current folder",
+    )
+  })
+}
+
+test "--prune is refused if the output folder holds the list" with scenarios {
+  list = each(
+    "out/d/list",
+    "/here/out/d/../d/list",
+    "to_list",
+    "to_out/d/list",
+    "out/to_steps",
+    "to_out/to_steps",
+    "out/.emit-staging/list",
+  )
+
+  with_steps([step("s", "write a A", ["a"])], () => {
+    for path in ["out/d/list", "out/.emit-staging/list"] { write_file(path, "[]") }
+    arrange(() => {
+      file_details.make_hard_link("out/d/list", "twin")
+      file_details.make_symlink("out", "to_out")
+      file_details.make_symlink("out/d/list", "to_list")
+      file_details.make_symlink("../steps.json", "out/to_steps")
+    })
+
+    check_refusal(
+      "{list} --out {each("out", "./out/", "to_out")}",
+      "the output folder holds the list of steps",
+    )
+  })
+}
+
+test "--prune is refused in any case, on a disk that ignores it" with scenarios {
+  (arguments, cause) = each(
+    ("steps.json --out ../HERE", "is or holds the current folder"),
+    ("out/list --out OUT", "holds the list of steps"),
+  )
+
+  with_steps([], () => {
+    write_file("out/list", "[]")
+    main_host().edit_disk(disk => disk.ignores_case = true)
+    check_refusal(arguments, "the output folder {cause}")
+  })
+}
+
+test "a list that's only near the output folder, or is linked from it, is safe" with scenarios {
+  with_steps([], () => {
+    write_file("out.d/list", "[]")
+    arrange(() => {
+      io.make_folders("out")
+      file_details.make_symlink("..", "out/up")
+      file_details.make_symlink("../steps.json", "out/soft")
+      file_details.make_hard_link("steps.json", "out/hard")
+    })
+
+    list = each("steps.json", "out.d/list", "out/../steps.json")
+    expect run_command("{list} --out out --epoch 1000 --prune")
+      == CommandResult { stdout: "removed hard\nremoved soft\nremoved up\n" }
+    expect read_file("steps.json") == "[]"
+  })
+}
+
+test "without --prune, the output folder may be the current one" with scenarios {
+  with_steps([step("s", "write a A", ["a"])], () => {
+    expect run_command("steps.json --out . --epoch 1000")
+      == CommandResult { stdout: "published a from s\n" }
+    expect read_file("a") == "A" and read_file("steps.json") is not none
+  })
+}
