@@ -1,4 +1,5 @@
-// Gives a published folder its step's mode, in a way that lets it be filled first.
+// Gives a published folder its step's mode, in a way that lets it be filled first, and lets a stale
+// one be emptied.
 import file_details
 import io
 import unix { Metadata }
@@ -50,4 +51,10 @@ pub fn until_synced(mode: Mode) -> Mode {
   claim exposes_no_more(result, mode)
 
   mode | owner_may_open
+}
+
+pub fn while_emptying(mode: Mode) -> Mode {
+  claim exposes_no_more(result, mode) and (result & 0o700) == 0o700
+
+  mode | all_for_owner
 }

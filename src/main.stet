@@ -64,7 +64,9 @@ claim before io.Folder.remove_tree(_, path, _) { is_in_staging(path) }
 
 claim before file_details.set_metadata(_, path, mode, _, _, user, group) {
   is_in_staging(path)
-    or (user is none and group is none and (mode is none or is_output_folder(path)))
+    or (user is none
+      and group is none
+      and (mode is none or is_output_folder(path) or pruning.prune called))
 }
 
 // It has just been found to be a folder, so that it can be published, or it has been.
@@ -74,12 +76,13 @@ spec fn is_output_folder(path: Str) -> Bool {
 }
 
 // Elsewhere it only sets them on the output folder or a hard link's source, which have no path
-// here, and on the folders that are outputs or are above one.
+// here, and on the folders that are outputs, are above one, or are being pruned.
 claim before file_details.set_metadata(_, path, _, _, _, _, _) {
   is_in_staging(path)
     or path == ""
     or any Staged.publish(_) returned entry { is_above(path, entry.path) }
     or is_output_folder(path)
+    or pruning.prune called
 }
 
 // The source is reached by opening the staged link.

@@ -1602,3 +1602,67 @@ test "without --prune, the output folder may be the current one" with scenarios 
     expect read_file("a") == "A" and read_file("steps.json") is not none
   })
 }
+
+test "a read-only folder doesn't stop pruning, if it's stale or was published" with scenarios {
+  mode = each(0o555, 0o500, 0o600, 0o300, 0, 0o1777)
+  octal = mode.to_radix(8, 1)
+  first = "write u/lib/f.1 1; symlink f.1 u/lib/f; write u/ro/d/r R; symlink r u/ro/d/l; "
+    + "chmod {octal} u/lib; chmod {octal} u/ro/d; chmod {octal} u/ro"
+
+  second = "write u/lib/f.2 2; symlink f.2 u/lib/f; touch u/lib 5 7; chmod {octal} u/lib"
+  with_steps([step("s", first, ["u/"])], () => {
+    expect run_command(prune_command).exit_code == 0
+    write_file("steps.json", json.encode([step("s", second, ["u/"])]))
+    expect run_command(prune_command) == CommandResult {
+      stdout: """
+        published u/ from s
+        published u/lib/ from s
+        published u/lib/f from s
+        removed u/lib/f.1
+        published u/lib/f.2 from s
+        removed u/ro/
+        removed u/ro/d/
+        removed u/ro/d/l
+        removed u/ro/d/r
+
+        """,
+    }
+
+    power_loss()
+    expect mode_of("out/u/lib") == mode and times_of("out/u/lib") == (5, 7)
+    expect times_of("out/u") == (1000, 1000) and paths_in("out") == "u/ u/lib/ u/lib/f u/lib/f.2"
+  })
+}
+
+test "a stale folder that has to stay keeps its mode, and has its times clamped" with scenarios {
+  mode = each(0o755, 0o555, 0)
+  with_steps([step("s", "exit 1", ["d/e/a"])], () => {
+    write_old(["d/e/a", "d/e/z"])
+    arrange(() => {
+      file_details.chmod("out/d/e", mode)
+      file_details.chmod("out/d", mode)
+    })
+
+    expect run_command(prune_command) == CommandResult {
+      exit_code: 1,
+      stdout: "discarded d/e/a from s: the step failed\nremoved d/e/z\n",
+      stderr: "emit: step s failed: exit code 1\n",
+    }
+
+    as_root(() => {
+      expect mode_of("out/d") == mode and mode_of("out/d/e") == mode and tree() == "d/e/a=old"
+      expect times_of("out/d") == (1000, 1000) and times_of("out/d/e") == (1000, 1000)
+    })
+  })
+}
+
+test "a folder that can't be listed fails the run, and the rest is pruned" with scenarios {
+  with_steps([step("s", "write d/m M", ["d/m"])], () => {
+    write_old(["a", "d/e", "z"])
+    arrange(() => file_details.chmod("out/d", 0o300))
+    result = run_command(prune_command)
+    expect result.exit_code == 1 and result.stdout == "removed a\npublished d/m from s\nremoved z\n"
+    expect result.stderr.lines().has(`emit: can't prune "out/d": access is denied`)
+    expect tree() == "d/e=old d/m=M" and mode_of("out/d") == 0o300
+  })
+}

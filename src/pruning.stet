@@ -1,8 +1,12 @@
 // Removes from the output folder what this run didn't publish.
+import file_details
 import io
+import unix { Metadata }
+import ./folder_modes { while_emptying }
 import ./output_paths { folders_above, is_folder, is_within, staging_name, without_slash }
 import ./report { Entry }
 import ./runner { is_interrupted }
+import ./times { Epoch }
 
 pub data Pruned {
   removed: List<Text> = [],  // a folder's path ends in a slash
@@ -15,14 +19,17 @@ type Spared {
   held: Set<Text>,       // the destinations of the others, which keep all that they have
 }
 
+// The first thing that went wrong at each name.
+type Failures = Map<Text, io.Error>
+
 // `entries` says what became of the outputs. Goes on past what it can't remove, and logs that. If
 // the task is canceled, it removes no more.
-pub fn prune(out: io.Folder, entries: [Entry]) -> Pruned {
+pub fn prune(out: io.Folder, entries: [Entry], epoch: Epoch) -> Pruned {
   if is_interrupted() { return Pruned { is_complete: false } }
 
-  var failures = Map<Text, io.Error>()
-  stale = find_stale(out, spared_by(entries), edit failures) catch e {
-    failures[""] = e
+  var opened = Map<Text, Metadata>(), failures = Failures()
+  stale = find_stale(out, spared_by(entries), edit opened, edit failures) catch e {
+    note(edit failures, "", e)
     []
   }
 
@@ -33,16 +40,18 @@ pub fn prune(out: io.Folder, entries: [Entry]) -> Pruned {
 
     name = without_slash(path)
     out.remove(name, durable: false) catch e {
-      if not failures.has(name) { failures[name] = e }
+      note(edit failures, name, e)
       continue
     }
 
     removed.push(path)
+    opened.swap_remove(name)
     failures.swap_remove(name)  // An empty folder can go, even if it couldn't be listed.
   }
 
+  is_shut = shut_all(out, opened, epoch)
   log_failures(failures)
-  is_complete = failures.is_empty() and removed.size == stale.size
+  is_complete = is_shut and failures.is_empty() and removed.size == stale.size
   Pruned { removed, is_complete }
 }
 
@@ -68,16 +77,62 @@ fn spared_by(entries: [Entry]) -> Spared {
 
 fn Spared.holds(self, name: Str) -> Bool { @held.has(name) or is_within(name, @held) }
 
-// Returns the paths to remove, in sorted order of their names. `failures` gets each folder that
-// couldn't be listed.
-fn find_stale(out: io.Folder, spared: Spared, edit failures: Map<Text, io.Error>) -> List<Text> {
+// Returns the paths to remove, in sorted order of their names. `opened` gets each stale folder as
+// it was found, and `failures` gets each folder that couldn't be listed.
+fn find_stale(
+  out: io.Folder,
+  spared: Spared,
+  edit opened: Map<Text, Metadata>,
+  edit failures: Failures,
+) -> List<Text> {
   listing = out.walk(
     "",
-    folder => folder != staging_name and not spared.holds(folder),
-    (folder, cause) => failures[folder] = cause,
+    folder => {
+      if folder == staging_name or spared.holds(folder) { return false }
+
+      // If it can't be opened, as another user's can't, it may still be possible to empty it.
+      if not spared.published.has(folder) {
+        open(out, folder, edit opened) catch _ {}
+      }
+
+      true
+    },
+    (folder, cause) => note(edit failures, folder, cause),
   )
 
   stale_among(listing, spared)
+}
+
+fn open(out: io.Folder, folder: Str, edit opened: Map<Text, Metadata>) {
+  real = times.metadata_of(out, folder)
+  if real.mode != while_emptying(real.mode) {
+    file_details.set_metadata(out, folder, mode: while_emptying(real.mode))
+  }
+
+  opened[folder] = real
+}
+
+// Gives the stale folders that have to stay their modes and times back, with the times clamped.
+// Returns false if that failed for any.
+fn shut_all(out: io.Folder, opened: Map<Text, Metadata>, epoch: Epoch) -> Bool {
+  var is_shut = true
+
+  // The innermost come first, since a folder's mode may bar the way to those below it.
+  for folder in reverse opened.keys().sorted() {
+    real = opened[folder]
+    {
+      if real.mode != while_emptying(real.mode) {
+        file_details.set_metadata(out, folder, mode: real.mode)
+      }
+
+      times.clamp(out, folder, real, epoch)
+    } catch e {
+      Log.line("emit: {e}")
+      is_shut = false
+    }
+  }
+
+  is_shut
 }
 
 fn stale_among(listing: [io.Entry], spared: Spared) -> List<Text> {
@@ -93,7 +148,11 @@ fn stale_among(listing: [io.Entry], spared: Spared) -> List<Text> {
   })
 }
 
-fn log_failures(failures: Map<Text, io.Error>) {
+fn note(edit failures: Failures, name: Str, cause: io.Error) {
+  if not failures.has(name) { failures[name] = cause }
+}
+
+fn log_failures(failures: Failures) {
   for name in failures.keys().sorted() {
     cause = failures[name]
     if cause.reason is not :canceled { Log.line("emit: can't prune {cause}") }

@@ -54,7 +54,7 @@ pub fn Staging.open(path: Path, epoch: Epoch) -> Staging {
 }
 
 // This comes before `close`, while the published folders are still open to their owner.
-pub fn Staging.prune(self, entries: [Entry]) -> Pruned { pruning.prune(@out, entries) }
+pub fn Staging.prune(self, entries: [Entry]) -> Pruned { pruning.prune(@out, entries, @epoch) }
 
 // Removes the staging folder, and clamps the times of the folders that the run has changed, since
 // an archive of the tree would hold those too. Then makes the published names durable. `left` has
