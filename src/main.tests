@@ -1666,3 +1666,55 @@ test "a folder that can't be listed fails the run, and the rest is pruned" with 
     expect tree() == "d/e=old d/m=M" and mode_of("out/d") == 0o300
   })
 }
+
+test "on a disk that ignores case, an output isn't pruned under its old name" with scenarios {
+  list = [
+    step("good", "write doc/a new; write lib/a new; write readme new", ["doc/a", "lib/", "readme"]),
+    step("broken", "exit 1", ["man/a", "usr/"]),
+  ]
+
+  with_steps(list, () => {
+    write_old(["Doc/A", "Doc/z", "LIB/z", "Man/A", "Man/z", "README", "Usr/z"])
+    main_host().edit_disk(disk => disk.ignores_case = true)
+    expect run_command(prune_command).stdout == """
+      removed Doc/z
+      removed LIB/z
+      removed Man/z
+      published doc/a from good
+      published lib/ from good
+      published lib/a from good
+      discarded man/a from broken: the step failed
+      published readme from good
+      discarded usr/ from broken: the step failed
+
+      """
+
+    expect tree().lower_ascii().words().list().sorted().join(" ")
+      == "doc/a=new lib/a=new man/a=old readme=new usr/z=old"
+  })
+}
+
+test "a name in another case, or a hard link to what stays, is otherwise stale" with scenarios {
+  with_steps(
+    [step("good", "write a A", ["a"]), step("broken", "exit 1", ["b", "d/", "d/c"])],
+    () => {
+      write_old(["A", "b", "d/c"])
+      arrange(() => {
+        file_details.make_hard_link("out/b", "out/twin_b")
+        file_details.make_hard_link("out/d/c", "out/twin_c")
+      })
+
+      expect run_command(prune_command).exit_code == 1 and paths_in("out") == "a b d/ d/c"
+    },
+  )
+}
+
+test "a destination that can't be reached doesn't stop pruning" with scenarios {
+  with_steps([step("s", "exit 1", ["link/a", "file/a", "x".repeat(300)])], () => {
+    write_file("other/a", "mine")
+    write_old(["file"])
+    arrange(() => file_details.make_symlink("../other", "out/link"))
+    expect run_command(prune_command).stderr == "emit: step s failed: exit code 1\n"
+    expect paths_in("out") == "" and read_file("other/a") == "mine"
+  })
+}

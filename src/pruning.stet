@@ -6,6 +6,7 @@ import ./folder_modes { while_emptying }
 import ./output_paths { folders_above, is_folder, is_within, staging_name, without_slash }
 import ./report { Entry }
 import ./runner { is_interrupted }
+import ./staging { Identity }
 import ./times { Epoch }
 
 pub data Pruned {
@@ -100,7 +101,37 @@ fn find_stale(
     (folder, cause) => note(edit failures, folder, cause),
   )
 
-  stale_among(listing, spared)
+  stale_among(listing, Spared {
+    published: with_aliases(out, spared.published, listing, spared.held),
+    held: with_aliases(out, spared.held, listing, spared.held),
+  })
+}
+
+// On a disk that ignores case, an output may be listed under the name that an earlier run gave it
+// or its folder. Adds those names.
+fn with_aliases(
+  out: io.Folder,
+  names: Set<Text>,
+  listing: [io.Entry],
+  held: Set<Text>,
+) -> Set<Text> {
+  listed = Set.of(listing.map(found => found.name[..]))
+  var unlisted = Set<Identity>()
+  for name in names {
+    // A held folder isn't listed, and what's in it may have a stale hard link elsewhere.
+    if listed.has(name) or is_within(name, held) { continue }
+
+    // A name that can't be reached can't be removed either.
+    real = out.stat(name) catch io.Error { reason: :link | :denied | :invalid, .. } { none }
+    if real is some(file) { unlisted.add((file.device, file.inode)) }
+  }
+
+  var all = copy names
+  for found in listing {
+    if unlisted.has((found.stat.device, found.stat.inode)) { all.add(found.name) }
+  }
+
+  all
 }
 
 fn open(out: io.Folder, folder: Str, edit opened: Map<Text, Metadata>) {
