@@ -1718,3 +1718,130 @@ test "a destination that can't be reached doesn't stop pruning" with scenarios {
     expect paths_in("out") == "" and read_file("other/a") == "mine"
   })
 }
+
+fn path_list(folder: Path) -> List<Text> { paths_in(folder).words().map(path => "{path}") }
+
+// The paths on the report's lines that begin with this word.
+fn reported(report: Str, word: Str) -> List<Text> {
+  report.lines().filter_map(line => "{(try line.strip_prefix("{word} ")).cut(' ').0}")
+}
+
+fn write_installers(installers: [Installer]) {
+  list = List.filled_by(installers.size, at => installers[at].as_step(at))
+  write_file("steps.json", json.encode(list))
+}
+
+// A run like this one leaves read-only folders and links for the next to prune.
+data LastRun { leaves: List<Thing>, makes_links: Bool, mode: FolderMode }
+
+test "pruning after another run leaves what an empty folder would get, and reports all that goes" (
+  last: LastRun,
+  installers: Installers,
+) with scenarios {
+  with_steps([], () => {
+    LastRun { leaves, makes_links, mode } = last
+    write_installers([
+      Installer { declares: [:top], leaves, makes_links, mode, takes: 0, is_broken: false },
+    ])
+
+    expect run_command(command).exit_code == 0
+    before = path_list("out")
+    write_installers(installers)
+    result = run_command(prune_command)
+    after = path_list("out")
+    expect reported(result.stdout, "removed") == before.filter(path => not after.has(path))
+
+    published = reported(result.stdout, "published")
+    discarded = reported(result.stdout, "discarded").map(path => "{path.trim_suffix("/")}")
+    expect published.all(path => after.has(path))
+    for path in before {
+      name = path.trim_suffix("/")
+      is_destination = discarded.has(name)
+      is_needed = after.any(other => other != path and is_inside(other, path))
+      is_in_destination = discarded.any(other => is_inside(path, "{other}/"))
+      is_protected = published.any(other => other == path or is_inside(other, path))
+
+      // An old file is never lost without a new one, and nothing else stays without a cause.
+      if is_destination { expect after.has(path) }
+      if after.has(path) and not (is_protected or is_needed or is_in_destination) {
+        expect is_destination or result.stderr.contains("can't prune \"out/{name}\"")
+      }
+    }
+
+    if result.exit_code == 0 {
+      expect run_command("steps.json --out empty --epoch 1000").exit_code == 0
+      expect after == path_list("empty")
+    }
+  })
+}
+
+const upgrade = [step("s", "write a 1; write d/b 2; chmod 500 d", ["a", "d/"])]
+const stale_paths: List<Text> = ["d/old", "ro/", "ro/e/", "ro/e/f", "z"]
+
+fn write_last_release() {
+  write_old(["a", "d/old", "ro/e/f", "z"])
+  arrange(() => {
+    file_details.chmod("out/ro/e", 0o500)
+    file_details.chmod("out/ro", 0o500)
+    io.sync_tree("out")
+  })
+}
+
+fn gone_paths() -> List<Text> {
+  left = path_list("out")
+  stale_paths.filter(path => not left.has(path))
+}
+
+test "whenever pruning is interrupted, the report names just what it removed" with scenarios {
+  with_steps(upgrade, () => {
+    write_last_release()
+    operation = each(1..=280)
+    process = start_command(prune_command)
+    (exit_code, interrupt) = sim.pause_at_file_operation(
+      operation,
+      1s,
+      () => process.wait_for_exit(1m),
+      _ => process.signal(:term),
+    )
+
+    if operation == 280 { expect interrupt is none }  // So no operation was left out.
+    expect exit_code == if interrupt is none { 0 } else { 143 }
+    expect process.stderr() == "" and not has_staging()
+    expect reported(process.stdout(), "removed") == gone_paths()
+    expect mode_of("out/ro") is none | some(0o500) and mode_of("out/ro/e") is none | some(0o500)
+    if reported(process.stdout(), "published") != ["a", "d/", "d/b"] {
+      expect gone_paths().is_empty()
+    }
+  })
+}
+
+test "whatever fails, pruning spares the destinations, and exit code 0 means it's all saved"
+    with scenarios {
+  with_steps(upgrade, () => {
+    write_last_release()
+    result = simulate(() => run_command(prune_command))
+    expect read_file("out/a") is some("old" | "1")
+    if result.stdout != "" {
+      named = reported(result.stdout, "removed").filter(path => stale_paths.has(path))
+      expect gone_paths().all(path => named.has(path))
+
+      // A failed sync is followed by a power cut, which may bring back what was removed.
+      if Disk.sync_yielding never returned :failed(_) { expect named == gone_paths() }
+    }
+
+    if result.exit_code != 0 { expect run_command(prune_command).exit_code == 0 }
+    power_loss()
+    expect paths_in("out") == "a d/ d/b" and tree() == "a=1 d/b=2"
+    expect mode_of("out/d") == 0o500 and times_of("out/d") == (1000, 1000)
+  })
+}
+
+test "two runs that prune at once act as if one ran after the other" with scenarios {
+  with_steps([step("s", "write d/a 1", ["d/a"])], () => {
+    write_old(["z"])
+    write_file("other.json", json.encode([step("s", "write b 2", ["b"])]))
+    check_concurrent(prune_command, "other.json --out out --epoch 1000 --prune", busy: [
+      "another run",
+    ])
+  })
+}
