@@ -1,0 +1,162 @@
+#!/bin/sh
+# Prunes the output folder after real steps, on the real disk.
+set -eu
+
+fail() { echo "$*"; exit 1; }
+
+# Takes an exit code and the arguments, and compares the report with standard input.
+emit_expecting() {
+  expected=$1
+  shift
+  code=0
+  "$PROGRAM" "$@" --epoch 1000000000 --jobs 4 > report 2> log < /dev/null || code=$?
+  [ "$code" = "$expected" ] || fail "expected exit code $expected, but got $code: $(cat log)"
+  diff - report
+}
+
+paths_in() { (cd "$1" && find . -mindepth 1 -printf '%P\n' | LC_ALL=C sort | xargs); }
+
+# A version bump leaves nothing of the last release, and doesn't follow its link.
+mkdir keep
+echo p > keep/precious
+cat > v1.sh <<'END'
+set -e
+cd "$STAGE/usr"
+mkdir lib ro
+echo 1 > lib/libf.so.1.1
+ln -s libf.so.1.1 lib/libf.so
+echo r > ro/r
+ln -s ../../keep far
+chmod 555 lib ro
+END
+cat > v2.sh <<'END'
+set -e
+cd "$STAGE/usr"
+mkdir empty lib
+echo 2 > lib/libf.so.1.2
+ln -s libf.so.1.2 lib/libf.so
+chmod 555 lib
+touch -d @500 lib
+END
+for v in v1 v2; do
+  cat > "$v.json" <<END
+[{"name": "install", "run": "sh $v.sh", "outputs": ["usr/"]},
+ {"name": "notes", "run": "echo $v > \$STAGE/doc/$v/notes", "outputs": ["doc/$v/notes"]}]
+END
+done
+emit_expecting 0 v1.json --out out --prune <<'END'
+published doc/v1/notes from notes
+published usr/ from install
+published usr/far from install
+published usr/lib/ from install
+published usr/lib/libf.so from install
+published usr/lib/libf.so.1.1 from install
+published usr/ro/ from install
+published usr/ro/r from install
+END
+emit_expecting 0 v2.json --out out --prune <<'END'
+removed doc/v1/
+removed doc/v1/notes
+published doc/v2/notes from notes
+published usr/ from install
+published usr/empty/ from install
+removed usr/far
+published usr/lib/ from install
+published usr/lib/libf.so from install
+removed usr/lib/libf.so.1.1
+published usr/lib/libf.so.1.2 from install
+removed usr/ro/
+removed usr/ro/r
+END
+[ -f keep/precious ] || fail "a link was followed"
+(
+  cd out
+  [ "$(stat -c '%X %Y' . doc doc/v2 usr | uniq)" = "1000000000 1000000000" ] || fail "late time"
+  [ "$(stat -c '%a %X %Y' usr/lib)" = "555 500 500" ] || fail "a folder lost its mode or times"
+  chmod u+w usr/lib
+)
+[ "$(paths_in out)" = \
+  "doc doc/v2 doc/v2/notes usr usr/empty usr/lib usr/lib/libf.so usr/lib/libf.so.1.2" ]
+
+# Other things stay without the option, and with it they're sorted in with the other lines.
+rm -r out
+mkdir -p out/a out/d/e out/d/gone
+for path in .hidden a.txt a/b a0 d/e/f d/e/g d/gone/z scratch "x y"; do echo old > "out/$path"; done
+cat > steps.json <<'END'
+[{"name": "a", "run": "echo new > \"$STAGE/d/e/f\"; echo junk > \"$STAGE/scratch\"",
+  "outputs": ["d/e/f"]}]
+END
+emit_expecting 0 steps.json --out out <<'END'
+published d/e/f from a
+discarded scratch from a: the step didn't declare it
+END
+emit_expecting 0 steps.json --out out --prune <<'END'
+removed .hidden
+removed a.txt
+removed a/
+removed a/b
+removed a0
+published d/e/f from a
+removed d/e/g
+removed d/gone/
+removed d/gone/z
+discarded scratch from a: the step didn't declare it
+removed scratch
+removed "x y"
+END
+
+# It's refused where it would remove the sources or the list.
+refused() {
+  emit_expecting 2 "$@" --prune < /dev/null
+  grep -q -e --prune log || fail "no reason in: $(cat log)"
+}
+
+mkdir out/lists
+cp steps.json out/lists
+ln -s ../steps.json out/link.json
+ln -s out dist
+refused steps.json --out keep/..
+refused steps.json --out missing/..
+refused out/lists/steps.json --out ./out/
+refused out/lists/steps.json --out dist
+refused dist/link.json --out out
+(cd keep && refused ../steps.json --out ..)
+
+# A list from a pipe is in no folder. Pipes, odd names and sticky folders are pruned like the rest.
+mkdir -m 1777 out/tmp
+mkfifo out/tmp/pipe
+ln keep/precious "out/tmp/$(printf '\200')"
+cat steps.json | "$PROGRAM" /dev/stdin --out out --epoch 0 --prune > report
+[ "$(paths_in out)" = "d d/e d/e/f" ]
+[ "$(grep -c '^removed ' report)" = 6 ]
+
+# A link to $STAGE itself fails its step, and one that only begins like it doesn't.
+cat > steps.json <<'END'
+[{"name": "inward", "run": "ln -s \"$STAGE\" \"$STAGE/top\"", "outputs": ["top"]},
+ {"name": "beside", "run": "ln -s \"$STAGE.old\" \"$STAGE/near\"", "outputs": ["near"]}]
+END
+emit_expecting 1 steps.json --out links <<'END'
+published near from beside
+discarded top from inward: the step failed
+END
+grep -q inward log || fail "no reason in: $(cat log)"
+
+# Of 20,000 files in 200 folders, half are stale, and the result is as in an empty folder.
+cat > many.sh <<'END'
+set -e
+cd "$STAGE/usr"
+for folder in $(seq "$1" $(($1 + 199))); do
+  mkdir "d$folder"
+  (cd "d$folder" && touch $(seq 100))
+done
+END
+for first in 1 101; do
+  echo "[{\"name\": \"s\", \"run\": \"sh many.sh $first\", \"outputs\": [\"usr/\"]}]" > steps.json
+  "$PROGRAM" steps.json --out used --epoch 1000000000 --prune > report
+done
+
+"$PROGRAM" steps.json --out fresh --epoch 1000000000 > /dev/null
+for tree in used fresh; do tar --sort=name -cf "$tree.tar" -C "$tree" .; done
+cmp used.tar fresh.tar
+[ "$(cut -d ' ' -f 1 report | sort | uniq -c | xargs)" = "20201 published 10100 removed" ]
+cut -d ' ' -f 2 report | LC_ALL=C sort --check --unique
