@@ -59,14 +59,14 @@ claim never uses FileControl.any_link_in except [hard_links.replace_with_link]
 
 claim before hard_links.replace_with_link(_, path, _, _) { is_in_staging(path) }
 claim before io.Folder.create_new(_, path, _, _, _) { is_in_staging(path) }
-claim before io.Folder.remove(_, path, _) { is_in_staging(path) or pruning.prune called }
+claim before io.Folder.remove(_, path, _) { is_in_staging(path) or may_prune(path) }
 claim before io.Folder.remove_tree(_, path, _) { is_in_staging(path) }
 
 claim before file_details.set_metadata(_, path, mode, _, _, user, group) {
   is_in_staging(path)
     or (user is none
       and group is none
-      and (mode is none or is_output_folder(path) or pruning.prune called))
+      and (mode is none or is_output_folder(path) or may_prune(path)))
 }
 
 // It has just been found to be a folder, so that it can be published, or it has been.
@@ -76,14 +76,27 @@ spec fn is_output_folder(path: Str) -> Bool {
 }
 
 // Elsewhere it only sets them on the output folder or a hard link's source, which have no path
-// here, and on the folders that are outputs, are above one, or are being pruned.
+// here, and on the folders that are outputs, are above one, or are stale.
 claim before file_details.set_metadata(_, path, _, _, _, _, _) {
   is_in_staging(path)
     or path == ""
     or any Staged.publish(_) returned entry { is_above(path, entry.path) }
     or is_output_folder(path)
-    or pruning.prune called
+    or may_prune(path)
 }
+
+// The user asked for pruning, and this run didn't publish the path and has no output missing there.
+spec fn may_prune(path: Str) -> Bool {
+  (any cli.read<Options>(_) returned options { options.prune })
+    and last publisher.publish_all returned entries
+    and pruning.is_stale(entries, path)
+}
+
+// It only prunes if it found no sources at risk before it ran any step, and publishes no more
+// after.
+claim before pruning.prune(_, _, _) { last sources.at_risk returned none }
+claim before sources.at_risk(_, _) { exec.start never called }
+claim before Staged.publish(_) { pruning.prune never called }
 
 // The source is reached by opening the staged link.
 claim before io.Folder.open(_, path) { is_in_staging(path) }
@@ -125,7 +138,8 @@ fn emit(list: [Step], out: Path, epoch: Epoch, jobs: runner.Jobs, should_prune: 
   // Files are clamped to this epoch, and no other.
   claim before Staged.seal(_, used) { used.epoch == epoch }
 
-  // Unless it couldn't start, it prints the report of what the publisher did, once.
+  // Unless it couldn't start, it prints the report of what was published and pruned, once.
+  claim pruning.prune.calls.size <= if should_prune { 1 } else { 0 }
   claim Staging.open failed _ or io.write_stdout.calls.size == 1
   claim before io.write_stdout(printed) {
     last publisher.publish_all returned entries
@@ -148,6 +162,10 @@ fn emit(list: [Step], out: Path, epoch: Epoch, jobs: runner.Jobs, should_prune: 
     last runner.run_all returned endings and every ending in endings {
       ending is :succeeded(left) and every path, _ in left { publisher.is_published(path) }
     }
+  }
+
+  claim if result == 0 and should_prune {
+    last pruning.prune returned pruned and pruned.is_complete
   }
 
   claim if result == 0 { Staging.close returned _ and io.write_stdout returned _ }

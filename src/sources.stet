@@ -11,7 +11,13 @@ pub table Source | description: LogLine {
 
 // Returns what's in the output folder and mustn't be pruned, if anything is.
 pub fn at_risk(out: Path, list: Path) -> Source? {
-  if io.is_within(".", out) or io.is_same_file(".", out) { return :current_folder }
+  claim if succeeds and result is none {
+    io.is_within(current_folder(), out) returned false
+      and (io.is_within(list, out) returned false or io.real_path(list) failed _)
+  }
+
+  here = current_folder()
+  if io.is_within(here, out) or io.is_same_file(here, out) { return :current_folder }
 
   is_on_disk = has_path(list)
   if is_on_disk and io.is_within(list, out) { return :list_of_steps }
@@ -19,7 +25,7 @@ pub fn at_risk(out: Path, list: Path) -> Source? {
   // Real paths don't show a link that's given as the list, a second mount, or a name in another
   // case on a disk that ignores it. So look for the things themselves.
   contents = contents_of(out)
-  if is_among(file_details.metadata(".", follow: true), contents) { return :current_folder }
+  if is_among(file_details.metadata(here, follow: true), contents) { return :current_folder }
   for follow in [false, true] {
     if is_on_disk and is_among(file_details.metadata(list, follow), contents) {
       return :list_of_steps
@@ -28,6 +34,8 @@ pub fn at_risk(out: Path, list: Path) -> Source? {
 
   none
 }
+
+fn current_folder() -> Path { "." }
 
 // A list that comes from a pipe has none.
 fn has_path(list: Path) -> Bool {
