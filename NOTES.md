@@ -117,7 +117,8 @@ Here `a` is the earlier step in the list.
 - A link is removed and never followed. A `removed` line comes after the other lines for its path.
 - Whatever is at the destination of an output that wasn't published stays, with all that's in it and
   the folders above it. A file that its step didn't declare isn't an output, and protects nothing.
-- An interrupt stops the pruning, and one that comes before it removes nothing.
+- An interrupt stops the pruning, and after an earlier one nothing is pruned. If nobody is reading
+  pruning's errors, they may hold up the interrupt for 5 seconds.
 - A read-only folder isn't opened if it's only above a published output, or is the output folder
   itself. So what's stale in it can't be removed.
 - A stale folder that has to stay keeps its mode, and has its times clamped. A killed run may leave

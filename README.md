@@ -47,6 +47,16 @@ published usr/lib/libf.so from lib
 published usr/lib/libf.so.1 from lib
 ```
 
+With `--prune`, whatever else is in the output folder is then removed, so that the tree doesn't
+depend on what was built there before. If an output isn't published, its destination keeps what it
+had. The option is refused if the output folder is or holds the current folder, or holds the list.
+
+```text
+published usr/lib/libf.so from lib
+removed usr/lib/libf.so.1.1
+published usr/lib/libf.so.1.2 from lib
+```
+
 The report goes to standard output. Errors, and all that the steps print, go to standard error.
 
 | Option | Meaning |
@@ -54,10 +64,12 @@ The report goes to standard output. Errors, and all that the steps print, go to 
 | `-o`, `--out FOLDER` | Where to publish. It's created if it's missing. |
 | `--epoch SECONDS` | The source epoch, which steps get as `$SOURCE_DATE_EPOCH`. That variable is also its default. |
 | `-j`, `--jobs N` | The most steps to run at once. The default is one for each CPU. |
+| `--prune` | After publishing, remove all that's in the output folder and that this run didn't publish. |
 
-It exits with 0 if every step succeeded and every output's path was published, with 2 if it couldn't
-start, and otherwise with 1. On SIGINT, SIGTERM or SIGHUP it stops the steps, discards what it hasn't
-published, prints the report and ends by that signal. NOTES.md has the finer rules.
+It exits with 0 if every step succeeded, every output's path was published and any pruning was
+finished, with 2 if it couldn't start, and otherwise with 1. On SIGINT, SIGTERM or SIGHUP it stops the
+steps, discards what it hasn't published, prunes no more, prints the report and ends by that signal.
+NOTES.md has the finer rules.
 
 ## How it's checked
 The proofs are about the calls that the program makes, and the answers that it gets. They take it
@@ -77,8 +89,8 @@ are the paths that it declares and, if it succeeds, all that's listed in its dec
 - Before a step counts as succeeded, each output that's a hard link is replaced with a copy. That
   the copy is faithful, and is made before the next step starts, is only tested.
 - A step only counts as failed if it couldn't be started, didn't exit in that way, left outputs that
-  break those rules or couldn't be listed, read or copied, or left a link into its `$STAGE`. It only
-  counts as cancelled after an interrupt.
+  break those rules or couldn't be listed, read or copied, or left a link to or into its `$STAGE`. It
+  only counts as cancelled after an interrupt.
 - Each output is published, unless an earlier step has it or is in its way, its step failed, the run
   was interrupted, a file operation failed, the disk kept a later time, what's at its destination is
   something that this run published, or a folder above it was refused for one of the last three
@@ -88,13 +100,21 @@ are the paths that it declares and, if it succeeds, all that's listed in its dec
   folder whose path was published. Otherwise it's made from a cause that really happened. The rest of
   its wording is only tested.
 - A run only gets exit code 0 if every output's path was published, the staging folder was removed
-  and the report was written. That `main` passes this code on is only tested.
-- A file or a link is published by a single rename. Nothing else that the program does writes to,
-  copies onto or removes a file outside the staging folder, or changes its mode or owner. There it
-  only makes folders, sets the modes of those that are outputs, and sets the times of those, the
-  output folder, the folders above outputs, and a file that it has open. That this is just a hard
-  link's source getting its access time back is only tested. So is that reading a link with a second
-  name leaves its times as they were.
+  and the report was written, and with `--prune`, all that was found to be stale was removed. That
+  `main` passes this code on is only tested.
+- A file or a link is published by a single rename. Apart from pruning, nothing else that the
+  program does writes to, copies onto or removes a file outside the staging folder, or changes its
+  mode or owner. There it only makes folders, sets the modes of those that are outputs, and sets the
+  times of those, the output folder, the folders above outputs, and a file that it has open. That this
+  is just a hard link's source getting its access time back is only tested. So is that reading a link
+  with a second name leaves its times as they were.
+- It only prunes if it was given `--prune`, and only once publishing is over. Pruning doesn't remove
+  a path that this run published, a folder above one, or a path at or below the destination of an
+  output that's missing, and doesn't set their modes or times. That goes by how the paths are spelled.
+  Sparing them under another name, on a disk that ignores case, is only tested.
+- The report has a `removed` line for each removal that pruning made, and for nothing else.
+- It doesn't prune unless a check before any step ran found no sources at risk. That the check finds
+  them, however the paths are spelled, is only tested, and a folder that's mounted twice isn't tested.
 - Before a file or a link is published, its modification and access times are each set to the earlier
   of the epoch and the time that it had when it was first looked at. For a hard link, that's before
   it's copied. That copying one link doesn't move another's times is only tested.
@@ -113,11 +133,17 @@ if the disk kept a later one.
 **Only tested**
 - The tree and the report don't depend on timing. Generated runs are compared with models, and real
   builds of 20,000 files with each other, both with named files and with shared folders.
-- No link is followed, a link keeps its target, and one into `$STAGE` fails its step.
+- No link is followed, a link keeps its target, and one to or into `$STAGE` fails its step.
+- Pruning finds all that's stale, so that exit code 0 means the same paths as in an empty folder, even
+  after a power cut. Generated runs are compared with runs into an empty folder, and so is a real one
+  of 20,000 files.
+- Pruning goes on past what it can't remove, and stops at an interrupt. A stale folder that has to
+  stay gets its mode back.
 - A private folder's files aren't exposed by a power cut or a disk error.
 - A step waits if there's no room to start it, and doesn't fail for lack of descriptors once it has
   ended. Running out of those is tried for real, and out of processes only on the simulated machine.
-- A standard error that nobody reads doesn't hold up a signal, or the steps until it's far behind.
+- While steps run, a standard error that nobody reads doesn't hold up a signal, or the steps until
+  it's far behind.
 - The report lists the files that weren't declared, and all that's in a failed step's folder.
 - After a signal, a kill, a power cut or a disk error, each destination has its old file or the
   whole new one, and nothing stays staged past the next run.
