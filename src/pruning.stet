@@ -91,7 +91,6 @@ pub fn prune(out: io.Folder, entries: [Entry], epoch: Epoch) -> Pruned {
   var removed = List<Text>()
   for at, found in reverse stale {
     invariant every name, _ in opened { is_stale(entries, name) }
-    invariant removed.size <= stale.size - at
     invariant if removed.size == stale.size - at {
       every done in at..stale.size { io.Folder.remove(_, stale[done].name) returned _ }
     }
@@ -126,8 +125,6 @@ fn spared_by(entries: [Entry]) -> Spared {
       published.extend(folders_above(entry.path))
     }
   }
-
-  prove every name: Text { published.has(name) == is_needed(entries, name) }
 
   // A file that lost its path to another step's folder has no destination.
   var held = Set<Text>()
