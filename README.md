@@ -110,8 +110,9 @@ are the paths that it declares and, if it succeeds, all that's listed in its dec
   with a second name leaves its times as they were.
 - It only prunes if it was given `--prune`, and only once publishing is over. Pruning doesn't remove
   a path that this run published, a folder above one, or a path at or below the destination of an
-  output that's missing, and doesn't set their modes or times. That goes by how the paths are spelled.
-  Sparing them under another name, on a disk that ignores case, is only tested.
+  output that's missing, and doesn't set their modes or times. A file that lost its path to another
+  step's folder has no destination. All this goes by how the paths are spelled, so sparing them under
+  another name, on a disk that ignores case, is only tested.
 - The report has a `removed` line for each removal that pruning made, and for nothing else.
 - It doesn't prune unless a check before any step ran found no sources at risk. That the check finds
   them, however the paths are spelled, is only tested, and a folder that's mounted twice isn't tested.

@@ -66,6 +66,7 @@ fn in_report_order(entries: [Entry], removed: [Text]) -> List<Line> {
 }
 
 fn Line.text(self, steps: [Step]) -> Text {
+  claim if self is :staged(entry) { result == line_of(entry, steps) }
   claim if self is :removed(path) { result == "removed {as_word(path)}\n" }
 
   match self {
