@@ -74,56 +74,64 @@ NOTES.md has the finer rules.
 ## How it's checked
 The proofs are about the calls that the program makes, and the answers that it gets. They take it
 that the system and Stet's libraries do what those calls say. They don't cover the steps, which can
-write anywhere that their user can. Reading the options, and noticing an interrupt, are only tested.
-What the proofs say must happen is for runs that aren't killed and don't panic. A step's outputs
-are the paths that it declares and, if it succeeds, all that's listed in its declared folders.
+write anywhere that their user can. What the proofs say must happen is for runs that aren't killed
+and don't panic. A step's outputs are the paths that it declares and, if it succeeds, all that's
+listed in its declared folders.
 
-**Proved**
-- Outputs are published in byte-wise order of their paths, and no path twice in a run.
-- A path is only published from the first step that has it as an output, and only if that step
-  succeeded: the shell that was given its line and its own `$STAGE` exited with 0 and left no process
-  behind, each path that it declares was listed there, and none of its outputs was a pipe, a socket
-  or a device, or had an invalid name. That the listing has every folder is only tested.
-- A path isn't published if an earlier step is in its way: with a file or a link where it needs a
-  folder, with a folder where it's a file or a link, or by failing with a declared folder above it.
+Several rules rely on these jobs, which are only tested:
+- Reading the options and passing them on, noticing an interrupt, and passing the exit code out.
+- Telling which names are valid, and which links point to or into `$STAGE`.
+- Writing the right path, step and cause on a line of the report, and sorting the lines.
+
+**Proved of the steps**
+- A step only succeeds if its shell, given its line and its own `$STAGE`, exited with 0 and left no
+  process behind. Each path that it declares has to be there, and no output may be a pipe, a socket
+  or a device, or have an invalid name. Finding all of its folders is only tested.
 - Before a step counts as succeeded, each output that's a hard link is replaced with a copy. That
   the copy is faithful, and is made before the next step starts, is only tested.
-- A step only counts as failed if it couldn't be started, didn't exit in that way, left outputs that
-  break those rules or couldn't be listed, read or copied, or left a link to or into its `$STAGE`. It
-  only counts as cancelled after an interrupt.
-- Each output is published, unless an earlier step has it or is in its way, its step failed, the run
-  was interrupted, a file operation failed, the disk kept a later time, what's at its destination is
-  something that this run published, or a folder above it was refused for one of the last three
-  causes. A failed sync can be the cause for every output.
+- A step only fails if it couldn't be started, broke the first rule, left outputs that couldn't be
+  listed, read or copied, or left a link to or into its `$STAGE`. It's only cancelled by an interrupt.
+
+**Proved of publishing**
+- Outputs are published in byte-wise order of their paths, and no path twice in a run.
+- A path is only published from the first step that has it as an output, and only if that step
+  succeeded.
+- A path isn't published if an earlier step is in its way: with a file or a link where it needs a
+  folder, with a folder where it's a file or a link, or by failing with a declared folder above it.
+- Every other output is published, unless the run was interrupted or the disk refused it or a folder
+  above it. The disk refuses if a file operation fails, if it keeps a later time than it was given, or
+  if the destination is something that this run has already published. One failed sync can stop every
+  output.
+- A file or a link is published by a single rename. Before that, its modification and access times
+  are each set to the earlier of the epoch and the time that it had when it was first looked at. That
+  copying one hard link doesn't move another's times is only tested.
+- Nothing is published below a folder that couldn't be published. That a published folder ends up
+  with its step's mode and clamped times, and is no more open to others while it's filled, is only
+  tested.
+- Apart from publishing and pruning, the program doesn't write to or remove any file outside the
+  staging folder, or change its mode or owner. There it only makes folders, sets the modes of those
+  that are outputs, and sets the times of those, the output folder, the folders above outputs, and a
+  file that it has open. That this file is just a hard link's source, and that the source ends up
+  with the times that it had, is only tested.
+
+**Proved of pruning**
+- It only prunes if it was given `--prune`, and only once publishing is over.
+- It doesn't prune unless a check, made before any step ran, found no sources at risk. That the check
+  finds them is only tested, and a folder that's mounted twice isn't tested.
+- Pruning doesn't remove or change a path that this run published, or a folder above one.
+- It also spares what's at or below the destination of an output that's missing from the tree, unless
+  that output was a file or a link and another step's folder was published there. Other files of the
+  last release aren't spared, even if the run failed.
+- Those two rules go by how paths are spelled. Sparing a path under another name, on a disk that
+  ignores case, is only tested.
+
+**Proved of the report and the exit code**
 - The report has just one line for each output of each step. The line begins with "published" just
-  when that output was renamed or made in its place, and with "merged" only for a successful step's
-  folder whose path was published. Otherwise it's made from a cause that really happened. The rest of
-  its wording is only tested.
-- A run only gets exit code 0 if every output's path was published, the staging folder was removed
-  and the report was written, and with `--prune`, all that was found to be stale was removed. That
-  `main` passes this code on is only tested.
-- A file or a link is published by a single rename. Apart from pruning, nothing else that the
-  program does writes to, copies onto or removes a file outside the staging folder, or changes its
-  mode or owner. There it only makes folders, sets the modes of those that are outputs, and sets the
-  times of those, the output folder, the folders above outputs, and a file that it has open. That this
-  is just a hard link's source getting its access time back is only tested. So is that reading a link
-  with a second name leaves its times as they were.
-- It only prunes if it was given `--prune`, and only once publishing is over. Pruning doesn't remove
-  a path that this run published, a folder above one, or a path at or below the destination of an
-  output that's missing, and doesn't set their modes or times. A file that lost its path to another
-  step's folder has no destination. All this goes by how the paths are spelled, so sparing them under
-  another name, on a disk that ignores case, is only tested.
+  when that output was put in its place, and with "merged" only for a successful step's folder whose
+  path was published. Any other output is discarded for a cause that really happened.
 - The report has a `removed` line for each removal that pruning made, and for nothing else.
-- It doesn't prune unless a check before any step ran found no sources at risk. That the check finds
-  them, however the paths are spelled, is only tested, and a folder that's mounted twice isn't tested.
-- Before a file or a link is published, its modification and access times are each set to the earlier
-  of the epoch and the time that it had when it was first looked at. For a hard link, that's before
-  it's copied. That copying one link doesn't move another's times is only tested.
-- Unless tidying up fails, each published folder is given the mode and the clamped times that were
-  recorded for its own step. That those are recorded before anything moves them, and that nothing
-  changes them once they're set, is only tested.
-- Nothing is published below a folder that was refused. While a folder is filled, it gives others no
-  right beyond the mode that it's opened with. That this is its step's mode is only tested.
+- A run only gets exit code 0 if every output's path was published, the staging folder was removed
+  and the report was written, and with `--prune`, all that was found to be stale was removed.
 
 **Checked by the compiler:** each staged output is either published or discarded, and the
 staging folder is closed, on every path but a panic.
