@@ -66,3 +66,72 @@ Each of these was seen, and the ticket or NOTES.md allows it.
   that link is removed.
 - **A link that spells `$STAGE` another way,** such as `/$STAGE/x`, is published and dangles.
 - **A sparse file that's a hard link is filled in.** An empty 2 GiB image took 2 GiB once published.
+
+## 2027-01-07, a second review, at f75b9af
+The code is as it was, so the bugs above are still open. This one tried running steps and publishing,
+on the built program: steps that end while it's busy or suspended, steps that leave processes or
+replace `$STAGE`, odd lists, epochs and folder names, closed, full and slow output streams, 3 GiB of
+log, 200,000 outputs and 20,000 steps. In 500 runs that were sent a signal or killed at a random
+time, each destination was old or whole, and a first part of the order was published. 150 generated
+trees kept their bytes, modes, earlier times and files' attributes, with modes enforced. Not tried:
+mounts, another user, a full disk, a disk that ignores case, and power cuts.
+
+### Bugs, worst first
+Both inputs use a large step, which ends just before `b` does. They only wait for `a.done` to make
+that happen each time, so remove it between runs.
+```sh
+mkdir tree; (cd tree; seq 100000 | xargs touch)
+```
+
+**1. What a failed step wrote is published, as the output of a step that had ended before it began.**
+```sh
+head -c 100M /dev/zero > big; echo good > v
+cat > s.json <<'EOF'
+[{"name":"a","run":"cp -al tree \"$STAGE\"; touch a.done","outputs":["tree/"]},
+ {"name":"b","run":"until [ -e a.done ]; do sleep 0.1; done; sleep 0.5; ln big v \"$STAGE\"; date >&2","outputs":["big","v"]},
+ {"name":"c","run":"date >&2; echo broken > v; exit 1","outputs":[]}]
+EOF
+tmp/main s.json --out out --epoch 1000 -j 2 | grep -v tree/; cat out/v
+```
+- Right: `good`, as with `-j 1`. The dates show that `c` starts 6 to 8 seconds after `b` has ended,
+  so they never use `v` at the same time. NOTES.md says that a hard link is copied "as soon as its
+  step ends, with the bytes … that it has then", and rule 4 that nothing a failed step wrote is ever
+  published. README.md says that the copy is made before the next step starts.
+- Seen, in 3 runs of 3: `published v from b`, and `out/v` holds `broken`. If `c` succeeds, the run
+  exits with 0 and has the same wrong bytes. With an empty `big`, it held `good`.
+
+**2. A good step that logs through `tee` fails, if it ends just after a large step or during Ctrl-Z.**
+```sh
+cat > b.sh <<'EOF'
+exec > >(tee b.log) 2>&1
+until [ -e a.done ]; do sleep 0.1; done; sleep 0.5
+seq 20000; echo x > "$STAGE/g"
+EOF
+echo '[{"name":"a","run":"cp -al tree \"$STAGE\"; touch a.done","outputs":["tree/"]},
+       {"name":"b","run":"bash b.sh","outputs":["g"]}]' > s.json
+tmp/main s.json --out out --epoch 1000 -j 2 2> log | grep -v tree/; grep emit: log
+```
+- Right: `published g from b` and exit code 0, as with `-j 1`. By rule 6, the tree and the report
+  don't depend on timing. NOTES.md only lets a step be held up by its printing once 64 MiB is unread,
+  and here standard error is a file.
+- Seen, in 3 runs of 3: `step b failed: it left a process running`, `g` is discarded, and it exits
+  with 1. The step's log stops at about line 12,770.
+- It also happens if `a` writes 400,000 plain files, with no links. With `b` alone, it happens if you
+  press Ctrl-Z, touch `a.done`, and type `fg` 4 seconds later. It depends on how much `b` prints at
+  its end: 73 KB and 133 KB failed, and 49 KB and 169 KB didn't.
+
+### For the owner to decide
+Each of these was seen, with exit code 0, and NOTES.md or README.md allows it or is silent.
+- **A folder that its step made private can be published open to others,** with no warning. Should
+  any of these fail the step, as a hard link's copy does if it would give another group its rights?
+  - The step runs `mkdir -p -m 700 "$STAGE/p"` and declares `p/`. It's already there, so it's 755.
+  - The step runs `chmod 700 "$STAGE/p"` and declares only `p/key`. `p` is 755.
+  - A later step puts a key in its `etc/keys/` of mode 700, and an earlier one has that folder at 755.
+  - A folder of mode 700 has an ACL that lets one more user write. It's published as 770 with no
+    ACL, so its whole group may now read and write.
+  - A folder of mode 2770 is given to a group. It's published as 2770, with this user's group.
+- **A folder loses its extended attributes,** though a file keeps them. NOTES.md only names ACLs.
+- **Hard links among a step's own outputs each become a copy.** A 2 MiB program with 300 more names,
+  as BusyBox can be installed, took 603 MiB once published.
+- **If a step moves the output folder aside,** as with `mv out old; mkdir out`, the outputs of steps
+  that have ended are reported as published, but they're in `old` and `out` is empty.
