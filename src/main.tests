@@ -1845,3 +1845,52 @@ test "two runs that prune at once act as if one ran after the other" with scenar
     ])
   })
 }
+
+const skipped = "emit: --prune was skipped, since a step failed or an output wasn't published\n"
+
+test "a run in which a step failed doesn't prune the last good release" with scenarios {
+  list = [
+    step("lib", "exit 3", ["lib/libf.so", "lib/libf.so.2"]),
+    step("docs", "write doc/a 2; write news 2", ["doc/a", "news"]),
+  ]
+
+  with_steps(list, () => {
+    write_old(["doc/a/x", "lib/libf.so.1"])
+    arrange(() => file_details.make_symlink("libf.so.1", "out/lib/libf.so"))
+    expect run_command(prune_command) == CommandResult {
+      exit_code: 1,
+      stdout: """
+        discarded doc/a from docs: "out/doc/a": it's a folder
+        discarded lib/libf.so from lib: the step failed
+        discarded lib/libf.so.2 from lib: the step failed
+        published news from docs
+
+        """,
+      stderr: "emit: step lib failed: exit code 3\n{skipped}",
+    }
+
+    expect read_file("out/lib/libf.so") == "old"
+    expect tree() == "doc/a/x=old lib/libf.so.1=old news=2"
+  })
+}
+
+test "nor does one in which an output's path is lost to another step" with scenarios {
+  list = [step("a", "write usr/share a", ["usr/"]), step("b", "write usr/share/b b", ["usr/"])]
+  with_steps(list, () => {
+    write_old(["stale", "usr/old"])
+    expect run_command(prune_command) == CommandResult {
+      exit_code: 1,
+      stdout: """
+        published usr/ from a
+        merged usr/ from b
+        published usr/share from a
+        discarded usr/share/ from b: a declared it first
+        discarded usr/share/b from b: a declared it first
+
+        """,
+      stderr: skipped,
+    }
+
+    expect tree() == "stale=old usr/old=old usr/share=a"
+  })
+}
