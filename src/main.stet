@@ -92,6 +92,13 @@ spec fn may_prune(path: Str) -> Bool {
     and pruning.is_stale(entries, path)
 }
 
+// A run in which a step failed removes nothing but its own staged files.
+claim before io.Folder.remove(_, path, _) { is_in_staging(path) or has_every_step_succeeded() }
+
+spec fn has_every_step_succeeded() -> Bool {
+  last runner.run_all returned endings and every ending in endings { ending is :succeeded(_) }
+}
+
 // It only prunes if it found no sources at risk before it ran any step, and publishes no more
 // after.
 claim before pruning.prune(_, _, _) { last sources.at_risk returned none }

@@ -1734,17 +1734,21 @@ fn write_installers(installers: [Installer]) {
 // A run like this one leaves read-only folders and links for the next to prune.
 data LastRun { leaves: List<Thing>, makes_links: Bool, mode: FolderMode }
 
+fn LastRun.publish_in(self, out: Str) {
+  LastRun { leaves, makes_links, mode } = self
+  write_installers([
+    Installer { declares: [:top], leaves, makes_links, mode, takes: 0, is_broken: false },
+  ])
+
+  expect run_command("steps.json --out {out} --epoch 500").exit_code == 0
+}
+
 test "pruning after another run leaves what an empty folder would get, and reports all that goes" (
   last: LastRun,
   installers: Installers,
 ) with scenarios {
   with_steps([], () => {
-    LastRun { leaves, makes_links, mode } = last
-    write_installers([
-      Installer { declares: [:top], leaves, makes_links, mode, takes: 0, is_broken: false },
-    ])
-
-    expect run_command(command).exit_code == 0
+    last.publish_in("out")
     before = path_list("out")
     write_installers(installers)
     result = run_command(prune_command)
@@ -1892,5 +1896,32 @@ test "nor does one in which an output's path is lost to another step" with scena
     }
 
     expect tree() == "stale=old usr/old=old usr/share=a"
+  })
+}
+
+// All that an archive of the folder would hold: each path, with its mode, time and contents.
+fn archive_of(folder: Str) -> List<Text> {
+  path_list(system.any_path(folder)).map(path => {
+    at = system.any_path("{folder}/{path.trim_suffix("/")}")
+    found = metadata_of(at) else panic("it was just listed")
+    contents = target_of(at).map(target => "-> {target}") else read_file("{folder}/{path}") else ""
+    "{path} {found.mode.to_radix(8, 1)} {found.modified.seconds} {contents}"
+  })
+}
+
+test "a run that would fail even in an empty folder goes on as without --prune" (
+  last: LastRun,
+  installers: Installers,
+) with scenarios {
+  with_steps([], () => {
+    for out in ["pruned", "plain"] { last.publish_in(out) }
+    write_installers(installers)
+    if run_command("steps.json --out empty --epoch 1000").exit_code == 0 { return }
+
+    pruned = run_command("steps.json --out pruned --epoch 1000 --prune")
+    plain = run_command("steps.json --out plain --epoch 1000")
+    expect archive_of("pruned") == archive_of("plain")
+    expect pruned.stdout.replace("pruned/", "plain/") == plain.stdout and pruned.exit_code == 1
+    expect pruned.stderr.ends_with(skipped)
   })
 }
