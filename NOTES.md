@@ -1,12 +1,9 @@
 # Notes
 
 ## Open questions about the spec
-- **What should `--prune` do when an output isn't published?** The ticket removes all that the run
-  didn't publish, but rule 4 promises a destination its old file. Here whatever is at that output's
-  destination stays, and the rest is pruned. So a failed step's declared folder isn't pruned at all.
 - **Should `--prune` make room for an output?** Here it doesn't, since it comes after publishing. If
   a file has become a folder, or a folder a file, the old one stays and every run exits with 1 until
-  it's removed by hand. A stale file that's only above an output is pruned, so the next run works.
+  it's removed by hand.
 - **Should `--prune` stop at a disk that's mounted in the output folder?** Here it empties it, as
   `rm -r` would, and then fails to remove the mount point.
 
@@ -28,6 +25,7 @@ An output is a file, a link or a folder.
 10. Pruning never removes what this run published, and the report names all that it does remove.
 11. `--prune` is refused before any step runs if the output folder is or holds the current folder, or
     holds the list of steps, however the paths are spelled.
+12. A run in which a step failed prunes nothing.
 
 ## Other rules
 - A failed step doesn't stop the others. They finish, and their outputs are published.
@@ -115,8 +113,8 @@ Here `a` is the earlier step in the list.
 
 ## Rules for `--prune`
 - A link is removed and never followed. A `removed` line comes after the other lines for its path.
-- Whatever is at the destination of an output that wasn't published stays, with all that's in it and
-  the folders above it. A file that its step didn't declare isn't an output, and protects nothing.
+- If a step failed or an output is missing, standard error says after the report that `--prune` was
+  skipped. It doesn't if an interrupt was the only cause.
 - An interrupt stops the pruning, and after an earlier one nothing is pruned. If nobody is reading
   pruning's errors, they may hold up the interrupt for 5 seconds.
 - A read-only folder isn't opened if it's only above a published output, or is the output folder

@@ -48,8 +48,8 @@ published usr/lib/libf.so.1 from lib
 ```
 
 With `--prune`, whatever else is in the output folder is then removed, so that the tree doesn't
-depend on what was built there before. If an output isn't published, its destination keeps what it
-had. The option is refused if the output folder is or holds the current folder, or holds the list.
+depend on what was built there before. If a step fails or an output can't be published, it's skipped.
+The option is refused if the output folder is or holds the current folder, or holds the list.
 
 ```text
 published usr/lib/libf.so from lib
@@ -119,11 +119,9 @@ Several rules rely on these jobs, which are only tested:
 - It doesn't prune unless a check, made before any step ran, found no sources at risk. That the check
   finds them is only tested, and a folder that's mounted twice isn't tested.
 - Pruning doesn't remove or change a path that this run published, or a folder above one.
-- It also spares what's at or below the destination of an output that's missing from the tree, unless
-  that output was a file or a link and another step's folder was published there. Other files of the
-  last release aren't spared, even if the run failed.
-- Those two rules go by how paths are spelled. Sparing a path under another name, on a disk that
-  ignores case, is only tested.
+- That rule goes by how paths are spelled. Sparing a path under another name, on a disk that ignores
+  case, is only tested.
+- It removes nothing if a step failed, or if an output is missing from the tree.
 
 **Proved of the report and the exit code**
 - The report has just one line for each output of each step. The line begins with "published" just

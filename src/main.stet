@@ -85,10 +85,11 @@ claim before file_details.set_metadata(_, path, _, _, _, _, _) {
     or may_prune(path)
 }
 
-// The user asked for pruning, and this run didn't publish the path and has no output missing there.
+// The user asked for pruning, and this run has no output missing and didn't publish the path.
 spec fn may_prune(path: Str) -> Bool {
   (any cli.read<Options>(_) returned options { options.prune })
     and last publisher.publish_all returned entries
+    and not entries.any(entry => entry.is_missing())
     and pruning.is_stale(entries, path)
 }
 
@@ -150,7 +151,7 @@ fn emit(list: [Step], out: Path, epoch: Epoch, jobs: runner.Jobs, should_prune: 
   claim Staging.open failed _ or io.write_stdout.calls.size == 1
   claim before io.write_stdout(printed) {
     last publisher.publish_all returned entries
-      and if should_prune {
+      and if pruning.prune called {
         last pruning.prune returned pruned
           and printed == report.text_of(entries, pruned.removed, list).bytes
       } else {
@@ -187,9 +188,21 @@ fn emit(list: [Step], out: Path, epoch: Epoch, jobs: runner.Jobs, should_prune: 
 
   is_whole =
     endings.all(ending => ending is :succeeded(_)) and not entries.any(entry => entry.is_missing())
-  pruned = if should_prune { staging.prune(entries) } else { Pruned {} }
+  pruned = if should_prune and is_whole { staging.prune(entries) } else { Pruned {} }
   is_finished = finish(staging, entries, pruned.removed, list, endings)
+
+  // This comes last, so that an unread standard error can't hold up the report.
+  if should_prune and has_failed(endings, entries) {
+    Log.line("emit: --prune was skipped, since a step failed or an output wasn't published")
+  }
+
   if is_whole and pruned.is_complete and is_finished { 0 } else { incomplete }
+}
+
+// Whether something other than an interrupt kept the release from being whole.
+fn has_failed(endings: [runner.Ending], entries: [report.Entry]) -> Bool {
+  endings.any(ending => ending is :failed)
+    or entries.any(entry => entry.is_missing() and entry.fate is not :discarded(:interrupted))
 }
 
 // Closes the staging folder and prints the report, even after an interrupt. Returns false if either

@@ -1360,6 +1360,7 @@ test "an interrupt publishes a first part of a folder, which still gets its mode
 }
 
 const prune_command = "{command} --prune"
+const skipped = "emit: --prune was skipped, since a step failed or an output wasn't published\n"
 
 // Every path below a folder, as in "a b/ b/c".
 fn paths_in(folder: Path) -> Text {
@@ -1374,6 +1375,12 @@ fn paths_in(folder: Path) -> Text {
 
 fn write_old(paths: [Text]) {
   for path in paths { write_file("out/{path}", "old") }
+}
+
+// Makes a folder that can't be listed or emptied, whatever its mode.
+fn pin(folder: Str) {
+  write_file("{folder}/pin", "old")
+  main_host().edit_disk(disk => disk.denied.push("{folder}/pin"))
 }
 
 // Sets up the machine's files with calls that mustn't fail.
@@ -1440,7 +1447,7 @@ test "anything can be pruned, and no link is followed" with scenarios {
   })
 }
 
-test "a failed step's destinations keep what they have, and the rest is pruned" with scenarios {
+test "a failed step's destinations keep what they have, and so does the rest" with scenarios {
   list = [
     step("good", "write usr/lib/new N; write usr/tool T", ["usr/"]),
     step("broken", "write x X; exit 1", ["doc/a", "never/b", "usr/lib/"]),
@@ -1452,42 +1459,38 @@ test "a failed step's destinations keep what they have, and the rest is pruned" 
       exit_code: 1,
       stdout: """
         discarded doc/a from broken: the step failed
-        removed doc/z
-        removed never/
         discarded never/b from broken: the step failed
-        removed never/z
         published usr/ from good
         published usr/lib/ from good
         discarded usr/lib/ from broken: the step failed
         published usr/lib/new from good
         published usr/tool from good
-        removed usr/z
         discarded x from broken: the step didn't declare it
-        removed x
 
         """,
-      stderr: "emit: step broken failed: exit code 1\n",
+      stderr: "emit: step broken failed: exit code 1\n{skipped}",
     }
 
-    expect tree() == "doc/a=old usr/lib/d/e=old usr/lib/new=N usr/tool=T"
+    expect tree()
+      == "doc/a=old doc/z=old never/z=old usr/lib/d/e=old usr/lib/new=N usr/tool=T usr/z=old x=old"
   })
 }
 
-test "what's in an output's way is only pruned if it isn't at the destination" with scenarios {
+test "nothing is pruned if an output can't be published" with scenarios {
   with_steps([step("s", "write a A; write b/c C", ["a", "b/c", "d/"])], () => {
     write_old(["a/kept", "b", "d"])
     expect run_command(prune_command) == CommandResult {
       exit_code: 1,
       stdout: """
         discarded a from s: "out/a": it's a folder
-        removed b
         discarded b/c from s: "out/b": it isn't a folder
         discarded d/ from s: "out/d": it isn't a folder
 
         """,
+      stderr: skipped,
     }
 
-    expect tree() == "a/kept=old d=old"
+    expect tree() == "a/kept=old b=old d=old"
   })
 }
 
@@ -1636,8 +1639,9 @@ test "a read-only folder doesn't stop pruning, if it's stale or was published" w
 
 test "a stale folder that has to stay keeps its mode, and has its times clamped" with scenarios {
   mode = each(0o755, 0o555, 0)
-  with_steps([step("s", "exit 1", ["d/e/a"])], () => {
-    write_old(["d/e/a", "d/e/z"])
+  with_steps([], () => {
+    write_old(["d/e/z"])
+    pin("out/d/e/a")
     arrange(() => {
       file_details.chmod("out/d/e", mode)
       file_details.chmod("out/d", mode)
@@ -1645,12 +1649,18 @@ test "a stale folder that has to stay keeps its mode, and has its times clamped"
 
     expect run_command(prune_command) == CommandResult {
       exit_code: 1,
-      stdout: "discarded d/e/a from s: the step failed\nremoved d/e/z\n",
-      stderr: "emit: step s failed: exit code 1\n",
+      stdout: "removed d/e/z\n",
+      stderr: """
+        emit: can't prune "out/d": the folder isn't empty
+        emit: can't prune "out/d/e": the folder isn't empty
+        emit: can't prune "out/d/e/a": access is denied
+
+        """,
     }
 
     as_root(() => {
-      expect mode_of("out/d") == mode and mode_of("out/d/e") == mode and tree() == "d/e/a=old"
+      expect mode_of("out/d") == mode and mode_of("out/d/e") == mode
+      expect tree() == "d/e/a/pin=old"
       expect times_of("out/d") == (1000, 1000) and times_of("out/d/e") == (1000, 1000)
     })
   })
@@ -1670,52 +1680,46 @@ test "a folder that can't be listed fails the run, and the rest is pruned" with 
 test "on a disk that ignores case, an output isn't pruned under its old name" with scenarios {
   list = [
     step("good", "write doc/a new; write lib/a new; write readme new", ["doc/a", "lib/", "readme"]),
-    step("broken", "exit 1", ["man/a", "usr/"]),
   ]
 
   with_steps(list, () => {
-    write_old(["Doc/A", "Doc/z", "LIB/z", "Man/A", "Man/z", "README", "Usr/z"])
+    write_old(["Doc/A", "Doc/z", "LIB/z", "README"])
     main_host().edit_disk(disk => disk.ignores_case = true)
     expect run_command(prune_command).stdout == """
       removed Doc/z
       removed LIB/z
-      removed Man/z
       published doc/a from good
       published lib/ from good
       published lib/a from good
-      discarded man/a from broken: the step failed
       published readme from good
-      discarded usr/ from broken: the step failed
 
       """
 
     expect tree().lower_ascii().words().list().sorted().join(" ")
-      == "doc/a=new lib/a=new man/a=old readme=new usr/z=old"
+      == "doc/a=new lib/a=new readme=new"
   })
 }
 
-test "a name in another case, or a hard link to what stays, is otherwise stale" with scenarios {
-  with_steps(
-    [step("good", "write a A", ["a"]), step("broken", "exit 1", ["b", "d/", "d/c"])],
-    () => {
-      write_old(["A", "b", "d/c"])
-      arrange(() => {
-        file_details.make_hard_link("out/b", "out/twin_b")
-        file_details.make_hard_link("out/d/c", "out/twin_c")
-      })
+test "a name in another case, or a hard link to what a destination had, is otherwise stale"
+    with scenarios {
+  with_steps([step("s", "write a A; write b B; write d/c C", ["a", "b", "d/"])], () => {
+    write_old(["A", "b", "d/c"])
+    arrange(() => {
+      file_details.make_hard_link("out/b", "out/twin_b")
+      file_details.make_hard_link("out/d/c", "out/twin_c")
+    })
 
-      expect run_command(prune_command).exit_code == 1 and paths_in("out") == "a b d/ d/c"
-    },
-  )
+    expect run_command(prune_command).exit_code == 0 and paths_in("out") == "a b d/ d/c"
+  })
 }
 
-test "a destination that can't be reached doesn't stop pruning" with scenarios {
+test "no room is made for a failed step's outputs" with scenarios {
   with_steps([step("s", "exit 1", ["link/a", "file/a", "x".repeat(300)])], () => {
     write_file("other/a", "mine")
     write_old(["file"])
     arrange(() => file_details.make_symlink("../other", "out/link"))
-    expect run_command(prune_command).stderr == "emit: step s failed: exit code 1\n"
-    expect paths_in("out") == "" and read_file("other/a") == "mine"
+    expect run_command(prune_command).stderr == "emit: step s failed: exit code 1\n{skipped}"
+    expect paths_in("out") == "file link" and read_file("other/a") == "mine"
   })
 }
 
@@ -1756,20 +1760,16 @@ test "pruning after another run leaves what an empty folder would get, and repor
     expect reported(result.stdout, "removed") == before.filter(path => not after.has(path))
 
     published = reported(result.stdout, "published")
-    discarded = reported(result.stdout, "discarded").map(path => "{path.trim_suffix("/")}")
     expect published.all(path => after.has(path))
-    for path in before {
-      name = path.trim_suffix("/")
-      is_destination = discarded.has(name)
-      is_needed = after.any(other => other != path and is_inside(other, path))
-      is_in_destination = discarded.any(other => is_inside(path, "{other}/"))
-      is_protected = published.any(other => other == path or is_inside(other, path))
+    if result.stderr.ends_with(skipped) {
+      expect result.exit_code == 1 and before.all(path => after.has(path))
+      return
+    }
 
-      // An old file is never lost without a new one, and nothing else stays without a cause.
-      if is_destination { expect after.has(path) }
-      if after.has(path) and not (is_protected or is_needed or is_in_destination) {
-        expect is_destination or result.stderr.contains("can't prune \"out/{name}\"")
-      }
+    // Nothing stays without a cause.
+    for path in after {
+      expect published.any(other => other == path or is_inside(other, path))
+        or result.stderr.contains("can't prune \"out/{path.trim_suffix("/")}\"")
     }
 
     if result.exit_code == 0 {
@@ -1850,8 +1850,6 @@ test "two runs that prune at once act as if one ran after the other" with scenar
   })
 }
 
-const skipped = "emit: --prune was skipped, since a step failed or an output wasn't published\n"
-
 test "a run in which a step failed doesn't prune the last good release" with scenarios {
   list = [
     step("lib", "exit 3", ["lib/libf.so", "lib/libf.so.2"]),
@@ -1873,7 +1871,7 @@ test "a run in which a step failed doesn't prune the last good release" with sce
       stderr: "emit: step lib failed: exit code 3\n{skipped}",
     }
 
-    expect read_file("out/lib/libf.so") == "old"
+    expect target_of("out/lib/libf.so") == "libf.so.1"
     expect tree() == "doc/a/x=old lib/libf.so.1=old news=2"
   })
 }

@@ -3,7 +3,7 @@ import file_details
 import io
 import unix { Metadata }
 import ./folder_modes { while_emptying }
-import ./output_paths { folders_above, is_above, is_folder, is_within, staging_name, without_slash }
+import ./output_paths { folders_above, is_above, staging_name, without_slash }
 import ./report { Entry }
 import ./runner { is_interrupted }
 import ./staging { Identity }
@@ -12,12 +12,6 @@ import ./times { Epoch }
 pub data Pruned {
   removed: List<Text> = [],  // a folder's path ends in a slash
   is_complete: Bool = true,
-}
-
-// What isn't stale. These paths have no slash at the end.
-type Spared {
-  published: Set<Text>,  // the outputs that were, and the folders above them
-  held: Set<Text>,       // the destinations of the others, which keep all that they have
 }
 
 // The first thing that went wrong at each name.
@@ -30,27 +24,8 @@ spec fn is_needed(entries: [Entry], name: Str) -> Bool {
   }
 }
 
-// It's the destination of an output that's missing from the tree.
-spec fn is_held(entries: [Entry], name: Str) -> Bool {
-  any entry in entries {
-    entry.is_missing()
-      and without_slash(entry.path) == name
-      and (is_folder(entry.path) or not is_needed(entries, name))
-  }
-}
-
-spec fn Spared.covers(self, name: Str) -> Bool {
-  name == staging_name
-    or @published.has(name)
-    or @held.has(name)
-    or any folder in @held { is_above(folder, name) }
-}
-
 pub spec fn is_stale(entries: [Entry], name: Str) -> Bool {
-  name != staging_name
-    and not is_needed(entries, name)
-    and not is_held(entries, name)
-    and every folder: Text { not (is_above(folder, name) and is_held(entries, folder)) }
+  name != staging_name and not is_needed(entries, name)
 }
 
 spec fn is_path_of(path: Str, name: Str) -> Bool { path == name or path == "{name}/" }
@@ -58,7 +33,7 @@ spec fn is_path_of(path: Str, name: Str) -> Bool { path == name or path == "{nam
 // `entries` says what became of the outputs. Goes on past what it can't remove, and logs that. If
 // the task is canceled, it removes no more.
 pub fn prune(out: io.Folder, entries: [Entry], epoch: Epoch) -> Pruned {
-  // It leaves what was published, and what's at the destination of an output that wasn't.
+  // It leaves what was published.
   claim before io.Folder.remove(_, name, _) { is_stale(entries, name) }
   claim before file_details.set_metadata(_, name, _, _, _, user, group) {
     is_stale(entries, name) and user is none and group is none
@@ -82,7 +57,7 @@ pub fn prune(out: io.Folder, entries: [Entry], epoch: Epoch) -> Pruned {
   if is_interrupted() { return Pruned { is_complete: false } }
 
   var opened = Map<Text, Metadata>(), failures = Failures()
-  stale = find_stale(out, spared_by(entries), edit opened, edit failures) catch e {
+  stale = find_stale(out, needed_by(entries), edit opened, edit failures) catch e {
     note(edit failures, "", e)
     []
   }
@@ -114,62 +89,46 @@ pub fn prune(out: io.Folder, entries: [Entry], epoch: Epoch) -> Pruned {
   Pruned { removed, is_complete }
 }
 
-fn spared_by(entries: [Entry]) -> Spared {
-  claim every name: Text { result.published.has(name) == is_needed(entries, name) }
-  claim every name: Text { result.held.has(name) == is_held(entries, name) }
+// These names have no slash at the end.
+fn needed_by(entries: [Entry]) -> Set<Text> {
+  claim every name: Text { result.has(name) == is_needed(entries, name) }
 
-  var published = Set<Text>()
+  var needed = Set<Text>()
   for entry in entries {
     if entry.fate is :published {
-      published.add(without_slash(entry.path))
-      published.extend(folders_above(entry.path))
+      needed.add(without_slash(entry.path))
+      needed.extend(folders_above(entry.path))
     }
   }
 
-  // A file that lost its path to another step's folder has no destination.
-  var held = Set<Text>()
-  for at, entry in entries {
-    invariant every done in entries[..at] {
-      if done.is_missing()
-          and (is_folder(done.path) or not published.has(without_slash(done.path))) {
-        held.has(without_slash(done.path))
-      }
-    }
-
-    name = without_slash(entry.path)
-    if entry.is_missing() and (is_folder(entry.path) or not published.has(name)) { held.add(name) }
-  }
-
-  Spared { published, held }
+  needed
 }
-
-fn Spared.holds(self, name: Str) -> Bool { @held.has(name) or is_within(name, @held) }
 
 // Returns what to remove, sorted by name. `opened` gets each stale folder as
 // it was found, and `failures` gets each folder that couldn't be listed.
 fn find_stale(
   out: io.Folder,
-  spared: Spared,
+  needed: Set<Text>,
   edit opened: Map<Text, Metadata>,
   edit failures: Failures,
 ) -> List<io.Entry> {
   claim if succeeds {
-    every found in result { not spared.covers(found.name) }
+    every found in result { not is_spared(found.name, needed) }
   }
 
   claim before file_details.set_metadata(_, name, _, _, _, user, group) {
-    not spared.covers(name) and user is none and group is none
+    not is_spared(name, needed) and user is none and group is none
   }
 
-  claim every name, _ in opened { (old opened).has(name) or not spared.covers(name) }
+  claim every name, _ in opened { (old opened).has(name) or not is_spared(name, needed) }
 
   listing = out.walk(
     "",
     folder => {
-      if folder == staging_name or spared.holds(folder) { return false }
+      if folder == staging_name { return false }
 
       // If it can't be opened, as another user's can't, it may still be possible to empty it.
-      if not spared.published.has(folder) {
+      if not needed.has(folder) {
         open(out, folder, edit opened) catch _ {}
       }
 
@@ -178,20 +137,14 @@ fn find_stale(
     (folder, cause) => note(edit failures, folder, cause),
   )
 
-  stale_among(listing, Spared {
-    published: with_aliases(out, spared.published, listing, spared.held),
-    held: with_aliases(out, spared.held, listing, spared.held),
-  })
+  stale_among(listing, with_aliases(out, needed, listing))
 }
+
+spec fn is_spared(name: Str, needed: Set<Text>) -> Bool { name == staging_name or needed.has(name) }
 
 // On a disk that ignores case, an output may be listed under the name that an earlier run gave it
 // or its folder. Adds those names.
-fn with_aliases(
-  out: io.Folder,
-  names: Set<Text>,
-  listing: [io.Entry],
-  held: Set<Text>,
-) -> Set<Text> {
+fn with_aliases(out: io.Folder, names: Set<Text>, listing: [io.Entry]) -> Set<Text> {
   claim if succeeds {
     every name in names { result.has(name) }
   }
@@ -199,8 +152,7 @@ fn with_aliases(
   listed = Set.of(listing.map(found => found.name[..]))
   var unlisted = Set<Identity>()
   for name in names {
-    // A held folder isn't listed, and what's in it may have a stale hard link elsewhere.
-    if listed.has(name) or is_within(name, held) { continue }
+    if listed.has(name) { continue }
 
     // A name that can't be reached can't be removed either.
     real = out.stat(name) catch io.Error { reason: :link | :denied | :invalid, .. } { none }
@@ -254,26 +206,13 @@ fn shut_all(out: io.Folder, opened: Map<Text, Metadata>, epoch: Epoch) -> Bool {
   is_shut
 }
 
-fn stale_among(listing: [io.Entry], spared: Spared) -> List<io.Entry> {
-  claim every found in result { not spared.covers(found.name) }
+fn stale_among(listing: [io.Entry], needed: Set<Text>) -> List<io.Entry> {
+  claim every found in result { not is_spared(found.name, needed) }
 
-  // Nothing else stays, but the folders above what's held.
-  claim every found in listing {
-    spared.covers(found.name)
-      or (any name in spared.held { is_above(found.name, name) })
-      or result.has(found)
-  }
+  // Nothing else stays.
+  claim every found in listing { is_spared(found.name, needed) or result.has(found) }
 
-  held = listing.filter(found => spared.held.has(found.name))
-  above_held = Set.of(held.flat_map(found => folders_above(found.name)))
-  listing.filter(found => {
-    stays = found.name == staging_name
-      or spared.published.has(found.name)
-      or spared.holds(found.name)
-      or above_held.has(found.name)
-
-    not stays
-  })
+  listing.filter(found => found.name != staging_name and not needed.has(found.name))
 }
 
 fn note(edit failures: Failures, name: Str, cause: io.Error) {
