@@ -1923,3 +1923,33 @@ test "a run that would fail even in an empty folder goes on as without --prune" 
     expect pruned.stderr.ends_with(skipped)
   })
 }
+
+test "a folder that's only above an output doesn't keep the last release's times" with scenarios {
+  with_steps([step("s", "write usr/bin/f F", ["usr/bin/f"])], () => {
+    expect run_command("steps.json --out out --epoch 500").exit_code == 0
+    expect run_command(each(command, prune_command)).exit_code == 0
+    for path in ["out", "out/usr", "out/usr/bin"] {
+      expect times_of(system.any_path(path)) == (1000, 1000)
+    }
+  })
+}
+
+test "with --prune it doesn't keep its mode either, even one that's read-only" with scenarios {
+  octal = each("700", "777", "1777", "555", "300", "0")
+  first = "write u/d/old 1; symlink old u/d/f; chmod {octal} u/d; chmod {octal} u"
+  with_steps([step("s", first, ["u/"])], () => {
+    expect run_command(command).exit_code == 0
+    arrange(() => {
+      file_details.chmod("out", 0o750)
+      io.sync("out")
+    })
+
+    write_file("steps.json", json.encode([step("s", "write u/d/f 2", ["u/d/f"])]))
+    expect run_command(prune_command)
+      == CommandResult { stdout: "published u/d/f from s\nremoved u/d/old\n" }
+
+    power_loss()
+    expect archive_of("out") == ["u/ 755 1000 ", "u/d/ 755 1000 ", "u/d/f 644 1000 2"]
+    expect mode_of("out") == 0o750
+  })
+}
