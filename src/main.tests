@@ -1725,6 +1725,16 @@ test "no room is made for a failed step's outputs" with scenarios {
 
 fn path_list(folder: Path) -> List<Text> { paths_in(folder).words().map(path => "{path}") }
 
+// All that an archive of the folder would hold: each path, with its mode, time and contents.
+fn archive_of(folder: Str) -> List<Text> {
+  path_list(system.any_path(folder)).map(path => {
+    at = system.any_path("{folder}/{path.trim_suffix("/")}")
+    found = metadata_of(at) else panic("it was just listed")
+    contents = target_of(at).map(target => "-> {target}") else read_file("{folder}/{path}") else ""
+    "{path} {found.mode.to_radix(8, 1)} {found.modified.seconds} {contents}"
+  })
+}
+
 // The paths on the report's lines that begin with this word.
 fn reported(report: Str, word: Str) -> List<Text> {
   report.lines().filter_map(line => "{(try line.strip_prefix("{word} ")).cut(' ').0}")
@@ -1735,20 +1745,33 @@ fn write_installers(installers: [Installer]) {
   write_file("steps.json", json.encode(list))
 }
 
-// A run like this one leaves read-only folders and links for the next to prune.
-data LastRun { leaves: List<Thing>, makes_links: Bool, mode: FolderMode }
-
-fn LastRun.publish_in(self, out: Str) {
-  LastRun { leaves, makes_links, mode } = self
-  write_installers([
-    Installer { declares: [:top], leaves, makes_links, mode, takes: 0, is_broken: false },
-  ])
-
-  expect run_command("steps.json --out {out} --epoch 500").exit_code == 0
+// A run that succeeds in an empty folder. It may leave read-only folders and links for the next.
+data Release {
+  leaves: List<Thing>,
+  makes_links: Bool,
+  mode: FolderMode,
+  declares_folders: Bool,  // or else they're only above its files
 }
 
+fn Release.run(self, options: Str) -> CommandResult {
+  Release { leaves, makes_links, mode, declares_folders } = self
+  installer = Installer { declares: [:top], leaves, makes_links, mode, takes: 0, is_broken: false }
+  Step { run, .. } = installer.as_step(0)
+  files = installer.outputs().filter(path => not path.ends_with("/"))
+  list = if declares_folders {
+    [step("s", run, ["u/"])]
+  } else {
+    [step("s", "mkdir u; {run}", files)]
+  }
+
+  write_file("steps.json", json.encode(list))
+  run_command("steps.json {options}")
+}
+
+fn Release.publish_in(self, out: Str) { expect @run("--out {out} --epoch 500").exit_code == 0 }
+
 test "pruning after another run leaves what an empty folder would get, and reports all that goes" (
-  last: LastRun,
+  last: Release,
   installers: Installers,
 ) with scenarios {
   with_steps([], () => {
@@ -1774,7 +1797,7 @@ test "pruning after another run leaves what an empty folder would get, and repor
 
     if result.exit_code == 0 {
       expect run_command("steps.json --out empty --epoch 1000").exit_code == 0
-      expect after == path_list("empty")
+      expect archive_of("out") == archive_of("empty")
     }
   })
 }
@@ -1897,18 +1920,8 @@ test "nor does one in which an output's path is lost to another step" with scena
   })
 }
 
-// All that an archive of the folder would hold: each path, with its mode, time and contents.
-fn archive_of(folder: Str) -> List<Text> {
-  path_list(system.any_path(folder)).map(path => {
-    at = system.any_path("{folder}/{path.trim_suffix("/")}")
-    found = metadata_of(at) else panic("it was just listed")
-    contents = target_of(at).map(target => "-> {target}") else read_file("{folder}/{path}") else ""
-    "{path} {found.mode.to_radix(8, 1)} {found.modified.seconds} {contents}"
-  })
-}
-
 test "a run that would fail even in an empty folder goes on as without --prune" (
-  last: LastRun,
+  last: Release,
   installers: Installers,
 ) with scenarios {
   with_steps([], () => {
@@ -1951,5 +1964,23 @@ test "with --prune it doesn't keep its mode either, even one that's read-only" w
     power_loss()
     expect archive_of("out") == ["u/ 755 1000 ", "u/d/ 755 1000 ", "u/d/f 644 1000 2"]
     expect mode_of("out") == 0o750
+  })
+}
+
+test "a release doesn't depend on the one before it" (last: Release, next: Release) with scenarios {
+  with_steps([], () => {
+    for out in ["pruned", "plain"] { last.publish_in(out) }
+    expect next.run("--out empty --epoch 1000").exit_code == 0
+    if next.run("--out pruned --epoch 1000 --prune").exit_code == 0 {
+      expect archive_of("pruned") == archive_of("empty")
+    }
+
+    // Without --prune, that only goes for the times of what it publishes and the folders above.
+    if next.run("--out plain --epoch 1000").exit_code != 0 { return }
+    for path in path_list("empty") {
+      name = path.trim_suffix("/")
+      expect metadata_of(system.any_path("plain/{name}"))?.modified
+        == metadata_of(system.any_path("empty/{name}"))?.modified
+    }
   })
 }
