@@ -71,8 +71,8 @@ An output is a file, a link or a folder.
 - On a disk that ignores case, only the first in order of two paths like `A` and `a` is published,
   and the run fails.
 - Modification and access times are clamped, on the outputs, the folders above them and the output
-  folder itself. Linux doesn't let a program set change or birth times, and reading a file later may
-  move its access time.
+  folder itself. A folder that isn't an output gets the times of a new one, whatever it had. Linux
+  doesn't let a program set change or birth times, and reading a file later may move its access time.
 - An output keeps the mode that its step gave it, even one that its owner can't read. A folder gets
   its step's mode and clamped times even if it was there already. One that's only above an output
   follows the umask if it's new, and otherwise keeps its mode, even if that's read-only. No folder

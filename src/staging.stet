@@ -58,7 +58,8 @@ pub fn Staging.prune(self, entries: [Entry]) -> Pruned { pruning.prune(@out, ent
 
 // Removes the staging folder, and clamps the times of the folders that the run has changed, since
 // an archive of the tree would hold those too. Then makes the published names durable. `left` has
-// the folders that were published, and they end up as their steps left them.
+// the folders that were published, and they end up as their steps left them. The others are
+// treated as new, since their own times may be an earlier release's.
 pub fn Staging.close(take self, published: [Text], left: Map<Text, Metadata>) {
   // Whatever is still staged is removed, or else it says so by failing.
   claim if succeeds { io.Folder.remove_tree(_, staging_name) returned _ }
@@ -103,7 +104,7 @@ pub fn Staging.close(take self, published: [Text], left: Map<Text, Metadata>) {
       times.clamp(out, folder, real, epoch)
       file_details.set_metadata(out, folder, mode: folder_modes.until_synced(real.mode))
     } else {
-      times.clamp(out, folder, times.metadata_of(out, folder), epoch)
+      times.clamp(out, folder, times.as_new(times.metadata_of(out, folder)), epoch)
     }
   }
 

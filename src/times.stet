@@ -38,6 +38,12 @@ pub fn metadata_of(folder: io.Folder, path: Str) -> Metadata {
   file_details.metadata_in(folder, path) else fail folder.error(path, :missing)
 }
 
+// The same, with the times that it would have if it were made now.
+pub fn as_new(real: Metadata) -> Metadata {
+  now = FileTime.of(Clock.now())
+  Metadata { ..real, modified: now, accessed: now }
+}
+
 // Sets the modification and access times to the earlier of the `real` ones and the epoch. An empty
 // path is the folder itself.
 pub fn clamp(folder: io.Folder, path: Str, real: Metadata, epoch: Epoch) {
