@@ -21,7 +21,8 @@ An output is a file, a link or a folder.
 7. No link, whether it's staged or already in the output folder, leads the program to change anything
    outside that folder.
 8. What's published into a private folder is never exposed meanwhile.
-9. With `--prune`, a run that exits with 0 leaves the same paths as it would in an empty folder.
+9. With `--prune`, a run that exits with 0 leaves the same paths, bytes, modes and modification times
+   below the output folder as it would in an empty one.
 10. Pruning never removes what this run published, and the report names all that it does remove.
 11. `--prune` is refused before any step runs if the output folder is or holds the current folder, or
     holds the list of steps, however the paths are spelled.
@@ -75,8 +76,8 @@ An output is a file, a link or a folder.
   doesn't let a program set change or birth times, and reading a file later may move its access time.
 - An output keeps the mode that its step gave it, even one that its owner can't read. A folder gets
   its step's mode and clamped times even if it was there already. One that's only above an output
-  follows the umask if it's new, and otherwise keeps its mode, even if that's read-only. No folder
-  gets the owner, group or ACL that its step gave it.
+  follows the umask if it's new, and otherwise keeps its mode without `--prune`, even if that's
+  read-only. No folder gets the owner, group or ACL that its step gave it.
 - A folder is filled an output at a time. Meanwhile its owner has every right to it, and nobody else
   has more than its step's mode gives them. A killed run leaves it that way, with its times unclamped.
 - An output that's a hard link is copied as soon as its step ends, with the bytes, times, mode,
@@ -117,8 +118,10 @@ Here `a` is the earlier step in the list.
   skipped. It doesn't if an interrupt was the only cause.
 - An interrupt stops the pruning, and after an earlier one nothing is pruned. If nobody is reading
   pruning's errors, they may hold up the interrupt for 5 seconds.
-- A read-only folder isn't opened if it's only above a published output, or is the output folder
-  itself. So what's stale in it can't be removed.
+- A folder that's only above outputs is opened to its owner before they're published, and gets a new
+  one's mode after the pruning. It gets its old mode back if anything stale is left in it at any
+  depth, if it or a folder above it can't be listed, or if the pruning is skipped or interrupted. A
+  killed run may leave it open to its owner. It keeps its owner, group and ACL.
 - A stale folder that has to stay keeps its mode, and has its times clamped. A killed run may leave
   it open to its owner, and doesn't report what it had removed.
 - On a disk that ignores case, an old name that an output was published under stays as it's spelled.

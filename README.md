@@ -48,7 +48,8 @@ published usr/lib/libf.so.1 from lib
 ```
 
 With `--prune`, whatever else is in the output folder is then removed, so that the tree doesn't
-depend on what was built there before. If a step fails or an output can't be published, it's skipped.
+depend on what was built there before. A folder that's only above outputs then gets the mode of a new
+one, even if it was private. If a step fails or an output can't be published, `--prune` is skipped.
 The option is refused if the output folder is or holds the current folder, or holds the list.
 
 ```text

@@ -1,5 +1,5 @@
-// Gives a published folder its step's mode, in a way that lets it be filled first, and lets a stale
-// one be emptied.
+// Gives a published folder its step's mode, in a way that lets it be filled first, and lets pruning
+// change what's in the others.
 import file_details
 import io
 import unix { Metadata }
@@ -7,6 +7,7 @@ import ./times
 
 pub type Mode = Int where 0 <= it <= 0o7777
 
+const set_group_id = 0o2000
 const all_for_owner = 0o700
 const owner_may_open = 0o500
 const others_may_write = 0o002
@@ -16,7 +17,7 @@ const all_for_group_and_others = 0o077
 pub spec fn exposes_no_more(mode: Int, than: Int) -> Bool { (mode & 0o077 & ~than) == 0 }
 
 // Stet won't replace some files in a folder that's like /tmp, so not everyone may write meanwhile.
-fn while_filling(mode: Mode) -> Mode {
+pub fn while_open(mode: Mode) -> Mode {
   claim exposes_no_more(result, mode) and (result & 0o700) == 0o700
 
   (mode | all_for_owner) & ~others_may_write
@@ -39,7 +40,7 @@ pub fn open_for_filling(out: io.Folder, folder: Str, mode: Mode) -> Metadata {
 
   out.make_folders(folder, mode: all_for_owner, durable: false)
   before = times.metadata_of(out, folder)
-  file_details.set_metadata(out, folder, mode: while_filling(mode))
+  file_details.set_metadata(out, folder, mode: while_open(mode))
 
   // Otherwise a power cut could keep the new files, and bring back the mode that exposes them.
   if (before.mode & ~mode & all_for_group_and_others) != 0 { out.sync_all([folder]) }
@@ -53,8 +54,7 @@ pub fn until_synced(mode: Mode) -> Mode {
   mode | owner_may_open
 }
 
-pub fn while_emptying(mode: Mode) -> Mode {
-  claim exposes_no_more(result, mode) and (result & 0o700) == 0o700
-
-  mode | all_for_owner
+// The mode of a folder that's made in one with mode `parent`, if it would be `usual` at the top.
+pub fn of_new_folder(usual: Mode, parent: Mode) -> Mode {
+  (usual & ~set_group_id) | (parent & set_group_id)
 }

@@ -10,7 +10,7 @@ import sockets
 import tasks
 import ./hard_links
 import ./output_paths { is_above, is_in_staging }
-import ./pruning { Pruned }
+import ./pruning { Progress, Pruned }
 import ./publisher
 import ./report
 import ./runner
@@ -151,7 +151,7 @@ fn emit(list: [Step], out: Path, epoch: Epoch, jobs: runner.Jobs, should_prune: 
   claim Staging.open failed _ or io.write_stdout.calls.size == 1
   claim before io.write_stdout(printed) {
     last publisher.publish_all returned entries
-      and if pruning.prune called {
+      and if should_prune {
         last pruning.prune returned pruned
           and printed == report.text_of(entries, pruned.removed, list).bytes
       } else {
@@ -184,12 +184,13 @@ fn emit(list: [Step], out: Path, epoch: Epoch, jobs: runner.Jobs, should_prune: 
   }
 
   endings = runner.run_all(list, staging, jobs)
-  entries = publisher.publish_all(publisher.with_contents(list, endings), endings, staging)
+  var progress = Progress.new()
+  filled = publisher.with_contents(list, endings)
+  entries = publisher.publish_all(filled, endings, staging, should_prune, edit progress)
 
-  is_whole =
-    endings.all(ending => ending is :succeeded(_)) and not entries.any(entry => entry.is_missing())
-  pruned = if should_prune and is_whole { staging.prune(entries) } else { Pruned {} }
-  is_finished = finish(staging, entries, pruned.removed, list, endings)
+  is_whole = publisher.is_whole(endings, entries)
+  pruned = if should_prune { staging.prune(entries, is_whole, progress) } else { Pruned {} }
+  is_finished = finish(staging, entries, pruned, list, endings)
 
   // This comes last, so that an unread standard error can't hold up the report.
   if should_prune and has_failed(endings, entries) {
@@ -210,18 +211,23 @@ fn has_failed(endings: [runner.Ending], entries: [report.Entry]) -> Bool {
 fn finish(
   take staging: Staging,
   entries: [report.Entry],
-  removed: [Text],
+  pruned: Pruned,
   list: [Step],
   endings: [runner.Ending],
 ) -> Bool {
   var is_finished = true
   published = entries.filter(entry => entry.fate is :published).map(entry => entry.path)
-  staging.close(published, publisher.published_folders(entries, endings)) catch e {
+  staging.close(
+    published,
+    publisher.published_folders(entries, endings),
+    pruned.old_modes,
+  ) catch e {
     Log.line("emit: {e}")
     is_finished = false
   }
 
-  tasks.uncanceled(forever, () => io.write_stdout(report.text_of(entries, removed, list))) catch e {
+  text = report.text_of(entries, pruned.removed, list)
+  tasks.uncanceled(forever, () => io.write_stdout(text)) catch e {
     Log.line("emit: the report was lost: {e}")
     is_finished = false
   }

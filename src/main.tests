@@ -1497,26 +1497,33 @@ test "nothing is pruned if an output can't be published" with scenarios {
 test "what can't be pruned is logged and fails the run, and the rest is removed" with scenarios {
   with_steps([step("s", "write ro/d/m M", ["ro/d/m"])], () => {
     write_old(["a", "ro/d/e", "ro/f", "ro/g/h", "z"])
-    arrange(() => file_details.chmod("out/ro", 0o555))
+    pin("out/ro/g/i")
+    arrange(() => {
+      file_details.chmod("out/ro/d", 0o500)
+      file_details.chmod("out/ro", 0o500)
+    })
+
     expect run_command(prune_command) == CommandResult {
       exit_code: 1,
       stdout: """
         removed a
         removed ro/d/e
         published ro/d/m from s
+        removed ro/f
         removed ro/g/h
         removed z
 
         """,
       stderr: """
-        emit: can't prune "out/ro/f": access is denied
-        emit: can't prune "out/ro/g": access is denied
+        emit: can't prune "out/ro/g": the folder isn't empty
+        emit: can't prune "out/ro/g/i": access is denied
 
         """,
     }
 
-    expect paths_in("out") == "ro/ ro/d/ ro/d/m ro/f ro/g/"
-    expect mode_of("out/ro") == 0o555 and times_of("out/ro") == (1000, 1000)
+    // Only the folder that still has something stale keeps its mode.
+    expect tree() == "ro/d/m=M ro/g/i/pin=old" and mode_of("out/ro/d") == 0o755
+    expect mode_of("out/ro") == 0o500 and times_of("out/ro") == (1000, 1000)
   })
 }
 
@@ -1667,13 +1674,20 @@ test "a stale folder that has to stay keeps its mode, and has its times clamped"
 }
 
 test "a folder that can't be listed fails the run, and the rest is pruned" with scenarios {
-  with_steps([step("s", "write d/m M", ["d/m"])], () => {
-    write_old(["a", "d/e", "z"])
-    arrange(() => file_details.chmod("out/d", 0o300))
+  with_steps([step("s", "write d/e/m M", ["d/e/m"])], () => {
+    write_old(["a", "d/e/old", "z"])
+    pin("out/d")
+    arrange(() => {
+      file_details.chmod("out/d/e", 0o700)
+      file_details.chmod("out/d", 0o300)
+    })
+
     result = run_command(prune_command)
-    expect result.exit_code == 1 and result.stdout == "removed a\npublished d/m from s\nremoved z\n"
+    expect result.exit_code == 1
+      and result.stdout == "removed a\npublished d/e/m from s\nremoved z\n"
     expect result.stderr.lines().has(`emit: can't prune "out/d": access is denied`)
-    expect tree() == "d/e=old d/m=M" and mode_of("out/d") == 0o300
+    expect tree() == "d/e/m=M d/e/old=old d/pin=old"
+    expect mode_of("out/d") == 0o300 and mode_of("out/d/e") == 0o700
   })
 }
 
@@ -1982,5 +1996,63 @@ test "a release doesn't depend on the one before it" (last: Release, next: Relea
       expect metadata_of(system.any_path("plain/{name}"))?.modified
         == metadata_of(system.any_path("empty/{name}"))?.modified
     }
+  })
+}
+
+test "a folder that was opened for an output gets its mode back, if pruning is then skipped"
+    with scenarios {
+  with_steps([step("s", "write a/f A; write b/f B", ["a/f", "b/f"])], () => {
+    write_old(["a/old", "b/f"])
+    main_host().edit_disk(disk => disk.denied.push("out/b/f"))
+    mode = each(0o700, 0o555, 0, 0o1777)
+    for path in ["out/a", "out/b"] {
+      arrange(() => file_details.chmod(system.any_path(path), mode))
+    }
+
+    result = run_command(prune_command)
+    expect result.stderr == skipped and tree() == "a/f=A a/old=old b/f=old"
+    expect mode_of("out/a") == mode and mode_of("out/b") == mode
+    expect times_of("out/a") == (1000, 1000) and times_of("out/b") == (1000, 1000)
+  })
+}
+
+test "whenever it's cut short, a private folder stays so until what's stale in it is gone"
+    with scenarios {
+  with_steps([step("s", "write u/d/f F", ["u/d/f"])], () => {
+    write_old(["u/d/f", "u/d/key"])
+    arrange(() => {
+      file_details.chmod("out/u", 0o500)
+      io.sync_tree("out")
+    })
+
+    (operation, is_power_cut) = (each(1..=240), each(false, true))
+    process = start_command(prune_command)
+    (_, cut) = sim.pause_at_file_operation(
+      operation,
+      1s,
+      () => process.wait_for_exit(1m),
+      _ => {
+        if is_power_cut { power_loss() } else { process.signal(:term) }
+      },
+    )
+
+    if operation == 240 { expect cut is none }  // So no operation was left out.
+    match mode_of("out/u") {
+      some(0o755) => {
+        expect read_file("out/u/d/f") == "F" and read_file("out/u/d/key") is none
+      }
+      some(0o700) => { expect is_power_cut }
+      other => { expect other == 0o500 }
+    }
+  })
+}
+
+test "on a disk that ignores case, a private folder isn't opened under another name"
+    with scenarios {
+  with_steps([step("a", "chmod 700 Key", ["Key/"]), step("b", "write key/f F", ["key/f"])], () => {
+    write_old(["{each("Key", "key", "KEY")}/f"])
+    main_host().edit_disk(disk => disk.ignores_case = true)
+    expect run_command(prune_command).exit_code == 0 and mode_of("out/key") == 0o700
+    expect before FileControl.chmod_in(_, _, mode) { mode == 0o700 }
   })
 }

@@ -1,9 +1,9 @@
-// Removes from the output folder what this run didn't publish.
+// Leaves the output folder as this run would have left an empty one.
 import file_details
 import io
 import unix { Metadata }
-import ./folder_modes { while_emptying }
-import ./output_paths { folders_above, is_above, staging_name, without_slash }
+import ./folder_modes { Mode, while_open }
+import ./output_paths { folders_above, is_above, is_folder, staging_name, without_slash }
 import ./report { Entry }
 import ./runner { is_interrupted }
 import ./staging { Identity }
@@ -12,10 +12,27 @@ import ./times { Epoch }
 pub data Pruned {
   removed: List<Text> = [],  // a folder's path ends in a slash
   is_complete: Bool = true,
+  // The modes to give back to folders above outputs, once nothing needs them open.
+  old_modes: Map<Text, Mode> = Map(),
 }
+
+// What's been done so far, which starts while the outputs are being published.
+pub type Progress {
+  removed: List<Text> = [],
+  opened: Map<Text, Metadata> = Map(),  // folders that are still to be shut, as they were found
+  failures: Failures = Map(),
+}
+
+pub fn Progress.new() -> Progress { Progress {} }
 
 // The first thing that went wrong at each name.
 type Failures = Map<Text, io.Error>
+
+spec fn is_output(entries: [Entry], name: Str) -> Bool {
+  any entry in entries {
+    entry.fate is :published and without_slash(entry.path) == name
+  }
+}
 
 // It's an output that this run published, or a folder above one.
 spec fn is_needed(entries: [Entry], name: Str) -> Bool {
@@ -30,66 +47,160 @@ pub spec fn is_stale(entries: [Entry], name: Str) -> Bool {
 
 spec fn is_path_of(path: Str, name: Str) -> Bool { path == name or path == "{name}/" }
 
-// `entries` says what became of the outputs. Goes on past what it can't remove, and logs that. If
-// the task is canceled, it removes no more.
-pub fn prune(out: io.Folder, entries: [Entry], epoch: Epoch) -> Pruned {
-  // It leaves what was published.
-  claim before io.Folder.remove(_, name, _) { is_stale(entries, name) }
+// The later list has all that the earlier one has, and just what's been removed since.
+pub spec fn adds_removals(earlier: [Text], later: [Text]) -> Bool {
+  (every path in earlier { later.has(path) })
+    and (every io.Folder.remove(_, name, _) returned _ {
+      any path in later { is_path_of(path, name) }
+    })
+    and every path in later {
+      earlier.has(path) or any io.Folder.remove(_, name, _) returned _ { is_path_of(path, name) }
+    }
+}
+
+// Opens the folders above an output that's about to be published.
+pub fn Progress.make_room(edit self, out: io.Folder, path: Str) {
   claim before file_details.set_metadata(_, name, _, _, _, user, group) {
-    is_stale(entries, name) and user is none and group is none
+    is_above(name, path) and user is none and group is none
+  }
+
+  for folder in folders_above(without_slash(path)) {
+    if @opened.has(folder) { continue }
+
+    // What can't be looked at or opened is left for publishing to report.
+    found = out.stat(folder) catch _ { none }
+    if found?.kind != :folder { return }
+    open(out, folder, edit @opened) catch _ {}
+  }
+}
+
+// `entries` says what became of the outputs. Unless the release `is_whole`, this only shuts what
+// was opened for them. Goes on past what it can't remove, and logs that. If the task is canceled,
+// it removes no more.
+pub fn prune(
+  out: io.Folder,
+  entries: [Entry],
+  is_whole: Bool,
+  take progress: Progress,
+  epoch: Epoch,
+) -> Pruned {
+  // It leaves what was published.
+  claim before io.Folder.remove(_, name, _) { is_whole and is_stale(entries, name) }
+  claim before file_details.set_metadata(_, name, _, _, _, user, group) {
+    not is_output(entries, name) and user is none and group is none
   }
 
   // The result names just what was removed.
-  claim every io.Folder.remove(_, name, _) returned _ {
-    any path in result.removed { is_path_of(path, name) }
-  }
-
-  claim every path in result.removed {
-    any io.Folder.remove(_, name, _) returned _ { is_path_of(path, name) }
-  }
+  claim adds_removals(old progress.removed, result.removed)
 
   // It's only complete if all that was found to be stale is gone.
   claim if result.is_complete {
-    last find_stale returned stale
+    last stale_among returned stale
       and every found in stale { io.Folder.remove(_, found.name) returned _ }
   }
 
-  if is_interrupted() { return Pruned { is_complete: false } }
-
-  var opened = Map<Text, Metadata>(), failures = Failures()
-  stale = find_stale(out, needed_by(entries), edit opened, edit failures) catch e {
-    note(edit failures, "", e)
-    []
+  needed = needed_by(entries)
+  is_swept = (is_whole and progress.sweep(out, entries, needed)) catch e {
+    note(edit progress.failures, "", e)
+    false
   }
 
-  // What's in a folder is listed after it, and has to go first.
-  var removed = List<Text>()
-  for at, found in reverse stale {
-    invariant every name, _ in opened { is_stale(entries, name) }
-    invariant if removed.size == stale.size - at {
-      every done in at..stale.size { io.Folder.remove(_, stale[done].name) returned _ }
+  Progress { removed, opened, failures } = take progress
+  var stale = Map<Text, Metadata>(), old_modes = Map<Text, Mode>()
+  for folder, real in opened {
+    if not needed.has(folder) {
+      stale[folder] = real
+    } else if real.mode != while_open(real.mode) {
+      old_modes[folder] = real.mode
     }
+  }
 
-    if is_interrupted() { break }
+  is_shut = shut_all(out, stale, epoch)
+  log_failures(failures)
+  Pruned { removed, is_complete: is_swept and is_shut and failures.is_empty(), old_modes }
+}
+
+// Removes what's stale, and then renews the modes above the outputs. Returns false if any is left.
+fn Progress.sweep(edit self, out: io.Folder, entries: [Entry], needed: Set<Text>) -> Bool {
+  if is_interrupted() { return false }
+
+  listing = list_all(out, needed, edit @opened, edit @failures)
+  kept = with_aliases(out, needed, listing)
+  is_gone = @remove_all(out, stale_among(listing, kept))
+  if is_interrupted() { return false }
+
+  // A new mode might expose what had to stay, or what couldn't be listed.
+  unfinished = Set.of(@failures.keys().flat_map(name => folders_above("{name}/")))
+  folders = listing.filter(found => found.stat.kind is :folder and kept.has(found.name))
+  outputs = with_aliases(out, published_by(entries), listing)
+  above = folders.filter(found => not outputs.has(found.name) and not unfinished.has(found.name))
+  @renew_modes(out, above, folders)
+  is_gone
+}
+
+// Returns false if any is left.
+fn Progress.remove_all(edit self, out: io.Folder, listing: [io.Entry]) -> Bool {
+  var is_gone = true
+
+  // What's in a folder is listed after it, and has to go first.
+  for found in reverse listing {
+    if is_interrupted() { return false }
 
     name = found.name
     out.remove(name, durable: false) catch e {
-      note(edit failures, name, e)
+      note(edit @failures, name, e)
+      is_gone = false
       continue
     }
 
-    removed.push(if found.stat.kind is :folder { "{name}/" } else { name })
-    opened.swap_remove(name)
-    failures.swap_remove(name)  // An empty folder can go, even if it couldn't be listed.
+    @removed.push(if found.stat.kind is :folder { "{name}/" } else { name })
+    @opened.swap_remove(name)
+    @failures.swap_remove(name)  // An empty folder can go, even if it couldn't be listed.
   }
 
-  is_shut = shut_all(out, opened, epoch)
-  log_failures(failures)
-  is_complete = is_shut and failures.is_empty() and removed.size == stale.size
-  Pruned { removed, is_complete }
+  is_gone
 }
 
-// These names have no slash at the end.
+// Gives each of the folders `above` the outputs the mode of a new one. `kept` has all that stay.
+fn Progress.renew_modes(edit self, out: io.Folder, above: [io.Entry], kept: [io.Entry]) {
+  if above.is_empty() { return }
+
+  usual = usual_mode(out)
+  var is_synced = false
+  for found in above {
+    folder = found.name
+    mode = match folder.cut_last('/') {
+      (parent, some(_)) => folder_modes.of_new_folder(usual, times.metadata_of(out, parent).mode)
+      (_, none) => usual
+    }
+
+    if times.metadata_of(out, folder).mode == mode { continue }
+
+    // Otherwise a power cut could keep the new mode, and bring back what the old one hid.
+    if not is_synced { out.sync_all(kept.map(other => other.name)) }
+    is_synced = true
+    file_details.set_metadata(out, folder, mode: mode)
+  }
+
+  renewed = Set.of(above.map(found => (found.stat.device, found.stat.inode)))
+  @opened.retain((_, real) => not renewed.has((real.device, real.inode)))
+}
+
+// It depends on the umask, on the output folder's mode and default ACL, and on the disk. So this
+// makes one to see.
+fn usual_mode(out: io.Folder) -> Mode {
+  sample = "{staging_name}/sample"
+  out.make_folders(sample, durable: false)
+  times.metadata_of(out, sample).mode
+}
+
+// Neither these names nor the next have a slash at the end.
+fn published_by(entries: [Entry]) -> Set<Text> {
+  Set.of(entries.filter_map(entry => {
+    if entry.fate is :published { "{without_slash(entry.path)}" } else { none }
+  }))
+}
+
 fn needed_by(entries: [Entry]) -> Set<Text> {
   claim every name: Text { result.has(name) == is_needed(entries, name) }
 
@@ -104,25 +215,21 @@ fn needed_by(entries: [Entry]) -> Set<Text> {
   needed
 }
 
-// Returns what to remove, sorted by name. `opened` gets each stale folder as
-// it was found, and `failures` gets each folder that couldn't be listed.
-fn find_stale(
+// Returns all that's in the output folder, sorted by name. `opened` gets each stale folder as it
+// was found, and `failures` gets each folder that couldn't be listed.
+fn list_all(
   out: io.Folder,
   needed: Set<Text>,
   edit opened: Map<Text, Metadata>,
   edit failures: Failures,
 ) -> List<io.Entry> {
-  claim if succeeds {
-    every found in result { not is_spared(found.name, needed) }
-  }
-
   claim before file_details.set_metadata(_, name, _, _, _, user, group) {
     not is_spared(name, needed) and user is none and group is none
   }
 
   claim every name, _ in opened { (old opened).has(name) or not is_spared(name, needed) }
 
-  listing = out.walk(
+  out.walk(
     "",
     folder => {
       if folder == staging_name { return false }
@@ -136,8 +243,6 @@ fn find_stale(
     },
     (folder, cause) => note(edit failures, folder, cause),
   )
-
-  stale_among(listing, with_aliases(out, needed, listing))
 }
 
 spec fn is_spared(name: Str, needed: Set<Text>) -> Bool { name == staging_name or needed.has(name) }
@@ -169,8 +274,8 @@ fn with_aliases(out: io.Folder, names: Set<Text>, listing: [io.Entry]) -> Set<Te
 
 fn open(out: io.Folder, folder: Str, edit opened: Map<Text, Metadata>) {
   real = times.metadata_of(out, folder)
-  if real.mode != while_emptying(real.mode) {
-    file_details.set_metadata(out, folder, mode: while_emptying(real.mode))
+  if real.mode != while_open(real.mode) {
+    file_details.set_metadata(out, folder, mode: while_open(real.mode))
   }
 
   opened[folder] = real
@@ -192,7 +297,7 @@ fn shut_all(out: io.Folder, opened: Map<Text, Metadata>, epoch: Epoch) -> Bool {
   for folder in reverse opened.keys().sorted() {
     real = opened[folder]
     {
-      if real.mode != while_emptying(real.mode) {
+      if real.mode != while_open(real.mode) {
         file_details.set_metadata(out, folder, mode: real.mode)
       }
 

@@ -2,6 +2,7 @@
 import unix { Metadata }
 import ./output_paths { folders_above, is_above, is_folder, is_within, without_slash }
 import ./plan { Output }
+import ./pruning { Progress }
 import ./report { Entry, Reason, entries_for }
 import ./runner { Ending, is_interrupted }
 import ./staging { Identity, Staged, Staging }
@@ -88,8 +89,15 @@ pub fn with_contents(steps: [Step], endings: [Ending]) -> List<Step> {
 }
 
 // The steps are those that `with_contents` returns. If the task is canceled, all that hasn't been
-// published yet is discarded.
-pub fn publish_all(steps: [Step], endings: [Ending], staging: Staging) -> List<Entry> {
+// published yet is discarded. If it `should_prune`, it makes room for each output, for as long as
+// the release can still be whole.
+pub fn publish_all(
+  steps: [Step],
+  endings: [Ending],
+  staging: Staging,
+  should_prune: Bool,
+  edit progress: Progress,
+) -> List<Entry> {
   require endings.size == steps.size
 
   // Files are published in order, and no path twice.
@@ -164,7 +172,8 @@ pub fn publish_all(steps: [Step], endings: [Ending], staging: Staging) -> List<E
     if refusal is some(reason) { entries.push(file.discard(reason)) } else { sealed.push(file) }
   }
 
-  entries += publish_in_order(sealed, staging)
+  may_make_room = should_prune and is_whole(endings, entries)
+  entries += publish_in_order(sealed, staging, may_make_room, edit progress)
   prove every output in outputs { entries_for(entries, output.step, output.path) == 1 }
   prove every output in outputs {
     any entry in entries { entry.step == output.step and entry.path == output.path }
@@ -178,6 +187,11 @@ pub fn publish_all(steps: [Step], endings: [Ending], staging: Staging) -> List<E
   }
 
   with_merges(entries)
+}
+
+// Whether every step succeeded, and none of these outputs is missing.
+pub fn is_whole(endings: [Ending], entries: [Entry]) -> Bool {
+  endings.all(ending => ending is :succeeded(_)) and not entries.any(entry => entry.is_missing())
 }
 
 spec fn is_merged(entry: Entry, entries: [Entry]) -> Bool {
@@ -262,7 +276,12 @@ fn try_to_seal(edit file: Staged, ending: Ending, staging: Staging) -> Reason? {
   none
 }
 
-fn publish_in_order(take files: List<Staged>, staging: Staging) -> List<Entry> {
+fn publish_in_order(
+  take files: List<Staged>,
+  staging: Staging,
+  may_make_room: Bool,
+  edit progress: Progress,
+) -> List<Entry> {
   proved require is_in_order(files)
 
   claim before Staged.publish(file) {
@@ -310,7 +329,7 @@ fn publish_in_order(take files: List<Staged>, staging: Staging) -> List<Entry> {
     return entries
   }
 
-  var published = Set<Identity>()
+  var published = Set<Identity>(), has_lost_any = false
   var refused = Map<Text, Text>()  // why each such folder wasn't, by its path without the slash
   for at, file in take files {
     // All that's been published comes before all that's left.
@@ -335,7 +354,9 @@ fn publish_in_order(take files: List<Staged>, staging: Staging) -> List<Entry> {
     } else if cause_from_folder(refused, file.path) is some(cause) {
       entries.push(file.discard(:cant_publish(cause)))
     } else {
+      if may_make_room and not has_lost_any { staging.make_room(file.path, edit progress) }
       entry = file.publish(staging, edit published)
+      if entry.is_missing() { has_lost_any = true }
       if is_folder(entry.path) and entry.fate is :discarded(:cant_publish(cause)) {
         refused[without_slash(entry.path)] = cause
       }

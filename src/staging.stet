@@ -7,10 +7,10 @@ import system
 import tasks
 import unix { Metadata }
 import ./contents { Contents }
-import ./folder_modes
+import ./folder_modes { Mode }
 import ./hard_links { replace_with_copy, replace_with_link }
 import ./output_paths { is_folder, is_within, staging_name, without_slash }
-import ./pruning { Pruned }
+import ./pruning { Progress, Pruned }
 import ./report { Entry, Reason }
 import ./times { Epoch }
 
@@ -53,14 +53,25 @@ pub fn Staging.open(path: Path, epoch: Epoch) -> Staging {
   Staging { out, real_path, epoch, lock, lock_for_steps }
 }
 
+pub fn Staging.make_room(self, path: Str, edit progress: Progress) {
+  progress.make_room(@out, path)
+}
+
 // This comes before `close`, while the published folders are still open to their owner.
-pub fn Staging.prune(self, entries: [Entry]) -> Pruned { pruning.prune(@out, entries, @epoch) }
+pub fn Staging.prune(self, entries: [Entry], is_whole: Bool, take progress: Progress) -> Pruned {
+  pruning.prune(@out, entries, is_whole, progress, @epoch)
+}
 
 // Removes the staging folder, and clamps the times of the folders that the run has changed, since
 // an archive of the tree would hold those too. Then makes the published names durable. `left` has
 // the folders that were published, and they end up as their steps left them. The others are
-// treated as new, since their own times may be an earlier release's.
-pub fn Staging.close(take self, published: [Text], left: Map<Text, Metadata>) {
+// treated as new, since their own times may be an earlier release's, and they get any `old_modes`.
+pub fn Staging.close(
+  take self,
+  published: [Text],
+  left: Map<Text, Metadata>,
+  old_modes: Map<Text, Mode>,
+) {
   // Whatever is still staged is removed, or else it says so by failing.
   claim if succeeds { io.Folder.remove_tree(_, staging_name) returned _ }
 
@@ -115,8 +126,14 @@ pub fn Staging.close(take self, published: [Text], left: Map<Text, Metadata>) {
     invariant every done in folders { is_clamped(done) and has_mode_until_synced(done, left) }
     invariant every done in folders[..at] { has_mode(done, left) }
 
-    if left.get("{folder}/") is some(real) and real.mode != folder_modes.until_synced(real.mode) {
-      file_details.set_metadata(out, folder, mode: real.mode)
+    last_mode = match left.get("{folder}/") {
+      some(real) if real.mode == folder_modes.until_synced(real.mode) => none
+      some(real) => some(real.mode)
+      none => old_modes.get(folder)
+    }
+
+    if last_mode is some(mode) {
+      file_details.set_metadata(out, folder, mode: mode)
       has_shut_any = true
     }
   }

@@ -141,6 +141,32 @@ discarded top from inward: the step failed
 END
 grep -q inward log || fail "no reason in: $(cat log)"
 
+# Folders that are only above outputs end up like new ones, whatever the umask, and whether or not
+# the folder that they're in hands down its set-group-ID bit.
+cat > v1.json <<'END'
+[{"name": "a", "outputs": ["usr/bin/f", "u/", "ro/", "g/"], "run":
+  "cd $STAGE; mkdir g/d; touch usr/bin/f u/f u/old ro/f; chmod 700 u; chmod 555 ro"}]
+END
+cat > v2.json <<'END'
+[{"name": "a", "outputs": ["g/"], "run": "chmod $SHARED $STAGE/g"},
+ {"name": "b", "outputs": ["usr/bin/f", "u/f", "ro/f", "g/d/e/f"],
+  "run": "cd $STAGE; touch usr/bin/f u/f ro/f g/d/e/f"}]
+END
+for setting in "022 755 00755" "027 2770 00750" "002 700 2775"; do (
+  set -- $setting
+  umask "$1"
+  export SHARED="$3"
+  mkdir -m "$2" "used$1" "fresh$1"
+  "$PROGRAM" v1.json --out "used$1" --epoch 1000000000 --prune > report
+  for tree in "used$1" "fresh$1"; do
+    "$PROGRAM" v2.json --out "$tree" --epoch 1700000000 --prune > report
+    tar --sort=name -cf "$tree.tar" -C "$tree" .
+  done
+
+  cmp "used$1.tar" "fresh$1.tar"
+  [ "$(stat -c '%a %Y' "used$1")" = "$2 1700000000" ] || fail "the output folder is wrong"
+) done
+
 # Of 20,000 files in 200 folders, half are stale, and the result is as in an empty folder.
 cat > many.sh <<'END'
 set -e
