@@ -2056,3 +2056,49 @@ test "on a disk that ignores case, a private folder isn't opened under another n
     expect before FileControl.chmod_in(_, _, mode) { mode == 0o700 }
   })
 }
+
+test "--prune makes room for outputs that changed their kind, and follows no link" with scenarios {
+  first = [
+    step(
+      "install",
+      "write usr/lib/f.1 1; symlink f.1 usr/lib/f; symlink ../../keep usr/lib64; chmod 555 usr/lib",
+      ["usr/"],
+    ),
+    step("docs", "write doc/a/x 1; write man 1", ["doc/a/x", "man"]),
+  ]
+
+  second = [
+    step("install", "write usr/lib64/f.2 2; symlink lib64 usr/lib", ["usr/"]),
+    step("docs", "write doc/a 2; write man/f.1 2", ["doc/a", "man/f.1"]),
+  ]
+
+  with_steps(first, () => {
+    write_file("keep/precious", "mine")
+    expect run_command(prune_command).exit_code == 0
+    before = metadata_of("keep")
+    write_file("steps.json", json.encode(second))
+    expect run_command(prune_command) == CommandResult {
+      stdout: """
+        published doc/a from docs
+        removed doc/a/
+        removed doc/a/x
+        removed man
+        published man/f.1 from docs
+        published usr/ from install
+        published usr/lib from install
+        removed usr/lib/
+        removed usr/lib/f
+        removed usr/lib/f.1
+        removed usr/lib64
+        published usr/lib64/ from install
+        published usr/lib64/f.2 from install
+
+        """,
+    }
+
+    expect metadata_of("keep") == before and paths_in("keep") == "precious"
+    power_loss()
+    expect paths_in("out") == "doc/ doc/a man/ man/f.1 usr/ usr/lib usr/lib64/ usr/lib64/f.2"
+    expect tree() == "doc/a=2 man/f.1=2 usr/lib64/f.2=2" and target_of("out/usr/lib") == "lib64"
+  })
+}
