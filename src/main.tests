@@ -1985,9 +1985,11 @@ test "a release doesn't depend on the one before it" (last: Release, next: Relea
   with_steps([], () => {
     for out in ["pruned", "plain"] { last.publish_in(out) }
     expect next.run("--out empty --epoch 1000").exit_code == 0
-    if next.run("--out pruned --epoch 1000 --prune").exit_code == 0 {
-      expect archive_of("pruned") == archive_of("empty")
-    }
+    before = path_list("pruned")
+    result = next.run("--out pruned --epoch 1000 --prune")
+    expect result.exit_code == 0 and archive_of("pruned") == archive_of("empty")
+    after = path_list("pruned")
+    expect reported(result.stdout, "removed") == before.filter(path => not after.has(path))
 
     // Without --prune, that only goes for the times of what it publishes and the folders above.
     if next.run("--out plain --epoch 1000").exit_code != 0 { return }
