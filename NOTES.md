@@ -1,11 +1,7 @@
 # Notes
 
 ## Open questions about the spec
-- **Should `--prune` make room for an output?** Here it doesn't, since it comes after publishing. If
-  a file has become a folder, or a folder a file, the old one stays and every run exits with 1 until
-  it's removed by hand.
-- **Should `--prune` stop at a disk that's mounted in the output folder?** Here it empties it, as
-  `rm -r` would, and then fails to remove the mount point.
+None.
 
 ## Rules that must always hold
 An output is a file, a link or a folder.
@@ -13,8 +9,9 @@ An output is a file, a link or a folder.
    folder's path ends in `/`.
 2. No path is published twice in a run, even if two steps declare it.
 3. No published output has a time later than the source epoch, and an earlier time is kept.
-4. A destination has its old file or link, or the whole new one. Nothing that a failed or cancelled
-   step wrote is ever published.
+4. A destination has its old file or link, or the whole new one. Only where `--prune` makes room may
+   a run that's cut short leave neither. Nothing that a failed or cancelled step wrote is ever
+   published.
 5. Every staged file is published or removed, and the report says which. All that a successful step
    leaves in a declared folder is published, or the report says why not.
 6. If the steps write the same outputs, the tree and the report are the same, however they're timed.
@@ -65,7 +62,7 @@ An output is a file, a link or a folder.
   the new names aren't synced.
 - A file or a link replaces the file or link at its destination, and is discarded if a folder is
   there. An output is also discarded if a file or a link is where it needs a folder. The other
-  outputs are still published.
+  outputs are still published. `--prune` removes such a thing first.
 - If a folder can't be published, every output below it is discarded with the same cause.
 - Without `--prune`, other files in the output folder are left alone, as is the old file at a
   discarded output's path.
@@ -114,6 +111,10 @@ Here `a` is the earlier step in the list.
 
 ## Rules for `--prune`
 - A link is removed and never followed. A `removed` line comes after the other lines for its path.
+- Room is made for each output just before it's published, and only while no step has failed and no
+  output is known to be missing. A file or a link replaces all but a folder with no `removed` line.
+- If part of what's in an output's way can't be removed, standard error says so and the rest of it
+  still goes. The output is then discarded as it would be without `--prune`.
 - If a step failed or an output is missing, standard error says after the report that `--prune` was
   skipped. It doesn't if an interrupt was the only cause.
 - An interrupt stops the pruning, and after an earlier one nothing is pruned. If nobody is reading
@@ -124,7 +125,8 @@ Here `a` is the earlier step in the list.
   killed run may leave it open to its owner. It keeps its owner, group and ACL.
 - A stale folder that has to stay keeps its mode, and has its times clamped. A killed run may leave
   it open to its owner, and doesn't report what it had removed.
-- On a disk that ignores case, an old name that an output was published under stays as it's spelled.
+- On a disk that ignores case, an old name that an output was published under stays as it's spelled,
+  and no room is made by removing what this run has published.
 - It's also refused if the list is given as a link that's in the output folder, or if a disk error
   keeps it from finding out where the list or the current folder is. A copy of the list, or another
   link to it, is pruned like anything else.

@@ -48,9 +48,13 @@ published usr/lib/libf.so.1 from lib
 ```
 
 With `--prune`, whatever else is in the output folder is then removed, so that the tree doesn't
-depend on what was built there before. A folder that's only above outputs then gets the mode of a new
-one, even if it was private. If a step fails or an output can't be published, `--prune` is skipped.
-The option is refused if the output folder is or holds the current folder, or holds the list.
+depend on what was built there before. So is a folder where a file or a link goes, or the reverse. A
+folder that's only above outputs gets the mode of a new one, even if it was private. If a step fails,
+`--prune` is skipped, and once an output can't be published, nothing more is removed. The option is
+refused if the output folder is or holds the current folder, or holds the list.
+
+**`--prune` doesn't stop at a disk that's mounted in the output folder.** It empties it, as `rm -r`
+would.
 
 ```text
 published usr/lib/libf.so from lib

@@ -1476,21 +1476,52 @@ test "a failed step's destinations keep what they have, and so does the rest" wi
   })
 }
 
-test "nothing is pruned if an output can't be published" with scenarios {
-  with_steps([step("s", "write a A; write b/c C", ["a", "b/c", "d/"])], () => {
-    write_old(["a/kept", "b", "d"])
-    expect run_command(prune_command) == CommandResult {
-      exit_code: 1,
-      stdout: """
-        discarded a from s: "out/a": it's a folder
-        discarded b/c from s: "out/b": it isn't a folder
-        discarded d/ from s: "out/d": it isn't a folder
+test "once an output can't be published, nothing more is removed" with scenarios {
+  with_steps(
+    [step("s", "write a A; write b B; write c/d C; write f F", ["a", "b", "c/d", "e/", "f"])],
+    () => {
+      write_old(["a/old", "c", "e", "z"])
+      pin("out/b/d")
+      arrange(() => file_details.chmod("out/b", 0o500))
+      expect run_command(prune_command) == CommandResult {
+        exit_code: 1,
+        stdout: """
+          published a from s
+          removed a/
+          removed a/old
+          discarded b from s: "out/b": it's a folder
+          discarded c/d from s: "out/c": it isn't a folder
+          discarded e/ from s: "out/e": it isn't a folder
+          published f from s
 
-        """,
-      stderr: skipped,
+          """,
+        stderr: """
+          emit: can't prune "out/b": the folder isn't empty
+          emit: can't prune "out/b/d": access is denied
+          {skipped}
+          """,
+      }
+
+      expect tree() == "a=A b/d/pin=old c=old e=old f=F z=old"
+      expect mode_of("out/b") == 0o500 and times_of("out/b") == (1000, 1000)
+    },
+  )
+}
+
+test "no room is made if a later output couldn't be sealed, or none could be synced"
+    with scenarios {
+  with_steps([step("s", "write z Z; sleep 2", ["a/", "z"])], () => {
+    write_old(["a", "stale"])
+    process = start_command(prune_command)
+    wait(1s)
+    if each(false, true) {
+      FileControl.set_times_in.answer_next(:done)
+    } else {
+      main_host().edit_disk(disk => disk.failing_syncs = 1)
     }
 
-    expect tree() == "a/kept=old b=old d=old"
+    expect process.wait_for_exit(1m) == 1 and process.stderr() == skipped
+    expect tree() == "a=old stale=old"
   })
 }
 
@@ -2102,5 +2133,74 @@ test "--prune makes room for outputs that changed their kind, and follows no lin
     power_loss()
     expect paths_in("out") == "doc/ doc/a man/ man/f.1 usr/ usr/lib usr/lib64/ usr/lib64/f.2"
     expect tree() == "doc/a=2 man/f.1=2 usr/lib64/f.2=2" and target_of("out/usr/lib") == "lib64"
+  })
+}
+
+test "on a disk that ignores case, no room is made by removing what was just published"
+    with scenarios {
+  (first, second) = each(("A", "a/f"), ("A/d/f", "a"), ("A/", "a"))
+  run = if first.ends_with("/") { "" } else { "write {first} 1" }
+  with_steps([step("one", run, [first]), step("two", "write {second} 2", [second])], () => {
+    main_host().edit_disk(disk => disk.ignores_case = true)
+    result = run_command(prune_command)
+    expect result.exit_code == 1 and reported(result.stdout, "removed").is_empty()
+    expect reported(result.stdout, "published") == [first] and path_list("out").has(first)
+  })
+}
+
+const new_kinds = [step("s", "write d/a A; write d/m M; write d/z/f F", ["d/a", "d/m", "d/z/f"])]
+const old_kinds: List<Text> = ["d/a/", "d/a/e/", "d/a/e/x", "d/z", "stale"]
+
+fn write_old_kinds() {
+  write_old(["d/a/e/x", "d/m", "d/z", "stale"])
+  arrange(() => {
+    for folder in ["out/d/a/e", "out/d/a", "out/d"] {
+      file_details.chmod(system.any_path(folder), 0o500)
+    }
+
+    io.sync_tree("out")
+  })
+}
+
+test "an interrupt while room is made is reported as one, with just what was removed"
+    with scenarios {
+  with_steps(new_kinds, () => {
+    write_old_kinds()
+    operation = each(1..=400)
+    process = start_command(prune_command)
+    (_, interrupt) = sim.pause_at_file_operation(
+      operation,
+      1s,
+      () => process.wait_for_exit(1m),
+      _ => process.signal(:term),
+    )
+
+    if operation == 400 { expect interrupt is none }  // So no operation was left out.
+    expect process.stderr() == "" and not has_staging()
+    left = path_list("out")
+    expect reported(process.stdout(), "removed") == old_kinds.filter(path => not left.has(path))
+    for line in process.stdout().lines() {
+      if line.starts_with("discarded ") { expect line.ends_with(": the run was interrupted") }
+    }
+
+    // Room that's been made is used, and folders that stay are shut again.
+    expect left.has("d/a/") != left.has("d/a") and left.has("d/z") != left.has("d/z/f")
+    if left.has("d/a/") { expect mode_of("out/d/a") == 0o500 }
+    if left.has("stale") { expect mode_of("out/d") == 0o500 }
+  })
+}
+
+test "whatever fails while room is made, other destinations are whole, and the next run ends it"
+    with scenarios {
+  with_steps(new_kinds, () => {
+    write_old_kinds()
+    result = simulate(() => run_command(prune_command))
+    expect read_file("out/d/m") is some("old" | "M")
+    if result.stdout.contains("discarded ") { expect read_file("out/stale") == "old" }
+
+    if result.exit_code != 0 { expect run_command(prune_command).exit_code == 0 }
+    power_loss()
+    expect run_command("steps.json --out empty --epoch 1000").exit_code == 0
+    expect archive_of("out") == archive_of("empty")
   })
 }

@@ -58,21 +58,74 @@ pub spec fn adds_removals(earlier: [Text], later: [Text]) -> Bool {
     }
 }
 
-// Opens the folders above an output that's about to be published.
-pub fn Progress.make_room(edit self, out: io.Folder, path: Str) {
-  claim before file_details.set_metadata(_, name, _, _, _, user, group) {
-    is_above(name, path) and user is none and group is none
+// Clears the way for an output that's about to be published: opens the folders above it, and
+// removes what's of the wrong kind. Returns false if that's still there. `published` has all that
+// this run has published so far.
+pub fn Progress.make_room(edit self, out: io.Folder, path: Str, published: Set<Identity>) -> Bool {
+  // It only removes a file where a folder is needed, or a folder where a file or a link goes.
+  claim before Progress.clear(_, _, found, _) {
+    last io.Folder.stat(_, found.name) returned some(found.stat)
+      and if found.stat.kind is :folder { found.name == path } else { is_above(found.name, path) }
   }
 
-  for folder in folders_above(without_slash(path)) {
+  claim never uses io.Folder.remove except [Progress.clear]
+  claim adds_removals(old @removed, @removed)
+
+  for folder in folders_above(path) {
     if @opened.has(folder) { continue }
 
-    // What can't be looked at or opened is left for publishing to report.
-    found = out.stat(folder) catch _ { none }
-    if found?.kind != :folder { return }
-    open(out, folder, edit @opened) catch _ {}
+    found = look_at(out, folder) else return true
+    if found.stat.kind is not :folder { return @clear(out, found, published) }
+
+    // Publishing opens a folder that's an output, and reports one that's still shut.
+    if path != "{folder}/" {
+      open(out, folder, edit @opened) catch _ {}
+    }
   }
+
+  if not is_folder(path) and look_at(out, path) is some(found) and found.stat.kind is :folder {
+    return @clear(out, found, published)
+  }
+
+  true
 }
+
+// What can't be looked at is left for publishing, which reports why.
+fn look_at(out: io.Folder, name: Str) -> io.Entry? {
+  io.Entry { name, stat: try (out.stat(name) catch _ { none }) }
+}
+
+// Removes a thing with all that it holds. Returns false if any of that is left.
+fn Progress.clear(edit self, out: io.Folder, top: io.Entry, published: Set<Identity>) -> Bool {
+  // On a disk that ignores case, it may be or hold an earlier output.
+  claim before Progress.remove_all(_, _, listing) {
+    every found in listing { not published.has(identity_of(found)) }
+  }
+
+  var listing: List<io.Entry> = [top]
+  if top.stat.kind is :folder {
+    open(out, top.name, edit @opened) catch _ {}
+    below = out.walk(
+      top.name,
+      folder => {
+        open(out, "{top.name}/{folder}", edit @opened) catch _ {}
+        true
+      },
+      (folder, cause) => note(edit @failures, without_slash("{top.name}/{folder}"), cause),
+    ) catch e {
+      note(edit @failures, top.name, e)
+      return false
+    }
+
+    for found in below {
+      listing.push(io.Entry { ..found, name: "{top.name}/{found.name}" })
+    }
+  }
+
+  not listing.any(found => published.has(identity_of(found))) and @remove_all(out, listing)
+}
+
+fn identity_of(found: io.Entry) -> Identity { (found.stat.device, found.stat.inode) }
 
 // `entries` says what became of the outputs. Unless the release `is_whole`, this only shuts what
 // was opened for them. Goes on past what it can't remove, and logs that. If the task is canceled,
@@ -182,7 +235,7 @@ fn Progress.renew_modes(edit self, out: io.Folder, above: [io.Entry], kept: [io.
     file_details.set_metadata(out, folder, mode: mode)
   }
 
-  renewed = Set.of(above.map(found => (found.stat.device, found.stat.inode)))
+  renewed = Set.of(above.map(found => identity_of(found)))
   @opened.retain((_, real) => not renewed.has((real.device, real.inode)))
 }
 
@@ -266,7 +319,7 @@ fn with_aliases(out: io.Folder, names: Set<Text>, listing: [io.Entry]) -> Set<Te
 
   var all = copy names
   for found in listing {
-    if unlisted.has((found.stat.device, found.stat.inode)) { all.add(found.name) }
+    if unlisted.has(identity_of(found)) { all.add(found.name) }
   }
 
   all

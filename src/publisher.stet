@@ -354,7 +354,15 @@ fn publish_in_order(
     } else if cause_from_folder(refused, file.path) is some(cause) {
       entries.push(file.discard(:cant_publish(cause)))
     } else {
-      if may_make_room and not has_lost_any { staging.make_room(file.path, edit progress) }
+      // If something stays in the way, publishing says what, unless an interrupt is the cause.
+      if may_make_room and not has_lost_any {
+        has_room = staging.make_room(file.path, published, edit progress)
+        if not has_room and is_interrupted() {
+          entries.push(file.discard(:interrupted))
+          continue
+        }
+      }
+
       entry = file.publish(staging, edit published)
       if entry.is_missing() { has_lost_any = true }
       if is_folder(entry.path) and entry.fate is :discarded(:cant_publish(cause)) {

@@ -53,8 +53,13 @@ pub fn Staging.open(path: Path, epoch: Epoch) -> Staging {
   Staging { out, real_path, epoch, lock, lock_for_steps }
 }
 
-pub fn Staging.make_room(self, path: Str, edit progress: Progress) {
-  progress.make_room(@out, path)
+pub fn Staging.make_room(
+  self,
+  path: Str,
+  published: Set<Identity>,
+  edit progress: Progress,
+) -> Bool {
+  progress.make_room(@out, path, published)
 }
 
 // This comes before `close`, while the published folders are still open to their owner.

@@ -141,6 +141,51 @@ discarded top from inward: the step failed
 END
 grep -q inward log || fail "no reason in: $(cat log)"
 
+# Room is made for outputs that changed their kind, but not by a run in which a step failed.
+cat > v1.json <<'END'
+[{"name": "install", "outputs": ["usr/"], "run":
+  "cd $STAGE/usr; mkdir lib; echo 1 > lib/libf.so.1; ln -s libf.so.1 lib/libf.so; ln -s ../../keep lib64"},
+ {"name": "docs", "run": "cd $STAGE; echo 1 > doc/a/x; echo 1 > man", "outputs": ["doc/a/x", "man"]}]
+END
+cat > failing.json <<'END'
+[{"name": "install", "run": "exit 3", "outputs": ["usr/lib/libf.so", "usr/lib/libf.so.2"]},
+ {"name": "docs", "run": "cd $STAGE; echo 2 > doc/a; echo 2 > news", "outputs": ["doc/a", "news"]}]
+END
+cat > v2.json <<'END'
+[{"name": "install", "outputs": ["usr/"],
+  "run": "cd $STAGE/usr; mkdir lib64; echo 2 > lib64/libf.so.2; ln -s lib64 lib"},
+ {"name": "docs", "run": "cd $STAGE; echo 2 > doc/a; echo 2 > man/f.1", "outputs": ["doc/a", "man/f.1"]}]
+END
+kept=$(paths_in keep)
+"$PROGRAM" v1.json --out kinds --epoch 500 --prune > report
+emit_expecting 1 failing.json --out kinds --prune <<'END'
+discarded doc/a from docs: "kinds/doc/a": it's a folder
+published news from docs
+discarded usr/lib/libf.so from install: the step failed
+discarded usr/lib/libf.so.2 from install: the step failed
+END
+grep -q -e '--prune was skipped' log || fail "no word of it in: $(cat log)"
+emit_expecting 0 v2.json --out kinds --prune <<'END'
+published doc/a from docs
+removed doc/a/
+removed doc/a/x
+removed man
+published man/f.1 from docs
+removed news
+published usr/ from install
+published usr/lib from install
+removed usr/lib/
+removed usr/lib/libf.so
+removed usr/lib/libf.so.1
+removed usr/lib64
+published usr/lib64/ from install
+published usr/lib64/libf.so.2 from install
+END
+[ "$(paths_in keep)" = "$kept" ] || fail "a link was followed"
+"$PROGRAM" v2.json --out new_kinds --epoch 1000000000 > report
+for tree in kinds new_kinds; do tar --sort=name -cf "$tree.tar" -C "$tree" .; done
+cmp kinds.tar new_kinds.tar
+
 # Folders that are only above outputs end up like new ones, whatever the umask, and whether or not
 # the folder that they're in hands down its set-group-ID bit.
 cat > v1.json <<'END'
