@@ -20,6 +20,7 @@ fn perform(words: [Str]) {
   match words {
     [] => {}
     ["sleep", seconds] => _ = tasks.sleep(1s * number(seconds))
+    ["pause", ms] => _ = tasks.sleep(1ms * number(ms))
     // It adds to the file in place, and syncs nothing, as most programs do.
     ["write", path, text] => {
       if path.cut_last('/') is (folder, some(_)) { io.make_folders(staged(folder), durable: false) }

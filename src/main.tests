@@ -754,6 +754,41 @@ test "an output has the bytes that it had when its step ended" (sharers: Sharers
   })
 }
 
+type Durations = List<Seconds> where 2 <= it.size <= 4
+
+// Keeps the program busy with the outputs of the first step, which has to last for 2 seconds.
+fn hold_up_first_step(time: Duration) {
+  wait(1s)
+  expect main_host().edit_disk(disk => disk.stall("out/.emit-staging/0"))
+  wait(time)
+  _ = main_host().edit_disk(disk => disk.stall(none))
+}
+
+test "however busy the program is, an output has nothing from a step that began after its own ended" (
+  durations: Durations,
+  busy_for: Seconds,
+  jobs: FewJobs,
+) with scenarios {
+  // Each step notes its start and its end in a file that they all link to. No two end together.
+  var list: List<Step> = [step("large", "write large L; sleep 2", ["large"])]
+  for at, seconds in durations {
+    outputs = List.filled_by(9, name => "{at}/{name}")
+    links = outputs.map(path => "link ../../../diary {path}").join("; ")
+    run = "write ../../../diary (; {links}; sleep {seconds}; pause {200 << at}; write ../../../diary {at}"
+    list.push(step("{at}", run, outputs))
+  }
+
+  with_steps(list, () => {
+    process = start_command("steps.json --out out --epoch 1000 --jobs {jobs}")
+    hold_up_first_step(2s * busy_for + 100ms)
+    expect process.wait_for_exit(1m) == 0
+    for at in 0..durations.size {
+      diary = read_file("out/{at}/8") else panic("it wasn't published")
+      expect diary.cut_text("{at}").1 is some(later) and not later.has('(')
+    }
+  })
+}
+
 test "a link is published with its target unchanged, and its own times clamped" with scenarios {
   target =
     each("v1.2", "/no/such/place", "a/./b//", "../other", "/here/other", "$STAGEs/a", "$STAGE.old")
