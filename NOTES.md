@@ -24,6 +24,7 @@ An output is a file, a link or a folder.
 11. `--prune` is refused before any step runs if the output folder is or holds the current folder, or
     holds the list of steps, however the paths are spelled.
 12. A run in which a step failed prunes nothing.
+13. However busy the program is with one step's outputs, another's result is the same.
 
 ## Other rules
 - A failed step doesn't stop the others. They finish, and their outputs are published.
@@ -77,9 +78,10 @@ An output is a file, a link or a folder.
   read-only. No folder gets the owner, group or ACL that its step gave it.
 - A folder is filled an output at a time. Meanwhile its owner has every right to it, and nobody else
   has more than its step's mode gives them. A killed run leaves it that way, with its times unclamped.
-- An output that's a hard link is copied as soon as its step ends, with the bytes, times, mode,
-  owner, group and extended attributes that it has then. So another step that uses the source at the
-  same time can still change those. The source gets its access time back, if this user owns it.
+- An output that's a hard link is copied once its step ends, with the bytes, times, mode, owner,
+  group and extended attributes that it has then. Steps are dealt with one at a time, and none is
+  started meanwhile. So only a step that overlaps its own, or starts within milliseconds of its end,
+  can still change those. The source gets its access time back, if this user owns it.
   A symbolic link that has a second name is copied too, without any extended attributes.
 - If this user can't give that copy the same owner or group, it gets this user's. But the step fails
   if the copy would then run as someone else or give another group its rights, or if the link or one

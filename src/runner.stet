@@ -51,7 +51,9 @@ spec fn has_cause_to_fail(position: Int) -> Bool {
   })
     or (any find_outputs(checked, _, _) failed _ { checked == position })
     or (any Staging.detach(_, copied) failed _ { copied == position })
-    or (any start(_, tried, _, _) returned outcome { tried == position and outcome is not :added })
+    or (any start(_, tried, _, _) returned outcome {
+      tried == position and outcome is :no_room(_) | :no_folder(_)
+    })
 }
 
 // Returns how each step ended, in the order of the list. By then, none of their processes is left.
@@ -102,19 +104,23 @@ pub fn run_all(steps: [Step], staging: Staging, jobs: Jobs) -> List<Ending> {
 
   // Starting and watching the steps can take every descriptor that's free.
   var reserve = staging.reserve_descriptors()
-  var next: Size = 0, running = Set<Size>(), is_machine_full = false
+  var next: Size = 0, running = Map<Size, exec.ChildId?>(), must_wait = false
   while (next < steps.size or running.size > 0) and not is_interrupted() {
     invariant endings.size == steps.size and next <= steps.size
     invariant every position in 0..next {
       if endings[position] is :cancelled { running.has(position) or is_interrupted returned true }
     }
 
-    if next < steps.size and running.size < jobs and not is_machine_full {
-      match start(edit shells, next, steps[next], staging) {
-        :added => running.add(next)
+    if next < steps.size and running.size < jobs and not must_wait {
+      match start(edit shells, next, steps[next], staging, running) {
+        :added => running[next] = shells.child(next)
+        :too_soon => {
+          must_wait = true
+          continue
+        }
         // Whether a step runs mustn't depend on how many others do, so it waits for one to end.
         :no_room(_) if running.size > 0 => {
-          is_machine_full = true
+          must_wait = true
           continue
         }
         :no_room(reason) | :no_folder(reason) => {
@@ -138,7 +144,7 @@ pub fn run_all(steps: [Step], staging: Staging, jobs: Jobs) -> List<Ending> {
           endings[position] = ending_of(position, steps[position], run, staging, edit log)
           reserve = staging.reserve_descriptors()
           running.swap_remove(position)
-          is_machine_full = false
+          must_wait = false
         }
       }
     }
@@ -159,6 +165,7 @@ fn wait_for_event(edit shells: children.Children<Size>, edit log: BuildLog) {
 
 type Start =
   | added               // it will have an exit event, even if its shell didn't start
+  | too_soon            // another step has ended, and its outputs have to be made safe first
   | no_room(LogLine)    // the machine is out of descriptors or processes, and nothing was run
   | no_folder(LogLine)  // it has nowhere to write
 
@@ -167,6 +174,7 @@ fn start(
   position: Size,
   step: Step,
   staging: Staging,
+  running: Map<Size, exec.ChildId?>,
 ) -> Start {
   // The child that's added under this position is this step's shell, with this step's folder.
   claim before children.Children<Size>.add(_, key, child, _, _) {
@@ -186,7 +194,7 @@ fn start(
   claim if result is :added {
     children.Children.add called
   } else {
-    Staging.prepare failed _ or exec.start returned :failed(_)
+    result is :too_soon or Staging.prepare failed _ or exec.start returned :failed(_)
   }
 
   stage = staging.prepare(position, step.outputs) catch e {
@@ -205,6 +213,10 @@ fn start(
     // In a tree, nothing that the step started can still be writing once it counts as ended.
     group: :tree(straggler_time),
   }
+
+  // This step could write to the source of an ended one's hard link. Nothing that takes long may
+  // come between this and the start.
+  if running.any((_, child) => child is some(id) and Exec.has_ended(id)) { return :too_soon }
 
   // A start that's canceled may still have run, and would leave no child to wait for.
   FileInfo.forget_causes()
