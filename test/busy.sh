@@ -22,3 +22,19 @@ code=0
 "$PROGRAM" steps.json --out out --epoch 1000 -j 2 > report 2> log || code=$?
 [ "$code" = 1 ] || fail "expected exit code 1, but got $code: $(cat log)"
 echo good | diff - out/v
+
+# Step b's tee outlasts its shell, and can only end if what it prints is read in time.
+cat > b.sh <<'END'
+exec > >(tee b.log) 2>&1
+sh after_a.sh
+seq 20000
+echo x > "$STAGE/g"
+END
+cat > steps.json <<'END'
+[{"name": "a", "run": "cp -al tree \"$STAGE\"; touch a.done", "outputs": ["tree/"]},
+ {"name": "b", "run": "bash b.sh", "outputs": ["g"]}]
+END
+rm -r a.done out
+"$PROGRAM" steps.json --out out --epoch 1000 -j 2 > report 2> log || fail "$(tail -n 1 log)"
+seq 20000 | cmp - log
+seq 20000 | cmp - b.log
