@@ -21,6 +21,7 @@ fn perform(words: [Str]) {
     [] => {}
     ["sleep", seconds] => _ = tasks.sleep(1s * number(seconds))
     ["pause", ms] => _ = tasks.sleep(1ms * number(ms))
+    ["print", kilobytes] => io.write_stdout("x".repeat(1000 * number(kilobytes)))
     // It adds to the file in place, and syncs nothing, as most programs do.
     ["write", path, text] => {
       if path.cut_last('/') is (folder, some(_)) { io.make_folders(staged(folder), durable: false) }

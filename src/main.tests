@@ -789,6 +789,32 @@ test "however busy the program is, an output has nothing from a step that began 
   })
 }
 
+type Kilobytes = Int where 1 <= it <= 200
+
+test "whichever of its file operations takes long, what a running step prints is still read" (
+  size: Kilobytes,
+) with scenarios {
+  list = [
+    step("large", "write x X; link x d/a; symlink a d/l; sleep 2", ["d/"]),
+    step("loud", "sleep 5; print {size}; sleep 60"),
+    step("next", "write d/e/b B", ["d/e/b"]),
+  ]
+
+  // The disk stalls while it lists the first step's outputs, copies one, or prepares for the third.
+  stalled = each("0", "0/d", "0/d/a", "0/d/l", "2")
+  with_steps(list, () => {
+    process = start_command("steps.json --out out --epoch 1000 --jobs 2")
+    wait(1s)
+    arrange(() => io.make_folders("out/.emit-staging/2"))
+    expect main_host().edit_disk(disk => disk.stall("out/.emit-staging/{stalled}"))
+    wait(5s)
+    expect process.stderr().size == size * 1000 and Exec.spawn.calls.size == 2
+
+    _ = main_host().edit_disk(disk => disk.stall(none))
+    expect process.wait_for_exit(2m) == 0 and tree() == "d/a=X d/e/b=B"
+  })
+}
+
 test "a link is published with its target unchanged, and its own times clamped" with scenarios {
   target =
     each("v1.2", "/no/such/place", "a/./b//", "../other", "/here/other", "$STAGEs/a", "$STAGE.old")
