@@ -49,6 +49,7 @@ An output is a file, a link or a folder.
 - If standard error isn't being read, up to 64 MiB of what the steps print is kept for it. Past that
   the steps wait, and those 2 seconds still run. Publishing waits until it has all been written, and
   an interrupt drops what's left.
+- Those 2 seconds also run while this program is suspended, or is held up by one call to the disk.
 - A cancelled step gets SIGTERM, and SIGKILL 3 seconds later. What it prints meanwhile isn't shown.
 - A second Ctrl-C, or 5 minutes of cleaning up, ends the program without a report.
 - A file that its step didn't declare is discarded and reported, and isn't an error. If a disk error

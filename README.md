@@ -64,6 +64,11 @@ published usr/lib/libf.so.1.2 from lib
 
 The report goes to standard output. Errors, and all that the steps print, go to standard error.
 
+A step fails if a process that it started is still running 2 seconds after its shell ends. Ctrl-Z
+doesn't stop the steps or that clock, but nothing reads what they print meanwhile. So a step that
+ends then can fail if its `tee`, say, has more than 64 KiB left to write. The same goes if one call
+to the disk hangs for that long, or while a listing of over two million outputs is sorted.
+
 | Option | Meaning |
 |-|-|
 | `-o`, `--out FOLDER` | Where to publish. It's created if it's missing. |

@@ -1,6 +1,7 @@
 // What a step left in its folder, and which of that is an output.
 import unix { Metadata }
 import ./output_paths { is_folder, is_valid, is_within }
+import ./shells { take_turns }
 import ./steps { Step }
 
 pub type Kind =
@@ -50,6 +51,7 @@ pub fn check(step: Step, found: Contents) -> Contents {
   folders = step.folders()
   var contents = Contents()
   for path, kind in found {
+    take_turns()
     if not is_within(path, folders) { continue }
     if kind is :special { fail Fault.special(path) }
     if not is_valid(path) { fail Fault.invalid_name(path) }

@@ -791,7 +791,7 @@ test "however busy the program is, an output has nothing from a step that began 
 
 type Kilobytes = Int where 1 <= it <= 200
 
-test "whichever of its file operations takes long, what a running step prints is still read" (
+test "however long a step's outputs take to list, what a running step prints is still read" (
   size: Kilobytes,
 ) with scenarios {
   list = [
@@ -800,18 +800,39 @@ test "whichever of its file operations takes long, what a running step prints is
     step("next", "write d/e/b B", ["d/e/b"]),
   ]
 
-  // The disk stalls while it lists the first step's outputs, copies one, or prepares for the third.
-  stalled = each("0", "0/d", "0/d/a", "0/d/l", "2")
+  stalled = each("0", "0/d")
   with_steps(list, () => {
     process = start_command("steps.json --out out --epoch 1000 --jobs 2")
     wait(1s)
-    arrange(() => io.make_folders("out/.emit-staging/2"))
     expect main_host().edit_disk(disk => disk.stall("out/.emit-staging/{stalled}"))
     wait(5s)
     expect process.stderr().size == size * 1000 and Exec.spawn.calls.size == 2
 
     _ = main_host().edit_disk(disk => disk.stall(none))
     expect process.wait_for_exit(2m) == 0 and tree() == "d/a=X d/e/b=B"
+  })
+}
+
+test "a signal while the program is busy stops the other steps, and nothing stays staged"
+    with scenarios {
+  list = [step("large", "write a A; link a b; sleep 2", ["b"]), step("long", "sleep 3600", ["c"])]
+  with_steps(list, () => {
+    process = start_command(command)
+    wait(1s)
+    expect main_host().edit_disk(disk => disk.stall("out/.emit-staging/0"))
+    wait(2s)
+    process.signal(:term)
+    wait(1s)
+    _ = main_host().edit_disk(disk => disk.stall(none))
+    expect process.wait_for_exit(10s) == 143 and process.stderr() == ""
+    expect process.stdout() == """
+      discarded a from large: the step didn't declare it
+      discarded b from large: the run was interrupted
+      discarded c from long: the run was interrupted
+
+      """
+
+    expect tree() == "" and not has_staging()
   })
 }
 

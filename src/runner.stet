@@ -1,11 +1,13 @@
 // Runs the steps as child processes, several at a time.
 import children
+import cores
 import exec
 import system { FsError }
 import tasks
 import unix { Metadata }
 import ./build_log { BuildLog }
 import ./contents { Contents }
+import ./shells { Shells }
 import ./staging { Staging }
 import ./steps { Step }
 
@@ -23,12 +25,6 @@ pub fn Ending.folder_at(self, path: Str) -> Metadata? {
 
 // How long the processes that a step started may outlast its shell, as the end of a pipeline can.
 const straggler_time = 2s
-
-// How long a cancelled step has between SIGTERM and SIGKILL.
-const grace = 3s
-
-// How often to try again, while the log's reader is behind.
-const log_retry = 20ms
 
 // Above the numbers that scripts and make's jobserver use.
 const lock_descriptor = 63
@@ -99,21 +95,27 @@ pub fn run_all(steps: [Step], staging: Staging, jobs: Jobs) -> List<Ending> {
   }
 
   var endings = List.filled(steps.size, Ending.cancelled)
-  var shells = children.Children<Size>.new(max_queued_bytes: 0)
-  var log = BuildLog.open()
+  var shells = Shells.new()
 
   // Starting and watching the steps can take every descriptor that's free.
   var reserve = staging.reserve_descriptors()
-  var next: Size = 0, running = Map<Size, exec.ChildId?>(), must_wait = false
+  var next: Size = 0, running = Set<Size>(), must_wait = false
   while (next < steps.size or running.size > 0) and not is_interrupted() {
     invariant endings.size == steps.size and next <= steps.size
     invariant every position in 0..next {
       if endings[position] is :cancelled { running.has(position) or is_interrupted returned true }
     }
 
-    if next < steps.size and running.size < jobs and not must_wait {
-      match start(edit shells, next, steps[next], staging, running) {
-        :added => running[next] = shells.child(next)
+    if shells.take_exit() is some(exit) {
+      position = exit.position
+      reserve.clear()
+      endings[position] = ending_of(position, steps[position], exit.run, staging, edit shells)
+      reserve = staging.reserve_descriptors()
+      running.swap_remove(position)
+      must_wait = false
+    } else if next < steps.size and running.size < jobs and not must_wait {
+      match start(edit shells, next, steps[next], staging) {
+        :added => running.add(next)
         :too_soon => {
           must_wait = true
           continue
@@ -124,43 +126,19 @@ pub fn run_all(steps: [Step], staging: Staging, jobs: Jobs) -> List<Ending> {
           continue
         }
         :no_room(reason) | :no_folder(reason) => {
-          log_failure(edit log, steps[next], reason)
+          log_failure(edit shells.log, steps[next], reason)
           endings[next] = :failed
         }
       }
 
       next += 1
-      continue
-    }
-
-    wait_for_event(edit shells, edit log)
-    while shells.next() is some(event) {
-      match event {
-        // Standard output is kept for the report.
-        :output(_, bytes) | :error(_, bytes) => log.add(bytes)
-        :writable(_) => panic("no step is sent any input")
-        :exited(position, run) => {
-          reserve.clear()
-          endings[position] = ending_of(position, steps[position], run, staging, edit log)
-          reserve = staging.reserve_descriptors()
-          running.swap_remove(position)
-          must_wait = false
-        }
-      }
+    } else {
+      shells.wait()
     }
   }
 
-  shells.stop_all()
-  log.flush()
+  shells.close()
   endings
-}
-
-// It may return without one, while there's still some of the log to write.
-fn wait_for_event(edit shells: children.Children<Size>, edit log: BuildLog) {
-  if not log.is_behind() { return shells.wait() }
-
-  tasks.limit_waits(log_retry, () => shells.wait())
-  log.write_what_fits()
 }
 
 type Start =
@@ -169,13 +147,7 @@ type Start =
   | no_room(LogLine)    // the machine is out of descriptors or processes, and nothing was run
   | no_folder(LogLine)  // it has nowhere to write
 
-fn start(
-  edit shells: children.Children<Size>,
-  position: Size,
-  step: Step,
-  staging: Staging,
-  running: Map<Size, exec.ChildId?>,
-) -> Start {
+fn start(edit shells: Shells, position: Size, step: Step, staging: Staging) -> Start {
   // The child that's added under this position is this step's shell, with this step's folder.
   claim before children.Children<Size>.add(_, key, child, _, _) {
     key == position and last exec.start returned child
@@ -197,7 +169,9 @@ fn start(
     result is :too_soon or Staging.prepare failed _ or exec.start returned :failed(_)
   }
 
-  stage = staging.prepare(position, step.outputs) catch e {
+  (stage, lock) = {
+    (shells.read_while(() => staging.prepare(position, step.outputs)), staging.copy_lock())
+  } catch e {
     return if e.reason is :too_many { :no_room("{e}") } else { :no_folder("{e}") }
   }
 
@@ -208,7 +182,7 @@ fn start(
       exec.Variable { name: "STAGE", value: stage },
       exec.Variable { name: "SOURCE_DATE_EPOCH", value: "{staging.epoch}" },
     ],
-    extra_fds: [staging.lock_for_steps.id()],
+    extra_fds: [lock.id()],
     first_extra_fd: lock_descriptor,
     // In a tree, nothing that the step started can still be writing once it counts as ended.
     group: :tree(straggler_time),
@@ -216,7 +190,7 @@ fn start(
 
   // This step could write to the source of an ended one's hard link. Nothing that takes long may
   // come between this and the start.
-  if running.any((_, child) => child is some(id) and Exec.has_ended(id)) { return :too_soon }
+  if shells.has_any_ended() { return :too_soon }
 
   // A start that's canceled may still have run, and would leave no child to wait for.
   FileInfo.forget_causes()
@@ -226,10 +200,7 @@ fn start(
     return :no_room("sh didn't start: {cause}")
   }
 
-  if not shells.add(position, started, stop: exec.StopOptions { grace }) {
-    panic("each step is started once")
-  }
-
+  shells.add(position, started)
   :added
 }
 
@@ -243,24 +214,23 @@ fn ending_of(
   step: Step,
   run: exec.RunResult,
   staging: Staging,
-  edit log: BuildLog,
+  edit shells: Shells,
 ) -> Ending {
   claim if result is :succeeded(_) { run.status is :exited(0) and run.complete }
 
   if failure_of(run) is some(reason) {
-    log_failure(edit log, step, reason)
+    log_failure(edit shells.log, step, reason)
     return :failed
   }
 
-  left = find_outputs(position, step, staging) catch e {
-    log_failure(edit log, step, "{e}")
-    return :failed
-  }
-
-  staging.detach(position, step.outputs + left.keys()) catch e {
-    // An interrupt makes a copy fail, which isn't the step's fault.
+  left = shells.read_while(() => {
+    found = find_outputs(position, step, staging)
+    staging.detach(position, step.outputs + found.keys())
+    found
+  }) catch e {
+    // An interrupt makes that fail, which isn't the step's fault.
     if is_interrupted() { return :cancelled }
-    log_failure(edit log, step, "{e}")
+    log_failure(edit shells.log, step, "{e}")
     return :failed
   }
 
@@ -297,7 +267,14 @@ fn find_outputs(position: Size, step: Step, staging: Staging) -> Contents {
     Staging.collect failed _ or contents.check failed _
   }
 
-  contents.check(step, staging.collect(position, step.folders()))
+  // A listing doesn't take turns, however long it is, so another thread makes its calls.
+  listing = tasks.uncanceled(forever, () => {
+    cores.without_blocking(() => staging.collect(position, step.folders()))
+  }) catch cores.Interrupted(_) {
+    panic("it can't be canceled")
+  }
+
+  contents.check(step, listing)
 }
 
 fn log_failure(edit log: BuildLog, step: Step, reason: LogLine) {

@@ -12,6 +12,7 @@ import ./hard_links { replace_with_copy, replace_with_link }
 import ./output_paths { is_folder, is_within, staging_name, without_slash }
 import ./pruning { Progress, Pruned }
 import ./report { Entry, Reason }
+import ./shells { take_turns }
 import ./times { Epoch }
 
 // It has to be closed, which removes whatever is still staged.
@@ -20,9 +21,6 @@ pub unique type Staging {
   real_path: Text,  // the output folder's absolute path
   pub readonly epoch: Epoch,
   lock: io.Lock,
-  // Each step holds this copy of the lock, so that if this program is killed, the next run can't
-  // begin while a step may still be writing.
-  pub readonly lock_for_steps: net.Conn,
 } must finish
 
 // Long enough for the steps of a killed run to be gone.
@@ -43,14 +41,18 @@ pub fn Staging.open(path: Path, epoch: Epoch) -> Staging {
     fail InUse { folder: out.name }
   }
 
-  lock_for_steps = match Exec.from_file(lock.file, 0) {
-    :ok(conn) => conn
-    :failed(cause) => fail out.error("", cause)
-  }
-
   real_path = io.real_path(path)
   remove_staging(out)
-  Staging { out, real_path, epoch, lock, lock_for_steps }
+  Staging { out, real_path, epoch, lock }
+}
+
+// Each step holds a copy of the lock, so that if this program is killed, the next run can't begin
+// while a step may still be writing.
+pub fn Staging.copy_lock(self) -> net.Conn {
+  match Exec.from_file(@lock.file, 0) {
+    :ok(conn) => conn
+    :failed(cause) => fail @out.error("", cause)
+  }
 }
 
 pub fn Staging.make_room(
@@ -101,7 +103,7 @@ pub fn Staging.close(
     }
   }
 
-  Staging { out, epoch, lock: _held, lock_for_steps: _also_held, .. } = take self
+  Staging { out, epoch, lock: _held, .. } = take self
   remove_staging(out)
 
   var touched = Set.of(published.flat_map(path => output_paths.folders_above(path)))
@@ -167,6 +169,7 @@ pub fn Staging.prepare(self, step: Size, outputs: [Text]) -> Text {
 
   @out.make_folders(folder_of(step), durable: false)
   for folder in Set.of(outputs.flat_map(path => output_paths.folders_above(path))) {
+    take_turns()
     @out.make_folders("{folder_of(step)}/{folder}", durable: false)
   }
 
@@ -212,6 +215,7 @@ pub fn Staging.collect(self, step: Size, declared: Set<Text>) -> Contents {
   })
 
   for entry in entries {
+    take_turns()
     match entry.stat.kind {
       :folder => {}
       :file | :link => found[entry.name] = :file_or_link
@@ -262,6 +266,7 @@ pub fn Staging.detach(self, step: Size, outputs: [Text]) {
   for path in outputs {
     if is_folder(path) { continue }
 
+    take_turns()
     location = location_of(step, path)
     real = times.metadata_of(@out, location)
     if real.kind is :link {
