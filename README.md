@@ -47,6 +47,13 @@ published usr/lib/libf.so from lib
 published usr/lib/libf.so.1 from lib
 ```
 
+**A folder that a step made private can still be published open to others,** with no warning:
+- `mkdir -p -m 700` doesn't change a declared folder, which is already there. Use `chmod`.
+- A folder that's only above a declared file doesn't get its step's mode. Declare the folder.
+- A shared folder gets the mode of the first step that has it, even if a later one's is private.
+- A folder's ACL is dropped, so its whole group gets the rights that the ACL's mask allowed.
+- A folder's group isn't kept, so the group's rights go to this user's group.
+
 With `--prune`, whatever else is in the output folder is then removed, so that the tree doesn't
 depend on what was built there before. So is a folder where a file or a link goes, or the reverse. A
 folder that's only above outputs gets the mode of a new one, even if it was private. If a step fails,
@@ -74,7 +81,7 @@ to the disk hangs for that long, or while a listing of over two million outputs 
 | `-o`, `--out FOLDER` | Where to publish. It's created if it's missing. |
 | `--epoch SECONDS` | The source epoch, which steps get as `$SOURCE_DATE_EPOCH`. That variable is also its default. |
 | `-j`, `--jobs N` | The most steps to run at once. The default is one for each CPU. |
-| `--prune` | After publishing, remove all that's in the output folder and that this run didn't publish. |
+| `--prune` | After publishing, remove all that's in the output folder and that this run didn't publish. It's skipped if a step or an output fails. |
 
 It exits with 0 if every step succeeded, every output's path was published and any pruning was
 finished, with 2 if it couldn't start, and otherwise with 1. On SIGINT, SIGTERM or SIGHUP it stops the
@@ -125,13 +132,17 @@ Several rules rely on these jobs, which are only tested:
   with the times that it had, is only tested.
 
 **Proved of pruning**
-- It only prunes if it was given `--prune`, and only once publishing is over.
-- It doesn't prune unless a check, made before any step ran, found no sources at risk. That the check
-  finds them is only tested, and a folder that's mounted twice isn't tested.
-- Pruning doesn't remove or change a path that this run published, or a folder above one.
-- That rule goes by how paths are spelled. Sparing a path under another name, on a disk that ignores
-  case, is only tested.
-- It removes nothing if a step failed, or if an output is missing from the tree.
+- It only prunes or makes room if it was given `--prune`, and if a check, made before any step ran,
+  found no sources at risk. That the check finds them is only tested, and a folder that's mounted
+  twice isn't tested.
+- If a step failed, it removes nothing outside the staging folder.
+- While it's publishing, it only removes what's at an output's path and is a folder where a file or a
+  link goes, with what's in it, or what isn't a folder where one is needed. It stops doing so once
+  the disk has refused to put an output in its place. That it makes no room if an output was already
+  lost by then, or by removing what this run published, is only tested.
+- Once publishing is over, it removes nothing if an output is missing. It doesn't remove a path that
+  this run published or a folder above one, or change a published file or link. That goes by how
+  paths are spelled, so sparing one under another name, on a disk that ignores case, is only tested.
 
 **Proved of the report and the exit code**
 - The report has just one line for each output of each step. The line begins with "published" just
@@ -151,14 +162,18 @@ if the disk kept a later one.
 - The tree and the report don't depend on timing. Generated runs are compared with models, and real
   builds of 20,000 files with each other, both with named files and with shared folders.
 - No link is followed, a link keeps its target, and one to or into `$STAGE` fails its step.
-- Pruning finds all that's stale, so that exit code 0 means the same paths as in an empty folder, even
-  after a power cut. Generated runs are compared with runs into an empty folder, and so is a real one
-  of 20,000 files.
+- Pruning finds all that's stale and makes room where it's needed, so that exit code 0 means the same
+  paths, bytes, modes and modification times as in an empty folder, even after a power cut. Generated
+  runs are compared with runs into an empty folder, and so is a real one of 20,000 files.
+- A run that fails by itself goes on as without `--prune`, and says that it was skipped.
+- A folder that's only above outputs keeps its mode while anything stale is in it.
 - Pruning goes on past what it can't remove, and stops at an interrupt. A stale folder that has to
   stay gets its mode back.
 - A private folder's files aren't exposed by a power cut or a disk error.
 - A step waits if there's no room to start it, and doesn't fail for lack of descriptors once it has
   ended. Running out of those is tried for real, and out of processes only on the simulated machine.
+- However busy the program is with one step's outputs, it reads what the others print, and copies an
+  ended step's hard links before it starts another. slow/busy.sh tries the first at real size.
 - While steps run, a standard error that nobody reads doesn't hold up a signal, or the steps until
   it's far behind.
 - The report lists the files that weren't declared, and all that's in a failed step's folder.

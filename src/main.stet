@@ -59,14 +59,16 @@ claim never uses FileControl.any_link_in except [hard_links.replace_with_link]
 
 claim before hard_links.replace_with_link(_, path, _, _) { is_in_staging(path) }
 claim before io.Folder.create_new(_, path, _, _, _) { is_in_staging(path) }
-claim before io.Folder.remove(_, path, _) { is_in_staging(path) or may_prune(path) }
+
+claim before io.Folder.remove(_, path, _) {
+  is_in_staging(path) or may_prune(path) or is_making_room()
+}
+
 claim before io.Folder.remove_tree(_, path, _) { is_in_staging(path) }
 
 claim before file_details.set_metadata(_, path, mode, _, _, user, group) {
   is_in_staging(path)
-    or (user is none
-      and group is none
-      and (mode is none or is_output_folder(path) or may_prune(path)))
+    or (user is none and group is none and (mode is none or is_output_folder(path) or is_pruning()))
 }
 
 // It has just been found to be a folder, so that it can be published, or it has been.
@@ -76,22 +78,34 @@ spec fn is_output_folder(path: Str) -> Bool {
 }
 
 // Elsewhere it only sets them on the output folder or a hard link's source, which have no path
-// here, and on the folders that are outputs, are above one, or are stale.
+// here, on the folders that are outputs or are above one, and where it's pruning.
 claim before file_details.set_metadata(_, path, _, _, _, _, _) {
   is_in_staging(path)
     or path == ""
     or any Staged.publish(_) returned entry { is_above(path, entry.path) }
     or is_output_folder(path)
-    or may_prune(path)
+    or is_pruning()
 }
 
-// The user asked for pruning, and this run has no output missing and didn't publish the path.
+spec fn is_asked_to_prune() -> Bool {
+  any cli.read<Options>(_) returned options { options.prune }
+}
+
+// The claims of `publish_all` and `make_room` say what may be removed while it's publishing.
+spec fn is_making_room() -> Bool { is_pruning() and publisher.publish_all never returned _ }
+
+// The claims of `make_room`, `prune` and `Staging.close` say which modes and times they may set.
+spec fn is_pruning() -> Bool { is_asked_to_prune() and Staging.sync called }
+
+// This run has no output missing, and didn't publish the path.
 spec fn may_prune(path: Str) -> Bool {
-  (any cli.read<Options>(_) returned options { options.prune })
+  is_asked_to_prune()
     and last publisher.publish_all returned entries
     and not entries.any(entry => entry.is_missing())
     and pruning.is_stale(entries, path)
 }
+
+claim never uses io.Folder.remove except [Staging.detach, Progress.make_room, pruning.prune]
 
 // A run in which a step failed removes nothing but its own staged files.
 claim before io.Folder.remove(_, path, _) { is_in_staging(path) or has_every_step_succeeded() }
@@ -100,9 +114,10 @@ spec fn has_every_step_succeeded() -> Bool {
   last runner.run_all returned endings and every ending in endings { ending is :succeeded(_) }
 }
 
-// It only prunes if it found no sources at risk before it ran any step, and publishes no more
-// after.
+// It only prunes or makes room if it found no sources at risk before it ran any step, and publishes
+// no more after pruning.
 claim before pruning.prune(_, _, _) { last sources.at_risk returned none }
+claim before Progress.make_room(_) { last sources.at_risk returned none }
 claim before sources.at_risk(_, _) { exec.start never called }
 claim before Staged.publish(_) { pruning.prune never called }
 
@@ -158,6 +173,14 @@ fn emit(list: [Step], out: Path, epoch: Epoch, jobs: runner.Jobs, should_prune: 
         printed == report.text_of(entries, [], list).bytes
       }
   }
+
+  // What was removed to make room is in that report too.
+  claim before pruning.prune(_, _, _, progress) {
+    last publisher.publish_all(_, _, _, _, after_publishing) returned _
+      and progress.removed == after_publishing.removed
+  }
+
+  claim before publisher.publish_all(_, _, _, _, progress) { progress.removed.is_empty() }
 
   // Nobody is told that a release is complete when it lacks a file, or has some still staged.
   claim if result == 0 {

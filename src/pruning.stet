@@ -18,7 +18,7 @@ pub data Pruned {
 
 // What's been done so far, which starts while the outputs are being published.
 pub type Progress {
-  removed: List<Text> = [],
+  pub readonly removed: List<Text> = [],
   opened: Map<Text, Metadata> = Map(),  // folders that are still to be shut, as they were found
   failures: Failures = Map(),
 }
@@ -58,6 +58,10 @@ pub spec fn adds_removals(earlier: [Text], later: [Text]) -> Bool {
     }
 }
 
+spec fn is_on_the_way(name: Str, path: Str) -> Bool {
+  is_above(name, path) or name == path or is_above(path, name)
+}
+
 // Clears the way for an output that's about to be published: opens the folders above it, and
 // removes what's of the wrong kind. Returns false if that's still there. `published` has all that
 // this run has published so far.
@@ -69,6 +73,11 @@ pub fn Progress.make_room(edit self, out: io.Folder, path: Str, published: Set<I
   }
 
   claim never uses io.Folder.remove except [Progress.clear]
+  claim before io.Folder.remove(_, name, _) { is_on_the_way(name, path) }
+  claim before file_details.set_metadata(_, name, _, _, _, user, group) {
+    is_on_the_way(name, path) and user is none and group is none
+  }
+
   claim adds_removals(old @removed, @removed)
 
   for folder in folders_above(path) {
@@ -97,6 +106,12 @@ fn look_at(out: io.Folder, name: Str) -> io.Entry? {
 
 // Removes a thing with all that it holds. Returns false if any of that is left.
 fn Progress.clear(edit self, out: io.Folder, top: io.Entry, published: Set<Identity>) -> Bool {
+  claim before io.Folder.remove(_, name, _) {
+    name == top.name or (top.stat.kind is :folder and is_above(top.name, name))
+  }
+
+  claim adds_removals(old @removed, @removed)
+
   // On a disk that ignores case, it may be or hold an earlier output.
   claim before Progress.remove_all(_, _, listing) {
     every found in listing { not published.has(identity_of(found)) }
@@ -161,6 +176,8 @@ pub fn prune(
   Progress { removed, opened, failures } = take progress
   var stale = Map<Text, Metadata>(), old_modes = Map<Text, Mode>()
   for folder, real in opened {
+    invariant every name, _ in stale { not is_needed(entries, name) }
+
     if not needed.has(folder) {
       stale[folder] = real
     } else if real.mode != while_open(real.mode) {
@@ -193,10 +210,24 @@ fn Progress.sweep(edit self, out: io.Folder, entries: [Entry], needed: Set<Text>
 
 // Returns false if any is left.
 fn Progress.remove_all(edit self, out: io.Folder, listing: [io.Entry]) -> Bool {
+  claim before io.Folder.remove(_, name, _) {
+    any found in listing { found.name == name }
+  }
+
+  claim adds_removals(old @removed, @removed)
+  claim if result {
+    every found in listing { io.Folder.remove(_, found.name) returned _ }
+  }
+
   var is_gone = true
 
   // What's in a folder is listed after it, and has to go first.
-  for found in reverse listing {
+  for at, found in reverse listing {
+    invariant adds_removals(old @removed, @removed)
+    invariant if is_gone {
+      every done in at..listing.size { io.Folder.remove(_, listing[done].name) returned _ }
+    }
+
     if is_interrupted() { return false }
 
     name = found.name
@@ -247,13 +278,16 @@ fn usual_mode(out: io.Folder) -> Mode {
   times.metadata_of(out, sample).mode
 }
 
-// Neither these names nor the next have a slash at the end.
+// These names have no slash at the end.
 fn published_by(entries: [Entry]) -> Set<Text> {
+  claim every name: Text { result.has(name) == is_output(entries, name) }
+
   Set.of(entries.filter_map(entry => {
     if entry.fate is :published { "{without_slash(entry.path)}" } else { none }
   }))
 }
 
+// The same, with the folders above them.
 fn needed_by(entries: [Entry]) -> Set<Text> {
   claim every name: Text { result.has(name) == is_needed(entries, name) }
 

@@ -2,7 +2,7 @@
 import unix { Metadata }
 import ./output_paths { folders_above, is_above, is_folder, is_within, without_slash }
 import ./plan { Output }
-import ./pruning { Progress }
+import ./pruning { Progress, adds_removals }
 import ./report { Entry, Reason, entries_for }
 import ./runner { Ending, is_interrupted }
 import ./staging { Identity, Staged, Staging }
@@ -133,6 +133,15 @@ pub fn publish_all(
       every path in step.outputs { is_published(path) }
     }
   }
+
+  // Room is only made on request, if every step succeeded and no output has been found missing.
+  claim before Staging.make_room(_) {
+    should_prune
+      and (every ending in endings { ending is :succeeded(_) })
+      and (every Staged.publish(_) returned entry { entry.fate is :published })
+  }
+
+  claim adds_removals(old progress.removed, progress.removed)
 
   outputs = plan.outputs_of(steps)
   blockers = stakes.blockers_of(steps, endings)
@@ -296,6 +305,15 @@ fn publish_in_order(
 
   claim before Staged.publish(_) { Staging.sync returned _ }
 
+  // Room is only made for one of these files, and only while none has been discarded.
+  claim before Staging.make_room(_, path, _, _) {
+    may_make_room
+      and (any i in 0..(old files).size { (old files)[i].path == path })
+      and every Staged.publish(_) returned entry { entry.fate is :published }
+  }
+
+  claim adds_removals(old progress.removed, progress.removed)
+
   // Nothing is put in a folder that couldn't be published, which may not be as private as it
   // should.
   claim before Staged.publish(file) {
@@ -343,6 +361,8 @@ fn publish_in_order(
         or refused.has(without_slash(entry.path))
     }
 
+    invariant has_lost_any or every Staged.publish(_) returned entry { entry.fate is :published }
+    invariant adds_removals(old progress.removed, progress.removed)
     invariant every folder, cause in refused {
       any Staged.publish(_) returned entry {
         without_slash(entry.path) == folder and entry.fate == :discarded(:cant_publish(cause))

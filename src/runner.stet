@@ -7,7 +7,7 @@ import tasks
 import unix { Metadata }
 import ./build_log { BuildLog }
 import ./contents { Contents }
-import ./shells { Shells }
+import ./shells { Shells, is_real }
 import ./staging { Staging }
 import ./steps { Step }
 
@@ -102,6 +102,7 @@ pub fn run_all(steps: [Step], staging: Staging, jobs: Jobs) -> List<Ending> {
   var next: Size = 0, running = Set<Size>(), must_wait = false
   while (next < steps.size or running.size > 0) and not is_interrupted() {
     invariant endings.size == steps.size and next <= steps.size
+    invariant every exit in shells.exits { is_real(exit) }
     invariant every position in 0..next {
       if endings[position] is :cancelled { running.has(position) or is_interrupted returned true }
     }
@@ -162,11 +163,17 @@ fn start(edit shells: Shells, position: Size, step: Step, staging: Staging) -> S
 
   claim exec.start.calls.size <= 1
 
+  // It doesn't start if a step that has ended is still to be dealt with.
+  claim before exec.start(_, _) { last Shells.has_any_ended returned false }
+
   // It only gives up if the folder or the shell was refused.
   claim if result is :added {
     children.Children.add called
   } else {
-    result is :too_soon or Staging.prepare failed _ or exec.start returned :failed(_)
+    result is :too_soon
+      or Staging.prepare failed _
+      or Staging.copy_lock failed _
+      or exec.start returned :failed(_)
   }
 
   (stage, lock) = {

@@ -20,6 +20,17 @@ pub type Shells {
   pub log: BuildLog,
 }
 
+// It's what the system said of the child with that position as its key.
+pub spec fn is_real(exit: Exit) -> Bool {
+  any children.Children<Size>.next(_) returned event {
+    event is some(:exited(key, run)) and key == exit.position and run == exit.run
+  }
+}
+
+pub spec fn adds_real_exits(earlier: [Exit], later: [Exit]) -> Bool {
+  every exit in later { earlier.has(exit) or is_real(exit) }
+}
+
 pub fn Shells.new() -> Shells {
   Shells { children: children.Children<Size>.new(max_queued_bytes: 0), log: BuildLog.open() }
 }
@@ -32,7 +43,8 @@ pub fn Shells.add(edit self, position: Size, take started: exec.StartResult) {
 
   if @children.child(position) is some(id) { @ids[position] = id }
 
-  // The first wait for a child takes descriptors. Have that now, and not from under `read_while`.
+  // The first wait for a child takes two descriptors, which its start has just freed. Under
+  // `read_while`, it could take those that were reserved for the work.
   tasks.limit_waits(0s, () => @children.wait())
   @take_events()
 }
@@ -56,21 +68,23 @@ type Outcome<R, E> = done(R) | failed(E)
 
 // Does slow work, and goes on reading what the shells print whenever that waits or takes turns.
 pub fn Shells.read_while<R: Owned, E: Owned>(edit self, work: concurrent fn() -> R fails E) -> R {
+  claim adds_real_exits(old @exits, @exits)
+
   if @ids.is_empty() { return work() }
 
   // Only a wait is cut short when the work ends or fails, since a canceled write drops the log.
-  has_ended = tasks.Notify.new()
-  (_, outcome) = has_ended.watch(
+  work_ended = tasks.Notify.new()
+  (_, outcome) = work_ended.watch(
     watch => tasks.all(
       () => {
         while not watch.was_woken() and not tasks.is_canceled() {
-          tasks.cancel_on_wake(has_ended, () => @wait_for_event())
+          tasks.cancel_on_wake(work_ended, () => @wait_for_event())
           @take_events()
         }
       },
       () => {
         made = Outcome<R, E>.done(work()) catch e { :failed(e) }
-        has_ended.wake_all()
+        work_ended.wake_all()
         made
       },
     )
@@ -101,7 +115,11 @@ fn Shells.wait_for_event(edit self) {
 }
 
 fn Shells.take_events(edit self) {
+  claim adds_real_exits(old @exits, @exits)
+
   while @children.next() is some(event) {
+    invariant adds_real_exits(old @exits, @exits)
+
     match event {
       // Standard output is kept for the report.
       :output(_, bytes) | :error(_, bytes) => @log.add(bytes)

@@ -86,7 +86,7 @@ pub fn Staging.close(
     user is none
       and group is none
       and (output_paths.is_in_staging(path)
-        or ((mode is none or left.has("{path}/"))
+        or ((mode is none or left.has("{path}/") or old_modes.has(path))
           and (path == "" or any file in published { output_paths.is_above(path, file) })))
   }
 
