@@ -60,14 +60,14 @@ folder that's only above outputs gets the mode of a new one, even if it was priv
 `--prune` is skipped, and once an output can't be published, nothing more is removed. The option is
 refused if the output folder is or holds the current folder, or holds the list.
 
-**`--prune` doesn't stop at a disk that's mounted in the output folder.** It empties it, as `rm -r`
-would.
-
 ```text
 published usr/lib/libf.so from lib
 removed usr/lib/libf.so.1.1
 published usr/lib/libf.so.1.2 from lib
 ```
+
+**`--prune` doesn't stop at a disk that's mounted in the output folder.** It empties it, as `rm -r`
+would.
 
 The report goes to standard output. Errors, and all that the steps print, go to standard error.
 

@@ -16,7 +16,8 @@ const all_for_group_and_others = 0o077
 // Nobody but the owner has a right with this mode that they lack with that one.
 pub spec fn exposes_no_more(mode: Int, than: Int) -> Bool { (mode & 0o077 & ~than) == 0 }
 
-// Stet won't replace some files in a folder that's like /tmp, so not everyone may write meanwhile.
+// A folder's mode while it's being filled or emptied. Stet won't replace some files in a folder
+// that's like /tmp, so not everyone may write meanwhile.
 pub fn while_open(mode: Mode) -> Mode {
   claim exposes_no_more(result, mode) and (result & 0o700) == 0o700
 

@@ -222,12 +222,7 @@ fn Progress.remove_all(edit self, out: io.Folder, listing: [io.Entry]) -> Bool {
   var is_gone = true
 
   // What's in a folder is listed after it, and has to go first.
-  for at, found in reverse listing {
-    invariant adds_removals(old @removed, @removed)
-    invariant if is_gone {
-      every done in at..listing.size { io.Folder.remove(_, listing[done].name) returned _ }
-    }
-
+  for found in reverse listing {
     if is_interrupted() { return false }
 
     name = found.name

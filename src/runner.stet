@@ -2,11 +2,13 @@
 import children
 import cores
 import exec
+import file_details
 import system { FsError }
 import tasks
 import unix { Metadata }
 import ./build_log { BuildLog }
 import ./contents { Contents }
+import ./output_paths { is_in_staging }
 import ./shells { Shells, is_real }
 import ./staging { Staging }
 import ./steps { Step }
@@ -60,6 +62,11 @@ pub fn run_all(steps: [Step], staging: Staging, jobs: Jobs) -> List<Ending> {
   // A print blocks until it's read, and meanwhile no signal or step would be attended to.
   claim never uses Log except [build_log.write_blocking]
   claim never uses Stdout
+
+  // Outside the staging folder, it only puts back the times of a hard link's source.
+  claim before file_details.set_metadata(_, path, mode, _, _, user, group) {
+    is_in_staging(path) or (path == "" and mode is none and user is none and group is none)
+  }
 
   // Each child runs the step whose position is its key, and that step's outputs are looked for.
   claim never uses exec.start except [start]

@@ -118,8 +118,6 @@ fn Shells.take_events(edit self) {
   claim adds_real_exits(old @exits, @exits)
 
   while @children.next() is some(event) {
-    invariant adds_real_exits(old @exits, @exits)
-
     match event {
       // Standard output is kept for the report.
       :output(_, bytes) | :error(_, bytes) => @log.add(bytes)

@@ -195,6 +195,9 @@ pub fn Staging.reserve_descriptors(self) -> List<net.Conn> {
 // has those that are `declared` or below one that is.
 pub fn Staging.collect(self, step: Size, declared: Set<Text>) -> Contents {
   claim before io.Folder.walk(_, top, _, _) { top == folder_of(step) }
+  claim before file_details.set_metadata(_, path, _, _, _, _, _) {
+    output_paths.is_in_staging(path)
+  }
 
   // It leaves out nothing but folders, and goes by what the listing says that each thing is.
   claim if succeeds {
@@ -215,6 +218,12 @@ pub fn Staging.collect(self, step: Size, declared: Set<Text>) -> Contents {
   })
 
   for entry in entries {
+    invariant every path, kind in found {
+      kind is :folder(_) or any listed in entries {
+        listed.name == path and (kind is :file_or_link) == (listed.stat.kind is :file | :link)
+      }
+    }
+
     take_turns()
     match entry.stat.kind {
       :folder => {}
