@@ -1,92 +1,119 @@
 # emit
 
-Runs build steps at the same time, and then publishes their outputs in byte-wise sorted order, with
-their times clamped to the release's source epoch. If the steps write the same files, the output
-tree is the same on every run, however they were timed.
+emit is for teams whose release files have to be the same, byte for byte, on every build. It runs
+your build steps at the same time, each in a private staging folder. Once they have all ended, it
+publishes their outputs into one folder, in sorted order and with no time later than the release's
+source epoch. If the steps write the same files, you get the same tree however they were timed, and
+a step that fails or is interrupted leaves no partial file.
 
-## Running it
+## Building a release
 `stet build` writes the program to tmp/main. It needs Linux and `sh`.
 
-List the steps in a JSON file. Each `run` is a shell line, which starts in the current folder and
-writes its `outputs` below `$STAGE`. The folders that they need are already there.
+List the steps in a JSON file. Each step's `run` is a shell line, which starts in the current folder
+and writes the step's `outputs` below `$STAGE`. The folders that those need are already there. An
+output that ends in `/` is a folder, and all that the step leaves in it is published. Several steps
+may share one, as these two share `usr/`. Run this at the top of the project:
 
 ```sh
-cat > steps.json <<'END'
+cat > tmp/steps.json <<'END'
 [
-  {"name": "docs", "run": "sleep 1; gzip -n < SPEC.md > \"$STAGE/doc/spec.gz\"", "outputs": ["doc/spec.gz"]},
-  {"name": "version", "run": "echo 1.0 > \"$STAGE/version\"", "outputs": ["version"]},
-  {"name": "broken", "run": "echo half > \"$STAGE/notes\"; exit 3", "outputs": ["notes"]}
+  {"name": "lib", "outputs": ["usr/"],
+   "run": "cd \"$STAGE/usr\" && echo code > libf.so.$VERSION && ln -s libf.so.$VERSION libf.so"},
+  {"name": "docs", "outputs": ["usr/", "version"],
+   "run": "gzip -n < SPEC.md > \"$STAGE/usr/spec.gz\" && echo $VERSION > \"$STAGE/version\""}
 ]
 END
-tmp/main steps.json --out dist --epoch 1700000000
+VERSION=1 tmp/main tmp/steps.json --out tmp/dist --epoch 1700000000
 ```
+
+The report says what became of each output:
+
 ```text
-emit: step broken failed: exit code 3
-published doc/spec.gz from docs
-discarded notes from broken: the step failed
-published version from version
+published usr/ from lib
+merged usr/ from docs
+published usr/libf.so from lib
+published usr/libf.so.1 from lib
+published usr/spec.gz from docs
+published version from docs
 ```
 
-An output may be a symbolic link, which is published as it is and never followed. One that ends in
-`/` declares a folder, and every file, link and folder that the step leaves in it is published.
-Folders keep their modes, and several steps may install into the same one:
+Now build the next version into the same folder. `--prune` removes what this run didn't publish, so
+the result doesn't depend on what was there before:
 
-```json
-[
-  {"name": "lib", "run": "make -C lib install DESTDIR=\"$STAGE\"", "outputs": ["usr/"]},
-  {"name": "cli", "run": "make -C cli install DESTDIR=\"$STAGE\"", "outputs": ["usr/"]}
-]
+```sh
+VERSION=2 tmp/main tmp/steps.json --out tmp/dist --epoch 1800000000 --prune
 ```
 ```text
 published usr/ from lib
-merged usr/ from cli
-published usr/bin/ from cli
-published usr/bin/f from cli
-published usr/lib/ from lib
-published usr/lib/libf.so from lib
-published usr/lib/libf.so.1 from lib
+merged usr/ from docs
+published usr/libf.so from lib
+removed usr/libf.so.1
+published usr/libf.so.2 from lib
+published usr/spec.gz from docs
+published version from docs
 ```
 
-**A folder that a step made private can still be published open to others,** with no warning:
+## Options
+| Option | Meaning |
+|-|-|
+| `-o`, `--out FOLDER` | The folder to publish in. It's created if it's missing. |
+| `--epoch SECONDS` | The source epoch, which steps get as `$SOURCE_DATE_EPOCH`. That variable is also its default. |
+| `-j`, `--jobs N` | The most steps to run at once. The default is one for each CPU. |
+| `--prune` | After publishing, remove all that's in the output folder and that this run didn't publish. |
+
+The report goes to standard output. Errors, and all that the steps print, go to standard error.
+
+emit exits with 0 if every step succeeded, every output's path was published and any pruning was
+finished. It exits with 2 if it couldn't start, and otherwise with 1. On SIGINT, SIGTERM or SIGHUP it
+stops the steps, discards what it hasn't published, prunes no more, prints the report and ends by
+that signal.
+
+## What to expect
+A step can't use another's outputs, since nothing is published until they have all ended. A file
+that a step didn't declare is discarded and reported. A symbolic link is published as it is, and is
+never followed.
+
+A step fails if it exits with an error, leaves out a declared output, or still has a process running
+2 seconds after its shell ends. It also fails if an output is a pipe, a socket, a device or a link to
+or into `$STAGE`. Its outputs are then discarded and their destinations keep what they had, while the
+other steps finish and have theirs published.
+
+Without `--prune`, whatever else is in the output folder is left alone. With it, emit also makes
+room for an output that has changed its kind, by removing a folder where a file or a link now goes,
+or the reverse. If a step fails, `--prune` is skipped, and once an output can't be published, nothing
+more is removed. The option is refused if the output folder is or holds the current folder, or holds
+the list, apart from the cases under Limits.
+
+NOTES.md has the finer rules.
+
+## Warnings
+**A folder that a step made private can still be published open to others,** and emit won't say so:
 - `mkdir -p -m 700` doesn't change a declared folder, which is already there. Use `chmod`.
 - A folder that's only above a declared file doesn't get its step's mode. Declare the folder.
+- With `--prune`, such a folder gets the mode of a new one, even if it was private before.
 - A shared folder gets the mode of the first step that has it, even if a later one's is private.
 - A folder's ACL is dropped, so its whole group gets the rights that the ACL's mask allowed.
 - A folder's group isn't kept, so the group's rights go to this user's group.
 
-With `--prune`, whatever else is in the output folder is then removed, so that the tree doesn't
-depend on what was built there before. So is a folder where a file or a link goes, or the reverse. A
-folder that's only above outputs gets the mode of a new one, even if it was private. If a step fails,
-`--prune` is skipped, and once an output can't be published, nothing more is removed. The option is
-refused if the output folder is or holds the current folder, or holds the list.
-
-```text
-published usr/lib/libf.so from lib
-removed usr/lib/libf.so.1.1
-published usr/lib/libf.so.1.2 from lib
-```
-
 **`--prune` doesn't stop at a disk that's mounted in the output folder.** It empties it, as `rm -r`
 would.
 
-The report goes to standard output. Errors, and all that the steps print, go to standard error.
+**Ctrl-Z can make a good step fail.** It doesn't stop the steps or their 2 seconds, but nothing reads
+what they print meanwhile. So a step that ends then can fail if its `tee`, say, has more than 64 KiB
+left to write. The same goes if one call to the disk hangs for that long, or while a listing of over
+two million outputs is sorted.
 
-A step fails if a process that it started is still running 2 seconds after its shell ends. Ctrl-Z
-doesn't stop the steps or that clock, but nothing reads what they print meanwhile. So a step that
-ends then can fail if its `tee`, say, has more than 64 KiB left to write. The same goes if one call
-to the disk hangs for that long, or while a listing of over two million outputs is sorted.
+**Steps aren't sandboxed.** They can write anywhere that you can, and emit only tracks `$STAGE`.
 
-| Option | Meaning |
-|-|-|
-| `-o`, `--out FOLDER` | Where to publish. It's created if it's missing. |
-| `--epoch SECONDS` | The source epoch, which steps get as `$SOURCE_DATE_EPOCH`. That variable is also its default. |
-| `-j`, `--jobs N` | The most steps to run at once. The default is one for each CPU. |
-| `--prune` | After publishing, remove all that's in the output folder and that this run didn't publish. It's skipped if a step or an output fails. |
-
-It exits with 0 if every step succeeded, every output's path was published and any pruning was
-finished, with 2 if it couldn't start, and otherwise with 1. On SIGINT, SIGTERM or SIGHUP it stops the
-steps, discards what it hasn't published, prunes no more, prints the report and ends by that signal.
-NOTES.md has the finer rules.
+## Limits
+- Pruning a tree that's 1,500 levels deep takes many seconds.
+- `--prune` isn't refused for a list that's piped in, is reached through a link in the output folder,
+  or is such a link with a second name. It then removes the list or that link, if it's in the folder.
+- `--prune` ignores the lock of an output folder inside its own, so it can spoil a run that's using
+  that one.
+- Each hard link among the outputs becomes a full copy, even if it's sparse.
+- A published folder loses the extended attributes that its step gave it.
+- If a step moves the output folder aside, the outputs are published in the moved one.
 
 ## How it's checked
 The proofs are about the calls that the program makes, and the answers that it gets. They take it
