@@ -4,53 +4,29 @@ import io
 import json
 import sim
 import system
-import unix { Metadata, SignalKind, SystemError }
+import unix { SignalKind, SystemError }
 import server/scenarios {
   CommandResult, check_concurrent, main_host, power_loss, read_file, run_command, start_command,
   wait, write_file,
 }
 import ./fake_shell
 import ./steps { Step }
+import ./tests/disk {
+  archive_of, arrange, as_root, has_staging, ignore_case, metadata_of, mode_of, on_machine,
+  path_list, paths_in, pin, target_of, times_of, tree, write_old,
+}
 
 const command = "steps.json --out out --epoch 1000 --jobs 4"
 
 fn step(name: Str, run: Str, outputs: [Text] = []) -> Step { Step { name, run, outputs } }
 
+fn write_steps(list: [Step]) { write_file("steps.json", json.encode(list)) }
+
 fn with_steps(list: [Step], scene: fn()) {
   scenarios.run(main, autostart: false, other_programs: _ => fake_shell.run(), () => {
-    write_file("steps.json", json.encode(list))
+    write_steps(list)
     scene()
   })
-}
-
-fn has_staging() -> Bool {
-  main_host().edit_disk(disk => disk.is_folder("out/.emit-staging"))
-}
-
-// Every file in the output folder, as in "a=text b/c=text".
-fn tree() -> Text {
-  files = main_host().edit_disk(disk => disk.files.filter_map((path, contents) => {
-    "{try path.strip_prefix("out/")}={contents.utf8_lossy()}"
-  }))
-
-  files.sorted().join(" ")
-}
-
-fn metadata_of(path: Path) -> Metadata? {
-  main_host()
-    .run_function(() => file_details.metadata(path, follow: false) catch e { panic("{e}") })
-}
-
-// The modification and access times, in seconds.
-fn times_of(path: Path) -> (Int, Int)? {
-  metadata_of(path).map(file => (file.modified.seconds, file.accessed.seconds))
-}
-
-fn target_of(path: Path) -> Text? {
-  if metadata_of(path)?.kind != :link { return none }
-  main_host()
-    .run_function(() => file_details.link_target(path) catch e { panic("{e}") })
-    .utf8_lossy()
 }
 
 fn name_of(at: system.At) -> List<u8> {
@@ -161,7 +137,7 @@ test "a failed step publishes nothing, and the other steps carry on" with scenar
   ]
 
   with_steps(list, () => {
-    write_file("out/a", "old")
+    write_old(["a"])
     expect run_command(command) == CommandResult {
       exit_code: 1,
       stdout: """
@@ -194,7 +170,7 @@ test "a step that leaves out an output has failed" with scenarios {
 
 test "an output whose destination is blocked is discarded" with scenarios {
   with_steps([step("s", "write a A; write b/c C; write d D", ["a", "b/c", "d"])], () => {
-    for path in ["out/a/kept", "out/b", "out/d"] { write_file(path, "old") }
+    write_old(["a/kept", "b", "d"])
     expect run_command(command) == CommandResult {
       exit_code: 1,
       stdout: """
@@ -214,14 +190,10 @@ test "a link at a destination is replaced, and nothing is written through it" wi
     [step("s", "write hard H; write soft S; write via/c C", ["hard", "soft", "via/c"])],
     () => {
       for path in ["other/c", "out/bystander"] { write_file(path, "mine") }
-      main_host().run_function(() => {
-        {
-          file_details.make_hard_link("other/c", "out/hard")
-          file_details.make_symlink("../other/c", "out/soft")
-          file_details.make_symlink("../other", "out/via")
-        } catch e {
-          panic("{e}")
-        }
+      arrange(() => {
+        file_details.make_hard_link("other/c", "out/hard")
+        file_details.make_symlink("../other/c", "out/soft")
+        file_details.make_symlink("../other", "out/via")
       })
 
       times = (times_of("other/c"), times_of("out/bystander"))
@@ -254,7 +226,7 @@ test "a path that two steps declare is published once, from the first in the lis
 
 test "a destination is published once on a disk that ignores case" with scenarios {
   with_steps([step("one", "write a 1", ["a"]), step("two", "write A 2", ["A"])], () => {
-    main_host().edit_disk(disk => disk.ignores_case = true)
+    ignore_case()
     expect run_command(command) == CommandResult {
       exit_code: 1,
       stdout: "published A from two\ndiscarded a from one: \"out/a\": it already exists\n",
@@ -341,8 +313,8 @@ fn Traits.commands_for(self, path: Str) -> List<Text> {
 
 fn traits_of(path: Path) -> (Int, Int, Int, List<List<u8>?>) {
   found = metadata_of(path) else panic("it wasn't published")
-  values = main_host().run_function(() => {
-    file = io.open(path) catch e { panic("{e}") }
+  values = on_machine(() => {
+    file = io.open(path)
     Attribute.all.map(attribute => match FileInfo.get_attribute(file.handle, attribute.key) {
       :ok(value) => some(value)
       :failed(_) => none
@@ -356,9 +328,10 @@ test "an output is published the same, whether or not it's a hard link" (traits:
     with scenarios {
   commands = traits.commands_for("plain") + traits.commands_for("source") + ["link source linked"]
   with_steps([step("s", commands.join("; "), ["plain", "linked"])], () => {
-    main_host().edit_disk(disk => disk.ignores_modes = true)  // as it does for root
-    expect run_command(command).exit_code == 0
-    expect traits_of("out/linked") == traits_of("out/plain")
+    as_root(() => {
+      expect run_command(command).exit_code == 0
+      expect traits_of("out/linked") == traits_of("out/plain")
+    })
   })
 }
 
@@ -369,13 +342,9 @@ test "a link to another user's file is only published as this user's if that gra
 
   with_steps([step("s", "link ../../../theirs a", ["a"])], () => {
     write_file("theirs", "T")
-    main_host().run_function(() => {
-      {
-        file_details.chown("theirs", 12, 34)
-        file_details.chmod("theirs", mode)
-      } catch e {
-        panic("{e}")
-      }
+    arrange(() => {
+      file_details.chown("theirs", 12, 34)
+      file_details.chmod("theirs", mode)
     })
 
     main_host().edit_disk(disk => {
@@ -439,7 +408,7 @@ test "a signal stops the steps, and discards all that they staged" with scenario
   ]
 
   with_steps(list, () => {
-    write_file("out/b", "old")
+    write_old(["b"])
     process = start_command("steps.json --out out --epoch 1000 --jobs 1")
     wait(10s)
     process.signal(signal)
@@ -513,7 +482,7 @@ test "whatever fails, each destination has its old file or the whole new one" wi
   ]
 
   with_steps(list, () => {
-    write_file("out/a", "old")
+    write_old(["a"])
     result = simulate(() => run_command(command))
     if result.exit_code == 0 { power_loss() }
 
@@ -647,7 +616,7 @@ test "no step is run if the list or an option can't be used" with scenarios {
       stderr: "emit: steps.json: \"../x\" isn't a valid output path\n",
     }
 
-    write_file("steps.json", json.encode([step("a", "")]))
+    write_steps([step("a", "")])
     expect run_command("steps.json --out out --epoch 1000 --jobs 0").exit_code == 2
     expect run_command("steps.json --out steps.json --epoch 1").exit_code == 2
   })
@@ -877,7 +846,7 @@ test "a link to or into $STAGE fails its step, if it's an output" with scenarios
 
 test "a link doesn't replace a folder" with scenarios {
   with_steps([step("s", "symlink x a", ["a"])], () => {
-    write_file("out/a/kept", "old")
+    write_old(["a/kept"])
     expect run_command(command)
       == CommandResult { exit_code: 1, stdout: "discarded a from s: \"out/a\": it's a folder\n" }
     expect tree() == "a/kept=old"
@@ -898,7 +867,7 @@ test "all that's in a declared folder is published, with a line for each, in ord
     + "write usr.txt T; write usr0 0; write scratch S; mkdir unused"
 
   with_steps([step("s", run, ["usr0", "usr/", "usr.txt", "usr/lib/f.1", "a/b/"])], () => {
-    write_file("out/usr/lib/kept", "old")
+    write_old(["usr/lib/kept"])
     expect run_command(command) == CommandResult {
       stdout: """
         published a/b/ from s
@@ -955,15 +924,6 @@ test "a failed step's folder is discarded with all that's in it" with scenarios 
   })
 }
 
-fn mode_of(path: Path) -> Int? { metadata_of(path)?.mode }
-
-// Lets a test look below a folder whose mode shuts its owner out.
-fn as_root(look: fn()) {
-  main_host().edit_disk(disk => disk.ignores_modes = true)
-  look()
-  main_host().edit_disk(disk => disk.ignores_modes = false)
-}
-
 test "a folder gets its step's mode and clamped times, even if it was there already"
     with scenarios {
   (first, second) = (each(0o755, 0o555, 0, 0o1777), each(0o700, 0o555, 0o300, 0o600, 0o3777))
@@ -973,7 +933,7 @@ test "a folder gets its step's mode and clamped times, even if it was there alre
       run = "write a/d/e/f {text}; link a/d/e/f a/d/e/g; touch a/d/e 5 7; touch a/d 999 1001; "
         + "chmod {octal} a/d/e; chmod {octal} a/d; chmod 700 a"
 
-      write_file("steps.json", json.encode([step("s", run, ["a/d/"])]))
+      write_steps([step("s", run, ["a/d/"])])
       expect run_command(command).exit_code == 0
       power_loss()
       as_root(() => {
@@ -990,9 +950,7 @@ test "a folder doesn't replace a file or a link, and nothing is put through one"
   run = "write file/a A; write link/b/c C; chmod 700 link; write ok/d D"
   with_steps([step("s", run, ["file/", "link/", "ok/"])], () => {
     for path in ["out/file", "other/kept"] { write_file(path, "old") }
-    main_host().run_function(() => {
-      file_details.make_symlink("../other", "out/link") catch e { panic("{e}") }
-    })
+    arrange(() => file_details.make_symlink("../other", "out/link"))
 
     before = (metadata_of("other"), metadata_of("out/file"))
     expect run_command(command) == CommandResult {
@@ -1026,7 +984,7 @@ test "a folder isn't published if the disk doesn't keep its clamped time" with s
 test "a folder is published once on a disk that ignores case" with scenarios {
   list = [step("one", "write a/x 1", ["a/"]), step("two", "chmod 700 A", ["A/"])]
   with_steps(list, () => {
-    main_host().edit_disk(disk => disk.ignores_case = true)
+    ignore_case()
     expect run_command(command) == CommandResult {
       exit_code: 1,
       stdout: """
@@ -1088,7 +1046,7 @@ test "steps that declare one folder have its contents merged, whichever ends fir
 
 test "a folder isn't merged with one that couldn't be published" with scenarios {
   with_steps([step("a", "", ["d/"]), step("b", "write d/b B", ["d/"])], () => {
-    write_file("out/d", "old")
+    write_old(["d"])
     expect run_command(command).stdout == """
       discarded d/ from a: "out/d": it isn't a folder
       discarded d/ from b: a declared it first
@@ -1317,7 +1275,7 @@ test "shared folders and their report match a model that knows nothing of timing
     }
 
     // Nothing else is there, but the folders above those.
-    found = main_host().run_function(() => io.walk("out", _ => true) catch e { panic("{e}") })
+    found = on_machine(() => io.walk("out", _ => true))
     for entry in found {
       expect published.any(((_, path)) => path == entry.name or path.starts_with("{entry.name}/"))
     }
@@ -1355,7 +1313,7 @@ fn check_private_tree() {
 
 test "wherever the power fails, a private folder's files aren't exposed" with scenarios {
   with_steps(private_tree, () => {
-    if each(false, true) { write_file("out/d/key", "old") }
+    if each(false, true) { write_old(["d/key"]) }
     operation = each(1..=260)
     process = start_command(command)
     (_, cut) =
@@ -1369,7 +1327,7 @@ test "wherever the power fails, a private folder's files aren't exposed" with sc
 test "whatever fails, a private folder's files aren't exposed, and exit code 0 means it's all saved"
     with scenarios {
   with_steps(private_tree, () => {
-    write_file("out/d/key", "old")
+    write_old(["d/key"])
     if simulate(() => run_command(command)).exit_code == 0 {
       power_loss()
       expect times_of("out/d") == (1000, 1000) and times_of("out/d/ro") == (5, 7)
@@ -1383,7 +1341,7 @@ test "whatever fails, a private folder's files aren't exposed, and exit code 0 m
 
 test "nothing is put in a folder that couldn't be made private" with scenarios {
   with_steps([step("s", "write d/key K; chmod 700 d; sleep 2", ["d/"])], () => {
-    write_file("out/d/key", "old")
+    write_old(["d/key"])
     process = start_command(command)
     wait(1s)
 
@@ -1443,32 +1401,6 @@ test "an interrupt publishes a first part of a folder, which still gets its mode
 
 const prune_command = "{command} --prune"
 const skipped = "emit: --prune was skipped, since a step failed or an output wasn't published\n"
-
-// Every path below a folder, as in "a b/ b/c".
-fn paths_in(folder: Path) -> Text {
-  was_root = main_host().edit_disk(disk => replace(edit disk.ignores_modes, true))
-  found = main_host().run_function(() => io.walk(folder, _ => true) catch e { panic("{e}") })
-  main_host().edit_disk(disk => disk.ignores_modes = was_root)
-  found
-    .map(entry => if entry.stat.kind is :folder { "{entry.name}/" } else { entry.name })
-    .sorted()
-    .join(" ")
-}
-
-fn write_old(paths: [Text]) {
-  for path in paths { write_file("out/{path}", "old") }
-}
-
-// Makes a folder that can't be listed or emptied, whatever its mode.
-fn pin(folder: Str) {
-  write_file("{folder}/pin", "old")
-  main_host().edit_disk(disk => disk.denied.push("{folder}/pin"))
-}
-
-// Sets up the machine's files with calls that mustn't fail.
-fn arrange(calls: fn() fails io.Error) {
-  main_host().run_function(() => calls() catch e { panic("{e}") })
-}
 
 test "--prune removes all that this run didn't publish, and reports it in order" with scenarios {
   with_steps([step("a", "write d/e/f new; write scratch junk", ["d/e/f"])], () => {
@@ -1696,7 +1628,7 @@ test "--prune is refused in any case, on a disk that ignores it" with scenarios 
 
   with_steps([], () => {
     write_file("out/list", "[]")
-    main_host().edit_disk(disk => disk.ignores_case = true)
+    ignore_case()
     check_refusal(arguments, "the output folder {cause}")
   })
 }
@@ -1735,7 +1667,7 @@ test "a read-only folder doesn't stop pruning, if it's stale or was published" w
   second = "write u/lib/f.2 2; symlink f.2 u/lib/f; touch u/lib 5 7; chmod {octal} u/lib"
   with_steps([step("s", first, ["u/"])], () => {
     expect run_command(prune_command).exit_code == 0
-    write_file("steps.json", json.encode([step("s", second, ["u/"])]))
+    write_steps([step("s", second, ["u/"])])
     expect run_command(prune_command) == CommandResult {
       stdout: """
         published u/ from s
@@ -1811,7 +1743,7 @@ test "on a disk that ignores case, an output isn't pruned under its old name" wi
 
   with_steps(list, () => {
     write_old(["Doc/A", "Doc/z", "LIB/z", "README"])
-    main_host().edit_disk(disk => disk.ignores_case = true)
+    ignore_case()
     expect run_command(prune_command).stdout == """
       removed Doc/z
       removed LIB/z
@@ -1850,18 +1782,6 @@ test "no room is made for a failed step's outputs" with scenarios {
   })
 }
 
-fn path_list(folder: Path) -> List<Text> { paths_in(folder).words().map(path => "{path}") }
-
-// All that an archive of the folder would hold: each path, with its mode, time and contents.
-fn archive_of(folder: Str) -> List<Text> {
-  path_list(system.any_path(folder)).map(path => {
-    at = system.any_path("{folder}/{path.trim_suffix("/")}")
-    found = metadata_of(at) else panic("it was just listed")
-    contents = target_of(at).map(target => "-> {target}") else read_file("{folder}/{path}") else ""
-    "{path} {found.mode.to_radix(8, 1)} {found.modified.seconds} {contents}"
-  })
-}
-
 // The paths on the report's lines that begin with this word.
 fn reported(report: Str, word: Str) -> List<Text> {
   report.lines().filter_map(line => "{(try line.strip_prefix("{word} ")).cut(' ').0}")
@@ -1869,7 +1789,7 @@ fn reported(report: Str, word: Str) -> List<Text> {
 
 fn write_installers(installers: [Installer]) {
   list = List.filled_by(installers.size, at => installers[at].as_step(at))
-  write_file("steps.json", json.encode(list))
+  write_steps(list)
 }
 
 // A run that succeeds in an empty folder. It may leave read-only folders and links for the next.
@@ -1891,7 +1811,7 @@ fn Release.run(self, options: Str) -> CommandResult {
     [step("s", "mkdir u; {run}", files)]
   }
 
-  write_file("steps.json", json.encode(list))
+  write_steps(list)
   run_command("steps.json {options}")
 }
 
@@ -2084,7 +2004,7 @@ test "with --prune it doesn't keep its mode either, even one that's read-only" w
       io.sync("out")
     })
 
-    write_file("steps.json", json.encode([step("s", "write u/d/f 2", ["u/d/f"])]))
+    write_steps([step("s", "write u/d/f 2", ["u/d/f"])])
     expect run_command(prune_command)
       == CommandResult { stdout: "published u/d/f from s\nremoved u/d/old\n" }
 
@@ -2166,7 +2086,7 @@ test "on a disk that ignores case, a private folder isn't opened under another n
     with scenarios {
   with_steps([step("a", "chmod 700 Key", ["Key/"]), step("b", "write key/f F", ["key/f"])], () => {
     write_old(["{each("Key", "key", "KEY")}/f"])
-    main_host().edit_disk(disk => disk.ignores_case = true)
+    ignore_case()
     expect run_command(prune_command).exit_code == 0 and mode_of("out/key") == 0o700
     expect before FileControl.chmod_in(_, _, mode) { mode == 0o700 }
   })
@@ -2191,7 +2111,7 @@ test "--prune makes room for outputs that changed their kind, and follows no lin
     write_file("keep/precious", "mine")
     expect run_command(prune_command).exit_code == 0
     before = metadata_of("keep")
-    write_file("steps.json", json.encode(second))
+    write_steps(second)
     expect run_command(prune_command) == CommandResult {
       stdout: """
         published doc/a from docs
@@ -2223,7 +2143,7 @@ test "on a disk that ignores case, no room is made by removing what was just pub
   (first, second) = each(("A", "a/f"), ("A/d/f", "a"), ("A/", "a"))
   run = if first.ends_with("/") { "" } else { "write {first} 1" }
   with_steps([step("one", run, [first]), step("two", "write {second} 2", [second])], () => {
-    main_host().edit_disk(disk => disk.ignores_case = true)
+    ignore_case()
     result = run_command(prune_command)
     expect result.exit_code == 1 and reported(result.stdout, "removed").is_empty()
     expect reported(result.stdout, "published") == [first] and path_list("out").has(first)
