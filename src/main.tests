@@ -6,8 +6,8 @@ import sim
 import system
 import unix { SignalKind, SystemError }
 import server/scenarios {
-  CommandResult, check_concurrent, main_host, power_loss, read_file, run_command, start_command,
-  wait, write_file,
+  CommandResult, HostProcess, check_concurrent, main_host, power_loss, read_file, run_command,
+  start_command, wait, write_file,
 }
 import ./fake_shell
 import ./steps { Step }
@@ -27,6 +27,43 @@ fn with_steps(list: [Step], scene: fn()) {
     write_steps(list)
     scene()
   })
+}
+
+// Has the test run once for each file operation, with `cut` called just before that one, and then
+// with no cut. Returns the process, its exit code and whether it was cut short.
+fn run_cut_short(
+  arguments: Str,
+  max_operations: Int,
+  cut: concurrent fn(HostProcess),
+) -> (HostProcess, Int?, Bool) {
+  operation = each(1..=max_operations)
+  process = start_command(arguments)
+  (exit_code, outcome) =
+    sim.pause_at_file_operation(operation, 1s, () => process.wait_for_exit(1m), _ => cut(process))
+
+  if operation == max_operations { expect outcome is none }  // So no operation was left out.
+  (process, exit_code, outcome is not none)
+}
+
+// Tries SIGTERM at each file operation, and returns the report. Whenever it comes, the run has to
+// end by it, with no error and nothing left staged.
+fn run_interrupted(arguments: Str, max_operations: Int) -> Text {
+  (process, exit_code, was_cut) =
+    run_cut_short(arguments, max_operations, running => running.signal(:term))
+  expect exit_code == if was_cut { 143 } else { 0 }
+  expect process.stderr() == "" and not has_staging()
+  process.stdout()
+}
+
+// Tries a power cut at each file operation.
+fn run_until_power_cut(arguments: Str, max_operations: Int) {
+  _ = run_cut_short(arguments, max_operations, _ => power_loss())
+}
+
+fn check_renames_were_in_order() {
+  expect before Fs.rename(_, to) {
+    every Fs.rename(_, earlier) returned _ { name_of(earlier) < name_of(to) }
+  }
 }
 
 fn name_of(at: system.At) -> List<u8> {
@@ -122,9 +159,7 @@ test "outputs are published in sorted order, whichever step ends first" with sce
     }
 
     expect Fs.rename.calls.size == 4
-    expect before Fs.rename(_, to) {
-      every Fs.rename(_, earlier) returned _ { name_of(earlier) < name_of(to) }
-    }
+    check_renames_were_in_order()
 
     expect tree() == "a.b=A a/b=B m=M z=Z" and not has_staging()
   })
@@ -428,18 +463,7 @@ test "a signal stops the steps, and discards all that they staged" with scenario
 
 test "whenever it's interrupted, the report says just what was published" with scenarios {
   with_steps([step("s", "write a A; write b B; write c C", ["a", "b", "c"])], () => {
-    operation = each(1..=120)
-    process = start_command(command)
-    (exit_code, interrupt) = sim.pause_at_file_operation(
-      operation,
-      1s,
-      () => process.wait_for_exit(1m),
-      _ => process.signal(:term),
-    )
-
-    if operation == 120 { expect interrupt is none }  // So no operation was left out.
-    expect exit_code == if interrupt is none { 0 } else { 143 }
-    expect process.stderr() == "" and not has_staging()
+    printed = run_interrupted(command, max_operations: 120)
 
     // The signal came while it was reading the list, before it had anything to clean up.
     if Signals.catch never called { return }
@@ -447,7 +471,7 @@ test "whenever it's interrupted, the report says just what was published" with s
     count = Fs.rename.calls.size
     expect tree() == ["a=A", "b=B", "c=C"][..count].join(" ")
     for position, path in ["a", "b", "c"] {
-      expect process.stdout().lines()[position]
+      expect printed.lines()[position]
         == if position < count {
           "published {path} from s"
         } else {
@@ -531,23 +555,13 @@ test "whatever fails, a hard link or an unreadable output is whole, with its tim
 
 test "an interrupt while such an output is sealed is reported as one" with scenarios {
   with_steps(awkward, () => {
-    operation = each(1..=150)
-    process = start_command(command)
-    (_, interrupt) = sim.pause_at_file_operation(
-      operation,
-      1s,
-      () => process.wait_for_exit(1m),
-      _ => process.signal(:term),
-    )
-
-    if operation == 150 { expect interrupt is none }  // So no operation was left out.
-    expect process.stderr() == "" and not has_staging()
+    printed = run_interrupted(command, max_operations: 150)
     if Signals.catch never called { return }
 
     count = tree().words().count()
     expect tree() == ["a=12", "b=34"][..count].join(" ")
     for position, file in ["a from linked", "b from shut"] {
-      expect process.stdout().lines()[position]
+      expect printed.lines()[position]
         == if position < count {
           "published {file}"
         } else {
@@ -688,9 +702,7 @@ test "the tree and the report match a model that knows nothing of timing" (
     expect result.exit_code == if sketches.all(sketch => sketch.succeeds()) { 0 } else { 1 }
     expect result.stdout.lines().map(line => "{line}") == lines
     expect tree() == files.join(" ") and not has_staging()
-    expect before Fs.rename(_, to) {
-      every Fs.rename(_, earlier) returned _ { name_of(earlier) < name_of(to) }
-    }
+    check_renames_were_in_order()
   })
 }
 
@@ -1314,12 +1326,7 @@ fn check_private_tree() {
 test "wherever the power fails, a private folder's files aren't exposed" with scenarios {
   with_steps(private_tree, () => {
     if each(false, true) { write_old(["d/key"]) }
-    operation = each(1..=260)
-    process = start_command(command)
-    (_, cut) =
-      sim.pause_at_file_operation(operation, 1s, () => process.wait_for_exit(1m), _ => power_loss())
-
-    if operation == 260 { expect cut is none }  // So no operation was left out.
+    run_until_power_cut(command, max_operations: 260)
     check_private_tree()
   })
 }
@@ -1362,25 +1369,15 @@ test "nothing is put in a folder that couldn't be made private" with scenarios {
 test "an interrupt publishes a first part of a folder, which still gets its mode and times"
     with scenarios {
   with_steps(private_tree, () => {
-    operation = each(1..=260)
-    process = start_command(command)
-    (_, interrupt) = sim.pause_at_file_operation(
-      operation,
-      1s,
-      () => process.wait_for_exit(1m),
-      _ => process.signal(:term),
-    )
-
-    if operation == 260 { expect interrupt is none }  // So no operation was left out.
-    expect process.stderr() == "" and not has_staging()
+    printed = run_interrupted(command, max_operations: 260)
     if Signals.catch never called { return }
 
     there = private_paths.filter(
       path => metadata_of(system.any_path("out/{path.trim_suffix("/")}")) is not none
     )
 
-    expect there == private_paths[..there.size] and process.stdout().contains(" d/ from s")
-    for position, line in process.stdout().lines() {
+    expect there == private_paths[..there.size] and printed.contains(" d/ from s")
+    for position, line in printed.lines() {
       expect line
         == if position < there.size {
           "published {private_paths[position]} from s"
@@ -1869,23 +1866,10 @@ fn gone_paths() -> List<Text> {
 test "whenever pruning is interrupted, the report names just what it removed" with scenarios {
   with_steps(upgrade, () => {
     write_last_release()
-    operation = each(1..=280)
-    process = start_command(prune_command)
-    (exit_code, interrupt) = sim.pause_at_file_operation(
-      operation,
-      1s,
-      () => process.wait_for_exit(1m),
-      _ => process.signal(:term),
-    )
-
-    if operation == 280 { expect interrupt is none }  // So no operation was left out.
-    expect exit_code == if interrupt is none { 0 } else { 143 }
-    expect process.stderr() == "" and not has_staging()
-    expect reported(process.stdout(), "removed") == gone_paths()
+    printed = run_interrupted(prune_command, max_operations: 280)
+    expect reported(printed, "removed") == gone_paths()
     expect mode_of("out/ro") is none | some(0o500) and mode_of("out/ro/e") is none | some(0o500)
-    if reported(process.stdout(), "published") != ["a", "d/", "d/b"] {
-      expect gone_paths().is_empty()
-    }
+    if reported(printed, "published") != ["a", "d/", "d/b"] { expect gone_paths().is_empty() }
   })
 }
 
@@ -2060,18 +2044,13 @@ test "whenever it's cut short, a private folder stays so until what's stale in i
       io.sync_tree("out")
     })
 
-    (operation, is_power_cut) = (each(1..=240), each(false, true))
-    process = start_command(prune_command)
-    (_, cut) = sim.pause_at_file_operation(
-      operation,
-      1s,
-      () => process.wait_for_exit(1m),
-      _ => {
-        if is_power_cut { power_loss() } else { process.signal(:term) }
-      },
-    )
+    is_power_cut = each(false, true)
+    if is_power_cut {
+      run_until_power_cut(prune_command, max_operations: 240)
+    } else {
+      _ = run_interrupted(prune_command, max_operations: 240)
+    }
 
-    if operation == 240 { expect cut is none }  // So no operation was left out.
     match mode_of("out/u") {
       some(0o755) => {
         expect read_file("out/u/d/f") == "F" and read_file("out/u/d/key") is none
@@ -2168,20 +2147,10 @@ test "an interrupt while room is made is reported as one, with just what was rem
     with scenarios {
   with_steps(new_kinds, () => {
     write_old_kinds()
-    operation = each(1..=400)
-    process = start_command(prune_command)
-    (_, interrupt) = sim.pause_at_file_operation(
-      operation,
-      1s,
-      () => process.wait_for_exit(1m),
-      _ => process.signal(:term),
-    )
-
-    if operation == 400 { expect interrupt is none }  // So no operation was left out.
-    expect process.stderr() == "" and not has_staging()
+    printed = run_interrupted(prune_command, max_operations: 400)
     left = path_list("out")
-    expect reported(process.stdout(), "removed") == old_kinds.filter(path => not left.has(path))
-    for line in process.stdout().lines() {
+    expect reported(printed, "removed") == old_kinds.filter(path => not left.has(path))
+    for line in printed.lines() {
       if line.starts_with("discarded ") { expect line.ends_with(": the run was interrupted") }
     }
 
