@@ -370,7 +370,7 @@ test "an output is published the same, whether or not it's a hard link" (traits:
   })
 }
 
-test "a link to another user's file is only published as this user's if that grants nothing"
+test "a hard link to another user's file is only published as this user's if that grants nothing"
     with scenarios {
   (mode, is_published) =
     each((0o444, true), (0o755, true), (0o4755, false), (0o2755, false), (0o664, false))
@@ -461,7 +461,7 @@ test "a signal stops the steps, and discards all that they staged" with scenario
   })
 }
 
-test "whenever it's interrupted, the report says just what was published" with scenarios {
+test "whenever a run is interrupted, the report says just what was published" with scenarios {
   with_steps([step("s", "write a A; write b B; write c C", ["a", "b", "c"])], () => {
     printed = run_interrupted(command, max_operations: 120)
 
@@ -553,7 +553,8 @@ test "whatever fails, a hard link or an unreadable output is whole, with its tim
   })
 }
 
-test "an interrupt while such an output is sealed is reported as one" with scenarios {
+test "an interrupt while a hard link or an unreadable output is sealed is reported as one"
+    with scenarios {
   with_steps(awkward, () => {
     printed = run_interrupted(command, max_operations: 150)
     if Signals.catch never called { return }
@@ -1223,7 +1224,7 @@ fn Installer.as_step(self, position: Int) -> Step {
   step("{position}", commands.join("; "), @declares.map(declared => "{declared.path}"))
 }
 
-// The ticket's rules for sharing, applied to one step after another.
+// The rules in NOTES.md for sharing a path, applied to one step after another.
 data Sharing {
   kept: List<(Int, Text)> = [],  // each path that a step got, in the order of the steps
   lines: List<(Text, Int, Text)> = [],
@@ -1458,7 +1459,8 @@ test "anything can be pruned, and no link is followed" with scenarios {
   })
 }
 
-test "a failed step's destinations keep what they have, and so does the rest" with scenarios {
+test "with --prune, a failed step's destinations and all that's stale are still kept"
+    with scenarios {
   list = [
     step("good", "write usr/lib/new N; write usr/tool T", ["usr/"]),
     step("broken", "write x X; exit 1", ["doc/a", "never/b", "usr/lib/"]),
@@ -1756,7 +1758,7 @@ test "on a disk that ignores case, an output isn't pruned under its old name" wi
   })
 }
 
-test "a name in another case, or a hard link to what a destination had, is otherwise stale"
+test "where case matters, a name in another case is stale, as is a hard link to an old output"
     with scenarios {
   with_steps([step("s", "write a A; write b B; write d/c C", ["a", "b", "d/"])], () => {
     write_old(["A", "b", "d/c"])
@@ -1930,7 +1932,7 @@ test "a run in which a step failed doesn't prune the last good release" with sce
   })
 }
 
-test "nor does one in which an output's path is lost to another step" with scenarios {
+test "a run in which an output's path is lost to another step prunes nothing" with scenarios {
   list = [step("a", "write usr/share a", ["usr/"]), step("b", "write usr/share/b b", ["usr/"])]
   with_steps(list, () => {
     write_old(["stale", "usr/old"])
@@ -1978,7 +1980,8 @@ test "a folder that's only above an output doesn't keep the last release's times
   })
 }
 
-test "with --prune it doesn't keep its mode either, even one that's read-only" with scenarios {
+test "with --prune, a folder that's only above an output gets a new one's mode, even if read-only"
+    with scenarios {
   octal = each("700", "777", "1777", "555", "300", "0")
   first = "write u/d/old 1; symlink old u/d/f; chmod {octal} u/d; chmod {octal} u"
   with_steps([step("s", first, ["u/"])], () => {
@@ -2035,7 +2038,7 @@ test "a folder that was opened for an output gets its mode back, if pruning is t
   })
 }
 
-test "whenever it's cut short, a private folder stays so until what's stale in it is gone"
+test "whenever pruning is cut short, a private folder stays so until what's stale in it is gone"
     with scenarios {
   with_steps([step("s", "write u/d/f F", ["u/d/f"])], () => {
     write_old(["u/d/f", "u/d/key"])

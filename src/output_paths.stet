@@ -55,7 +55,7 @@ test "a path stays inside the output folder, and has one spelling" {
   expect not is_valid(each("", "/a", "a//b", "./a", "a/../b", "..", "a\0b", "\u{10FE80}"))
 }
 
-test "a folder's path ends in one slash, and follows the same rules" {
+test "a folder's path ends in one slash, and is otherwise like a file's" {
   expect is_valid(each("a/", "a/b/"))
   expect not is_valid(each("/", "./", "a//", "../", "a/./", ".emit-staging/"))
 }

@@ -123,7 +123,7 @@ test "a name can't forge a line of the report" {
   expect as_word("a\npublished") == `"a\npublished"`
 }
 
-test "nor can a cause" {
+test "a cause can't forge a line of the report" {
   entry = Entry { path: "a", step: 0, fate: :discarded(:cant_publish("no\npublished b from s")) }
   expect text_of([entry], [], [Step { name: "s", run: "", outputs: ["a"] }])
     == "discarded a from s: no\u{FFFD}published b from s\n"

@@ -25,7 +25,7 @@ test "a failed step is in the way of what no earlier step has in its folder" {
   expect blocker_among(lines, each("a/", "a/b/", "a/c/d", "a0")) is none
 }
 
-test "it's in the way even if an earlier step owns the folder itself" {
+test "a failed step is in the way even if an earlier step owns its folder" {
   expect blocker_among(["a/", "!a/", "a/b/c"], "a/b/c") == 1
 }
 
