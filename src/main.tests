@@ -1,32 +1,52 @@
-// These tests run the real main on a simulated machine, where fake_shell stands in for sh.
+// Helpers that run the real main on a simulated machine, where tests/fake_shell stands in for sh,
+// and the tests of its command line. The other tests that run it are in tests/, a file for each
+// subject. The helpers for the machine's files are in tests/disk.
 import file_details
 import io
 import json
 import sim
 import system
-import unix { SignalKind, SystemError }
+import unix { SignalKind }
 import server/scenarios {
   CommandResult, HostProcess, check_concurrent, main_host, power_loss, read_file, run_command,
   start_command, wait, write_file,
 }
-import ./fake_shell
 import ./steps { Step }
 import ./tests/disk {
   archive_of, arrange, as_root, has_staging, ignore_case, metadata_of, mode_of, on_machine,
   path_list, paths_in, pin, target_of, times_of, tree, write_old,
 }
+import ./tests/fake_shell
 
-const command = "steps.json --out out --epoch 1000 --jobs 4"
+pub const command = "steps.json --out out --epoch 1000 --jobs 4"
+pub const prune_command = "{command} --prune"
+pub const skipped = "emit: --prune was skipped, since a step failed or an output wasn't published\n"
 
-fn step(name: Str, run: Str, outputs: [Text] = []) -> Step { Step { name, run, outputs } }
+pub fn step(name: Str, run: Str, outputs: [Text] = []) -> Step { Step { name, run, outputs } }
 
-fn write_steps(list: [Step]) { write_file("steps.json", json.encode(list)) }
+pub fn write_steps(list: [Step]) { write_file("steps.json", json.encode(list)) }
 
-fn with_steps(list: [Step], scene: fn()) {
+// Sets up a machine with this list in steps.json, where the scene can run the program.
+pub fn with_steps(list: [Step], scene: fn()) {
   scenarios.run(main, autostart: false, other_programs: _ => fake_shell.run(), () => {
     write_steps(list)
     scene()
   })
+}
+
+// Tries SIGTERM at each file operation, and returns the report. Whenever it comes, the run has to
+// end by it, with no error and nothing left staged.
+pub fn run_interrupted(arguments: Str, max_operations: Int) -> Text {
+  (process, exit_code, was_cut) =
+    run_cut_short(arguments, max_operations, running => running.signal(:term))
+  expect exit_code == if was_cut { 143 } else { 0 }
+  expect process.stderr() == "" and not has_staging()
+  process.stdout()
+}
+
+// Tries a power cut at each file operation.
+pub fn run_until_power_cut(arguments: Str, max_operations: Int) {
+  _ = run_cut_short(arguments, max_operations, _ => power_loss())
 }
 
 // Has the test run once for each file operation, with `cut` called just before that one, and then
@@ -45,22 +65,12 @@ fn run_cut_short(
   (process, exit_code, outcome is not none)
 }
 
-// Tries SIGTERM at each file operation, and returns the report. Whenever it comes, the run has to
-// end by it, with no error and nothing left staged.
-fn run_interrupted(arguments: Str, max_operations: Int) -> Text {
-  (process, exit_code, was_cut) =
-    run_cut_short(arguments, max_operations, running => running.signal(:term))
-  expect exit_code == if was_cut { 143 } else { 0 }
-  expect process.stderr() == "" and not has_staging()
-  process.stdout()
+// The paths on the report's lines that begin with this word.
+pub fn reported(report: Str, word: Str) -> List<Text> {
+  report.lines().filter_map(line => "{(try line.strip_prefix("{word} ")).cut(' ').0}")
 }
 
-// Tries a power cut at each file operation.
-fn run_until_power_cut(arguments: Str, max_operations: Int) {
-  _ = run_cut_short(arguments, max_operations, _ => power_loss())
-}
-
-fn check_renames_were_in_order() {
+pub fn check_renames_were_in_order() {
   expect before Fs.rename(_, to) {
     every Fs.rename(_, earlier) returned _ { name_of(earlier) < name_of(to) }
   }
@@ -71,74 +81,9 @@ fn name_of(at: system.At) -> List<u8> {
   name
 }
 
-test "steps run at the same time, up to --jobs" with scenarios {
-  (jobs, minutes) = each((1, 4), (2, 2), (3, 2), (4, 1), (99, 1))
-  with_steps(["a", "b", "c", "d"].map(name => step(name, "sleep 60")), () => {
-    began = Clock.monotonic()
-    expect run_command("steps.json --out out --epoch 1000 --jobs {jobs}") == CommandResult {}
-    expect (Clock.monotonic() - began).seconds() / 60 == minutes
-  })
-}
-
-// Runs a step for a minute, while the next start of a shell fails.
-fn run_with_failed_start(cause: system.FsError) -> CommandResult {
-  process = start_command("steps.json --out out --epoch 1000 --jobs 2")
-  wait(1s)
-  Exec.spawn.answer_next(:failed(cause))
-  CommandResult {
-    exit_code: process.wait_for_exit(5m) else panic("it hung"),
-    stdout: process.stdout(),
-    stderr: process.stderr(),
-  }
-}
-
-const crowd = [step("long", "sleep 60"), step("short", "sleep 2"), step("late", "write a A", ["a"])]
-
-test "a step that the machine has no room for waits until another has ended" with scenarios {
-  cause: system.FsError = each(:too_many, :busy)
-  with_steps(crowd, () => {
-    if cause is :busy { FileInfo.take_cause.answer_next(SystemError { number: 11 }) }  // EAGAIN
-    expect run_with_failed_start(cause) == CommandResult { stdout: "published a from late\n" }
-    expect Exec.spawn.calls.size == 4 and tree() == "a=A"
-  })
-}
-
-test "a step whose folder can't be made waits if that's for lack of room, or else fails"
-    with scenarios {
-  cause: system.FsError = each(:too_many, :full)
-  with_steps(crowd, () => {
-    process = start_command("steps.json --out out --epoch 1000 --jobs 2")
-    wait(1s)
-    Fs.mkdir_above.answer_next(:failed(cause))
-    (exit_code, stdout) = if cause is :too_many {
-      (0, "published a from late\n")
-    } else {
-      (1, "discarded a from late: the step failed\n")
-    }
-
-    expect process.wait_for_exit(5m) == exit_code and process.stdout() == stdout
-    expect not has_staging()
-  })
-}
-
-test "a step that may have run isn't started again" with scenarios {
-  with_steps(crowd, () => {
-    expect run_with_failed_start(each(:busy, :other)).stdout
-      == "discarded a from late: the step failed\n"
-    expect Exec.spawn.calls.size == 3
-  })
-}
-
-test "a step fails if there's no room for it with no other running" with scenarios {
-  with_steps([step("one", "write a A", ["a"]), step("two", "write b B", ["b"])], () => {
-    Exec.spawn.answer_next(:failed(:too_many))
-    expect run_command(command) == CommandResult {
-      exit_code: 1,
-      stdout: "discarded a from one: the step failed\npublished b from two\n",
-      stderr: "emit: step one failed: sh didn't start: too many files are open\n",
-    }
-  })
-}
+// Few enough values that generated steps often tie, and often have to wait for one another.
+pub type Seconds = Int where 0 <= it <= 5
+pub type FewJobs = Int where 1 <= it <= 5
 
 test "outputs are published in sorted order, whichever step ends first" with scenarios {
   (first, second) = each((1, 2), (2, 1))
@@ -162,44 +107,6 @@ test "outputs are published in sorted order, whichever step ends first" with sce
     check_renames_were_in_order()
 
     expect tree() == "a.b=A a/b=B m=M z=Z" and not has_staging()
-  })
-}
-
-test "a failed step publishes nothing, and the other steps carry on" with scenarios {
-  list = [
-    step("broken", "write a half; write c half; exit 3", ["a", "c"]),
-    step("good", "sleep 9; write b B", ["b"]),
-  ]
-
-  with_steps(list, () => {
-    write_old(["a"])
-    expect run_command(command) == CommandResult {
-      exit_code: 1,
-      stdout: """
-        discarded a from broken: the step failed
-        published b from good
-        discarded c from broken: the step failed
-
-        """,
-      stderr: "emit: step broken failed: exit code 3\n",
-    }
-
-    expect tree() == "a=old b=B" and not has_staging()
-  })
-}
-
-test "a failed step fails the run, even if it has no outputs" with scenarios {
-  with_steps([step("check", "exit 1")], () => { expect run_command(command).exit_code == 1 })
-}
-
-test "a step that leaves out an output has failed" with scenarios {
-  with_steps([step("lazy", "write a A", ["a", "b"])], () => {
-    // A killed run left this, and it mustn't pass for the step's own.
-    write_file("out/.emit-staging/0/b", "half")
-    result = run_command(command)
-    expect result.exit_code == 1
-    expect result.stderr == "emit: step lazy failed: it wrote no regular file at b\n"
-    expect tree() == ""
   })
 }
 
@@ -646,11 +553,9 @@ table Place | path: Str {
   wide      | "é"
 }
 
-type Seconds = Int where 0 <= it <= 5
 type Mishap = none_at_all | exits_with_error | skips_outputs | writes_extra(Place)
 data Sketch { declares: List<Place>, takes: Seconds, mishap: Mishap }
 type Sketches = List<Sketch> where it.size <= 5
-type FewJobs = Int where 1 <= it <= 5
 
 // Each file holds its step's position, which is also the step's name.
 fn Sketch.as_step(self, position: Int) -> Step {
@@ -1397,9 +1302,6 @@ test "an interrupt publishes a first part of a folder, which still gets its mode
   })
 }
 
-const prune_command = "{command} --prune"
-const skipped = "emit: --prune was skipped, since a step failed or an output wasn't published\n"
-
 test "--prune removes all that this run didn't publish, and reports it in order" with scenarios {
   with_steps([step("a", "write d/e/f new; write scratch junk", ["d/e/f"])], () => {
     write_old([".hidden", "a.txt", "a/b", "a0", "d/e/f", "d/e/g", "d/gone/z", "scratch", "x y"])
@@ -1779,11 +1681,6 @@ test "no room is made for a failed step's outputs" with scenarios {
     expect run_command(prune_command).stderr == "emit: step s failed: exit code 1\n{skipped}"
     expect paths_in("out") == "file link" and read_file("other/a") == "mine"
   })
-}
-
-// The paths on the report's lines that begin with this word.
-fn reported(report: Str, word: Str) -> List<Text> {
-  report.lines().filter_map(line => "{(try line.strip_prefix("{word} ")).cut(' ').0}")
 }
 
 fn write_installers(installers: [Installer]) {
