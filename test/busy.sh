@@ -1,8 +1,7 @@
 #!/bin/sh
 # Has a step end while the program is busy copying another step's 100,000 hard links.
 set -eu
-
-fail() { echo "$*"; exit 1; }
+. "$(dirname "$0")/helpers.sh"
 
 mkdir tree
 (cd tree; seq 100000 | xargs touch)

@@ -19,8 +19,8 @@ seq 100 | awk -v deep="$deep" '{
 
 seq 100 > expected
 
-# A step takes two descriptors, so these limits run out at different points of starting one.
-for limit in 128 129; do
+# A step takes four descriptors, so these limits run out at different points of starting one.
+for limit in 128 129 130 131; do
   rm -rf ran out
   (ulimit -n "$limit"; "$PROGRAM" steps.json --out out --epoch 0 --jobs 100 > report 2> log) || {
     cat log

@@ -1,17 +1,7 @@
 #!/bin/sh
 # Publishes folders and links with real steps, on the real disk.
 set -eu
-
-fail() { echo "$*"; exit 1; }
-
-# Runs steps.json into out/, checks its exit code, and compares its report with standard input.
-emit_expecting() {
-  code=0
-  "$PROGRAM" steps.json --out out --epoch 1000000000 --jobs 4 > report 2> log < /dev/null || code=$?
-  [ "$code" = "$1" ] || fail "expected exit code $1, but got $code: $(cat log)"
-  [ ! -e out/.emit-staging ] || fail "the staging folder was left behind"
-  diff - report
-}
+. "$(dirname "$0")/helpers.sh"
 
 # An installed tree, whose times and modes survive its being listed, emptied and filled.
 cat > install.sh <<'END'
@@ -35,7 +25,7 @@ cat > steps.json <<'END'
 [{"name": "install", "run": "sh install.sh",
   "outputs": ["usr0", "usr/", "usr.txt", "usr/lib/libf.so.1"]}]
 END
-emit_expecting 0 <<'END'
+emit_expecting 0 steps.json out <<'END'
 discarded scratch from install: the step didn't declare it
 published usr.txt from install
 published usr/ from install
@@ -63,7 +53,7 @@ chmod 1777 tmp
 chmod 750 .
 END
 echo '[{"name": "again", "run": "sh again.sh", "outputs": ["usr/"]}]' > steps.json
-emit_expecting 0 <<'END'
+emit_expecting 0 steps.json out <<'END'
 published usr/ from again
 published usr/ro/ from again
 published usr/ro/r from again
@@ -88,7 +78,7 @@ before=$(stat -c '%a %x %y %z' elsewhere)
 cat > steps.json <<'END'
 [{"name": "s", "run": "cd \"$STAGE/via\"; echo a > a; chmod 700 .", "outputs": ["via/"]}]
 END
-emit_expecting 1 <<'END'
+emit_expecting 1 steps.json out <<'END'
 discarded via/ from s: "out/via": it's a symbolic link, which isn't followed
 discarded via/a from s: "out/via": it's a symbolic link, which isn't followed
 END
@@ -104,7 +94,7 @@ cat > steps.json <<'END'
   "outputs": ["latest", "m/far"]},
  {"name": "pipe", "run": "echo x > \"$STAGE/p/x\"; mkfifo \"$STAGE/p/y\"", "outputs": ["p/"]}]
 END
-emit_expecting 1 <<'END'
+emit_expecting 1 steps.json out <<'END'
 published e/ from empty
 discarded g/ from gone: the step failed
 discarded i/ from inward: the step failed
@@ -122,7 +112,7 @@ cat > steps.json <<'END'
 [{"name": "a", "run": "echo x > \"$STAGE/doc\"", "outputs": ["doc"]},
  {"name": "b", "run": "true", "outputs": ["doc/"]}]
 END
-emit_expecting 2 < /dev/null
+emit_expecting 2 steps.json out < /dev/null
 grep -q doc log || fail "no reason in: $(cat log)"
 
 # 100 steps install 20,000 files and 100 links into shared folders, twice and with different timing.

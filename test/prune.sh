@@ -1,18 +1,7 @@
 #!/bin/sh
 # Prunes the output folder after real steps, on the real disk.
 set -eu
-
-fail() { echo "$*"; exit 1; }
-
-# Takes an exit code and the arguments, and compares the report with standard input.
-emit_expecting() {
-  expected=$1
-  shift
-  code=0
-  "$PROGRAM" "$@" --epoch 1000000000 --jobs 4 > report 2> log < /dev/null || code=$?
-  [ "$code" = "$expected" ] || fail "expected exit code $expected, but got $code: $(cat log)"
-  diff - report
-}
+. "$(dirname "$0")/helpers.sh"
 
 paths_in() { (cd "$1" && find . -mindepth 1 -printf '%P\n' | LC_ALL=C sort | xargs); }
 
@@ -44,7 +33,7 @@ for v in v1 v2; do
  {"name": "notes", "run": "echo $v > \$STAGE/doc/$v/notes", "outputs": ["doc/$v/notes"]}]
 END
 done
-emit_expecting 0 v1.json --out out --prune <<'END'
+emit_expecting 0 v1.json out --prune <<'END'
 published doc/v1/notes from notes
 published usr/ from install
 published usr/far from install
@@ -54,7 +43,7 @@ published usr/lib/libf.so.1.1 from install
 published usr/ro/ from install
 published usr/ro/r from install
 END
-emit_expecting 0 v2.json --out out --prune <<'END'
+emit_expecting 0 v2.json out --prune <<'END'
 removed doc/v1/
 removed doc/v1/notes
 published doc/v2/notes from notes
@@ -86,11 +75,11 @@ cat > steps.json <<'END'
 [{"name": "a", "run": "echo new > \"$STAGE/d/e/f\"; echo junk > \"$STAGE/scratch\"",
   "outputs": ["d/e/f"]}]
 END
-emit_expecting 0 steps.json --out out <<'END'
+emit_expecting 0 steps.json out <<'END'
 published d/e/f from a
 discarded scratch from a: the step didn't declare it
 END
-emit_expecting 0 steps.json --out out --prune <<'END'
+emit_expecting 0 steps.json out --prune <<'END'
 removed .hidden
 removed a.txt
 removed a/
@@ -115,12 +104,12 @@ mkdir out/lists
 cp steps.json out/lists
 ln -s ../steps.json out/link.json
 ln -s out dist
-refused steps.json --out keep/..
-refused steps.json --out missing/..
-refused out/lists/steps.json --out ./out/
-refused out/lists/steps.json --out dist
-refused dist/link.json --out out
-(cd keep && refused ../steps.json --out ..)
+refused steps.json keep/..
+refused steps.json missing/..
+refused out/lists/steps.json ./out/
+refused out/lists/steps.json dist
+refused dist/link.json out
+(cd keep && refused ../steps.json ..)
 
 # A list from a pipe is in no folder. Pipes, odd names and sticky folders are pruned like the rest.
 mkdir -m 1777 out/tmp
@@ -135,7 +124,7 @@ cat > steps.json <<'END'
 [{"name": "inward", "run": "ln -s \"$STAGE\" \"$STAGE/top\"", "outputs": ["top"]},
  {"name": "beside", "run": "ln -s \"$STAGE.old\" \"$STAGE/near\"", "outputs": ["near"]}]
 END
-emit_expecting 1 steps.json --out links <<'END'
+emit_expecting 1 steps.json links <<'END'
 published near from beside
 discarded top from inward: the step failed
 END
@@ -158,14 +147,14 @@ cat > v2.json <<'END'
 END
 kept=$(paths_in keep)
 "$PROGRAM" v1.json --out kinds --epoch 500 --prune > report
-emit_expecting 1 failing.json --out kinds --prune <<'END'
+emit_expecting 1 failing.json kinds --prune <<'END'
 discarded doc/a from docs: "kinds/doc/a": it's a folder
 published news from docs
 discarded usr/lib/libf.so from install: the step failed
 discarded usr/lib/libf.so.2 from install: the step failed
 END
 grep -q -e '--prune was skipped' log || fail "no word of it in: $(cat log)"
-emit_expecting 0 v2.json --out kinds --prune <<'END'
+emit_expecting 0 v2.json kinds --prune <<'END'
 published doc/a from docs
 removed doc/a/
 removed doc/a/x

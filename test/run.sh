@@ -1,17 +1,7 @@
 #!/bin/sh
 # Runs the built program, $PROGRAM, with real steps. It starts in an empty folder.
 set -eu
-
-fail() { echo "$*"; exit 1; }
-
-# Runs steps.json into a new out/, keeps what it prints in report and log, and checks its exit code.
-emit_expecting() {
-  rm -rf out
-  code=0
-  "$PROGRAM" steps.json --out out --epoch 1000000000 --jobs 4 > report 2> log || code=$?
-  [ "$code" = "$1" ] || fail "expected exit code $1, but got $code: $(cat log)"
-  [ ! -e out/.emit-staging ] || fail "the staging folder was left behind"
-}
+. "$(dirname "$0")/helpers.sh"
 
 # Each of these steps waits for the other, so they only end if they run at the same time.
 mkfifo pipe
@@ -19,17 +9,19 @@ cat > steps.json <<'END'
 [{"name": "sender", "run": "timeout 60 sh -c 'echo hello > pipe'", "outputs": []},
  {"name": "receiver", "run": "timeout 60 cat pipe", "outputs": []}]
 END
-emit_expecting 0
+emit_expecting 0 steps.json out < /dev/null
 echo hello | diff - log
-diff /dev/null report
 
 # The step that ends last has the first output, and one changes its working folder.
 cat > steps.json <<'END'
 [{"name": "slow", "run": "sleep 1; echo A > \"$STAGE/a\"", "outputs": ["a"]},
  {"name": "tool", "run": "cd \"$STAGE/bin\"; echo : > t; chmod +x t", "outputs": ["bin/t"]}]
 END
-emit_expecting 0
-printf 'published a from slow\npublished bin/t from tool\n' | diff - report
+rm -r out
+emit_expecting 0 steps.json out <<'END'
+published a from slow
+published bin/t from tool
+END
 echo A | diff - out/a
 [ -x out/bin/t ] || fail "an output lost its mode"
 
@@ -41,7 +33,11 @@ cat > steps.json <<'END'
 [{"name": "link", "run": "ln source \"$STAGE/a\"", "outputs": ["a"]},
  {"name": "date", "run": "echo $SOURCE_DATE_EPOCH > \"$STAGE/d/b\"", "outputs": ["d/b"]}]
 END
-emit_expecting 0
+rm -r out
+emit_expecting 0 steps.json out <<'END'
+published a from link
+published d/b from date
+END
 [ "$(stat -c '%X %Y' out out/a out/d out/d/b | uniq)" = "1000000000 1000000000" ] || fail "late time"
 [ "$(stat -c '%Y %h' source)" = "1500000000 1" ] || fail "the source was changed"
 [ "$(stat -c %a out/a)" = 555 ] || fail "the copy lost its mode"
@@ -56,7 +52,11 @@ cat > steps.json <<'END'
 [{"name": "one", "run": "ln early \"$STAGE/a\"", "outputs": ["a"]},
  {"name": "two", "run": "ln early \"$STAGE/b\"", "outputs": ["b"]}]
 END
-emit_expecting 0
+rm -r out
+emit_expecting 0 steps.json out <<'END'
+published a from one
+published b from two
+END
 [ "$(stat -c '%.2X %.2Y' out/a out/b early | uniq)" = "400.50 500.25" ] || fail "lost an early time"
 
 # A link is published as it is, and is never followed, even on the way to an output.
@@ -69,7 +69,12 @@ cat > steps.json <<'END'
  {"name": "via", "run": "rmdir \"$STAGE/d\"; ln -s \"$PWD/elsewhere\" \"$STAGE/d\"",
   "outputs": ["d/b"]}]
 END
-emit_expecting 1
+rm -r out
+emit_expecting 1 steps.json out <<'END'
+published a from link
+discarded d from via: the step didn't declare it
+discarded d/b from via: the step failed
+END
 [ "$(ls -A out)" = a ] || fail "something was published through a link"
 [ "$(stat -c '%.1X %Y' out/a)" = "400.5 1000000000" ] || fail "a link has the wrong times"
 [ "$(readlink out/a)" = "$PWD/elsewhere/b" ] || fail "a link's target was changed"
@@ -84,7 +89,10 @@ touch -h -a -d @400 theirs
 cat > steps.json <<'END'
 [{"name": "twin", "run": "ln -P theirs \"$STAGE/a\"", "outputs": ["a"]}]
 END
-emit_expecting 0
+rm -r out
+emit_expecting 0 steps.json out <<'END'
+published a from twin
+END
 [ "$(stat -c '%X %Y %h' theirs)" = "400 1500000000 1" ] || fail "a link outside was changed"
 [ "$(stat -c '%X %Y' out/a)" = "400 1000000000" ] || fail "a link's copy has the wrong times"
 [ "$(stat -c '%u %g' out/a)" = "$(stat -c '%u %g' theirs)" ] || fail "a link's copy lost its owner"
@@ -94,7 +102,10 @@ emit_expecting 0
 cat > steps.json <<'END'
 [{"name": "hasty", "run": "(echo half; sleep 60) > \"$STAGE/a\" &", "outputs": ["a"]}]
 END
-emit_expecting 1
+rm -r out
+emit_expecting 1 steps.json out <<'END'
+discarded a from hasty: the step failed
+END
 grep -qx 'emit: step hasty failed: it left a process running' log || fail "no reason in: $(cat log)"
 [ ! -e out/a ] || fail "half a file was published"
 

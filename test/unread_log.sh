@@ -1,8 +1,7 @@
 #!/bin/sh
 # Runs steps while nobody reads standard error, as when it goes to a pager.
 set -eu
-
-fail() { echo "$*"; exit 1; }
+. "$(dirname "$0")/helpers.sh"
 
 wait_until() {
   for _ in $(seq 300); do
