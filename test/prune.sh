@@ -175,6 +175,44 @@ END
 for tree in kinds new_kinds; do tar --sort=name -cf "$tree.tar" -C "$tree" .; done
 cmp kinds.tar new_kinds.tar
 
+# A file in the way of a shared folder keeps every step out of it, until --prune removes it.
+mkdir shared
+for path in d z; do echo old > "shared/$path"; done
+cat > steps.json <<'END'
+[{"name": "a", "run": "echo a > \"$STAGE/d/same\"", "outputs": ["d/"]},
+ {"name": "b", "run": "cd \"$STAGE\"; echo b > d/b; echo b > d/same; echo b > e",
+  "outputs": ["d/", "e"]}]
+END
+emit_expecting 1 steps.json shared <<'END'
+discarded d/ from a: "shared/d": it isn't a folder
+discarded d/ from b: a declared it first
+discarded d/b from b: "shared/d": it isn't a folder
+discarded d/same from a: "shared/d": it isn't a folder
+discarded d/same from b: a declared it first
+published e from b
+END
+emit_expecting 0 steps.json shared --prune <<'END'
+removed d
+published d/ from a
+merged d/ from b
+published d/b from b
+published d/same from a
+discarded d/same from b: a declared it first
+published e from b
+removed z
+END
+
+# What a killed run left staged goes unreported, but a deeper folder of that name is just stale.
+mkdir -p killed/.emit-staging/0 killed/d/.emit-staging
+for path in .emit-staging/0/half d/.emit-staging/x z; do echo old > "killed/$path"; done
+echo '[]' > steps.json
+emit_expecting 0 steps.json killed --prune <<'END'
+removed d/
+removed d/.emit-staging/
+removed d/.emit-staging/x
+removed z
+END
+
 # Folders that are only above outputs end up like new ones, whatever the umask, and whether or not
 # the folder that they're in hands down its set-group-ID bit.
 cat > v1.json <<'END'

@@ -25,6 +25,33 @@ END
 echo A | diff - out/a
 [ -x out/bin/t ] || fail "an output lost its mode"
 
+# The report is in byte-wise order, quotes what has a space, and has none of what the steps print.
+cat > steps.json <<'END'
+[{"name": "one", "outputs": ["é", "x y", "a", "B", "a.b", "a"],
+  "run": "echo noise; cd \"$STAGE\"; for f in é \"x y\" a B a.b; do echo 1 > \"$f\"; done"},
+ {"name": "two words", "run": "cd \"$STAGE\"; echo 2 > a; echo 2 > a-b", "outputs": ["a", "a-b"]}]
+END
+rm -r out
+emit_expecting 0 steps.json out <<'END'
+published B from one
+published a from one
+discarded a from "two words": one declared it first
+published a-b from "two words"
+published a.b from one
+published "x y" from one
+published é from one
+END
+echo noise | diff - log
+
+# One invalid path has the whole list refused.
+cat > steps.json <<'END'
+[{"name": "good", "run": "echo 1 > \"$STAGE/a\"", "outputs": ["a"]},
+ {"name": "bad", "run": "true", "outputs": ["d/../../x"]}]
+END
+emit_expecting 2 steps.json refused < /dev/null
+grep -q "isn't a valid output path" log || fail "no reason in: $(cat log)"
+[ ! -e refused ] || fail "a refused list was run"
+
 # Clamping a hard link leaves its source alone, and the steps are told the epoch.
 echo source > source
 chmod 555 source
@@ -58,6 +85,28 @@ published a from one
 published b from two
 END
 [ "$(stat -c '%.2X %.2Y' out/a out/b early | uniq)" = "400.50 500.25" ] || fail "lost an early time"
+
+# Each hard link is a copy of its own, which a later step can't spoil through the source.
+cat > steps.json <<'END'
+[{"name": "link", "outputs": ["a", "b", "c"], "run": "sh link.sh"},
+ {"name": "spoil", "run": "echo broken > v", "outputs": []}]
+END
+cat > link.sh <<'END'
+set -e
+echo good > v
+echo w > w
+touch -d @500 v
+touch -d @1500000000 w
+ln v "$STAGE/a"
+ln v "$STAGE/b"
+ln w "$STAGE/c"
+END
+rm -r out
+"$PROGRAM" steps.json --out out --epoch 1000000000 --jobs 1 > report
+printf 'published %s from link\n' a b c | diff - report
+[ "$(stat -c %Y:%h out/a out/b out/c w | xargs)" = "500:1 500:1 1000000000:1 1500000000:1" ] ||
+  fail "a hard link wasn't copied with its time"
+[ "$(cat out/a out/b v | xargs)" = "good good broken" ] || fail "a later step spoiled an output"
 
 # A link is published as it is, and is never followed, even on the way to an output.
 mkdir elsewhere
@@ -108,6 +157,24 @@ discarded a from hasty: the step failed
 END
 grep -qx 'emit: step hasty failed: it left a process running' log || fail "no reason in: $(cat log)"
 [ ! -e out/a ] || fail "half a file was published"
+
+# However a step fails, it keeps its paths from a later step, whose other outputs are published.
+cat > steps.json <<'END'
+[{"name": "lazy", "run": "echo 1 > \"$STAGE/a\"", "outputs": ["a", "b"]},
+ {"name": "hasty", "run": "echo half > \"$STAGE/c\"; sleep 8 &", "outputs": ["c"]},
+ {"name": "shot", "run": "echo half > \"$STAGE/d\"; kill -9 $$", "outputs": ["d"]},
+ {"name": "late", "run": "cd \"$STAGE\"; echo 2 > a; echo 2 > e", "outputs": ["a", "e"]}]
+END
+rm -r out
+emit_expecting 1 steps.json out <<'END'
+discarded a from lazy: the step failed
+discarded a from late: lazy declared it first
+discarded b from lazy: the step failed
+discarded c from hasty: the step failed
+discarded d from shot: the step failed
+published e from late
+END
+grep -q 'hasty failed: it left a process running' log || fail "no reason in: $(cat log)"
 
 # A cancelled step is killed with all that it started, even if it ignores SIGTERM.
 cat > steps.json <<'END'
