@@ -1,8 +1,8 @@
 // What a step left in its folder, and which of that is an output.
 import unix { Metadata }
 import ./output_paths { is_folder, is_valid, is_within }
-import ./shells { take_turns }
 import ./steps { Step }
+import ./turns { take_turns }
 
 pub type Kind =
   | file_or_link

@@ -5,9 +5,9 @@ import unix { Metadata }
 import ./folder_modes { Mode, while_open }
 import ./output_paths { folders_above, is_above, is_folder, staging_name, without_slash }
 import ./report { Entry }
-import ./runner { is_interrupted }
 import ./staging { Identity }
 import ./times { Epoch }
+import ./turns { is_interrupted }
 
 pub data Pruned {
   removed: List<Text> = [],  // a folder's path ends in a slash

@@ -4,10 +4,11 @@ import ./output_paths { folders_above, is_above, is_folder, is_within, without_s
 import ./plan { Output }
 import ./pruning { Progress, adds_removals }
 import ./report { Entry, Reason, entries_for }
-import ./runner { Ending, is_interrupted }
+import ./runner { Ending }
 import ./staging { Identity, Staged, Staging }
 import ./stakes { is_in_the_way }
 import ./steps { Step }
+import ./turns { is_interrupted }
 
 spec fn is_sealed(file: Staged) -> Bool {
   any Staged.seal(sealed) returned _ { sealed.path == file.path and sealed.step == file.step }

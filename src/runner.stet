@@ -12,6 +12,7 @@ import ./output_paths { is_in_staging }
 import ./shells { Shells, is_real }
 import ./staging { Staging }
 import ./steps { Step }
+import ./turns { is_interrupted }
 
 pub type Jobs = Int where it >= 1, "must be at least 1"
 
@@ -30,9 +31,6 @@ const straggler_time = 2s
 
 // Above the numbers that scripts and make's jobserver use.
 const lock_descriptor = 63
-
-// Whether a signal has canceled this task. It also gives the signal a chance to arrive.
-pub fn is_interrupted() -> Bool { not tasks.yield_now() }
 
 // The child with this position as its key exited with 0, and left no process behind.
 spec fn has_exited_cleanly(position: Int) -> Bool {

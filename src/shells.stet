@@ -96,11 +96,6 @@ pub fn Shells.read_while<R: Owned, E: Owned>(edit self, work: concurrent fn() ->
   }
 }
 
-// For each long loop under `read_while`. Reading a file does this by itself, between its chunks.
-pub fn take_turns() {
-  if not tasks.is_canceled() { _ = tasks.yield_now() }
-}
-
 // Stops those that are still running, and waits for the log to be read.
 pub fn Shells.close(edit self) {
   @children.stop_all()

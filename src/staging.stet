@@ -12,8 +12,8 @@ import ./hard_links { replace_with_copy, replace_with_link }
 import ./output_paths { is_folder, is_within, staging_name, without_slash }
 import ./pruning { Progress, Pruned }
 import ./report { Entry, Reason }
-import ./shells { take_turns }
 import ./times { Epoch }
+import ./turns { take_turns }
 
 // It has to be closed, which removes whatever is still staged.
 pub unique type Staging {
