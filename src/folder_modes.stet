@@ -3,15 +3,10 @@
 import file_details
 import io
 import unix { Metadata }
+import ./modes {
+  Mode, all_for_group_and_others, all_for_owner, others_may_write, owner_may_open, set_group_id,
+}
 import ./times
-
-pub type Mode = Int where 0 <= it <= 0o7777
-
-const set_group_id = 0o2000
-const all_for_owner = 0o700
-const owner_may_open = 0o500
-const others_may_write = 0o002
-const all_for_group_and_others = 0o077
 
 // Nobody but the owner has a right with this mode that they lack with that one.
 pub spec fn exposes_no_more(mode: Int, than: Int) -> Bool { (mode & 0o077 & ~than) == 0 }

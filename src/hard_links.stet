@@ -3,10 +3,7 @@ import file_details
 import io
 import system
 import unix { Metadata }
-
-const set_user_id = 0o4000
-const set_group_id = 0o2000
-const owner_may_write = 0o200
+import ./modes { all_for_everyone, owner_may_read, owner_may_write, set_group_id, set_user_id }
 
 // `copy_permissions` copies this attribute.
 const access_list = "system.posix_acl_access"
@@ -35,7 +32,7 @@ pub fn replace_with_copy(out: io.Folder, location: Str, real: Metadata) {
 
   original = out.open(location)
   out.remove(location, durable: false)
-  duplicate = out.create_new(location, replacing: none, mode: 0o600)
+  duplicate = out.create_new(location, replacing: none, mode: owner_may_read | owner_may_write)
   original.read_with(chunk => duplicate.add(chunk))
 
   // Reading moved the original's access time, which another output or the next run may still need.
@@ -44,7 +41,7 @@ pub fn replace_with_copy(out: io.Folder, location: Str, real: Metadata) {
 
   // The order matters, since a write or a new owner clears capabilities and set-ID bits.
   copy_ownership(original, duplicate, real)
-  file_details.set_metadata(out, location, mode: (real.mode & 0o777) | owner_may_write)
+  file_details.set_metadata(out, location, mode: (real.mode & all_for_everyone) | owner_may_write)
   copy_attributes(original, duplicate)
   file_details.set_metadata(out, location, real.mode, real.modified, real.accessed)
 }

@@ -2,10 +2,11 @@
 import file_details
 import io
 import unix { Metadata }
-import ./folder_modes { Mode, while_open }
+import ./folder_modes { while_open }
+import ./identity { Identity }
+import ./modes { Mode }
 import ./output_paths { folders_above, is_above, is_folder, staging_name, without_slash }
 import ./report { Entry }
-import ./staging { Identity }
 import ./times { Epoch }
 import ./turns { is_interrupted }
 
@@ -114,7 +115,7 @@ fn Progress.clear(edit self, out: io.Folder, top: io.Entry, published: Set<Ident
 
   // On a disk that ignores case, it may be or hold an earlier output.
   claim before Progress.remove_all(_, _, listing) {
-    every found in listing { not published.has(identity_of(found)) }
+    every found in listing { not published.has(Identity.of_stat(found.stat)) }
   }
 
   var listing: List<io.Entry> = [top]
@@ -137,10 +138,9 @@ fn Progress.clear(edit self, out: io.Folder, top: io.Entry, published: Set<Ident
     }
   }
 
-  not listing.any(found => published.has(identity_of(found))) and @remove_all(out, listing)
+  not listing.any(found => published.has(Identity.of_stat(found.stat)))
+    and @remove_all(out, listing)
 }
-
-fn identity_of(found: io.Entry) -> Identity { (found.stat.device, found.stat.inode) }
 
 // `entries` says what became of the outputs. Unless the release `is_whole`, this only shuts what
 // was opened for them. Goes on past what it can't remove, and logs that. If the task is canceled,
@@ -261,8 +261,8 @@ fn Progress.renew_modes(edit self, out: io.Folder, above: [io.Entry], kept: [io.
     file_details.set_metadata(out, folder, mode: mode)
   }
 
-  renewed = Set.of(above.map(found => identity_of(found)))
-  @opened.retain((_, real) => not renewed.has((real.device, real.inode)))
+  renewed = Set.of(above.map(found => Identity.of_stat(found.stat)))
+  @opened.retain((_, real) => not renewed.has(Identity.of_metadata(real)))
 }
 
 // It depends on the umask, on the output folder's mode and default ACL, and on the disk. So this
@@ -343,12 +343,12 @@ fn with_aliases(out: io.Folder, names: Set<Text>, listing: [io.Entry]) -> Set<Te
 
     // A name that can't be reached can't be removed either.
     real = out.stat(name) catch io.Error { reason: :link | :denied | :invalid, .. } { none }
-    if real is some(file) { unlisted.add((file.device, file.inode)) }
+    if real is some(file) { unlisted.add(Identity.of_stat(file)) }
   }
 
   var all = copy names
   for found in listing {
-    if unlisted.has(identity_of(found)) { all.add(found.name) }
+    if unlisted.has(Identity.of_stat(found.stat)) { all.add(found.name) }
   }
 
   all

@@ -1,11 +1,12 @@
 // Publishes or discards what the steps staged, once they've all ended.
 import unix { Metadata }
+import ./identity { Identity }
 import ./output_paths { folders_above, is_above, is_folder, is_within, without_slash }
 import ./plan { Output }
 import ./pruning { Progress, adds_removals }
 import ./report { Entry, Reason, entries_for }
 import ./runner { Ending }
-import ./staging { Identity, Staged, Staging }
+import ./staging { Staged, Staging }
 import ./stakes { is_in_the_way }
 import ./steps { Step }
 import ./turns { is_interrupted }

@@ -2,6 +2,7 @@
 import file_details
 import io
 import unix { Metadata }
+import ./identity { Identity }
 import ./output_paths { staging_name }
 
 pub table Source | description: LogLine {
@@ -59,5 +60,5 @@ fn contents_of(out: Path) -> List<io.Entry> {
 fn is_among(source: Metadata?, contents: [io.Entry]) -> Bool {
   real = source else return false
   (real.kind is :folder or real.links == 1)
-    and contents.any(found => found.stat.device == real.device and found.stat.inode == real.inode)
+    and contents.any(found => Identity.of_stat(found.stat) == Identity.of_metadata(real))
 }

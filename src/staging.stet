@@ -7,8 +7,10 @@ import system
 import tasks
 import unix { Metadata }
 import ./contents { Contents }
-import ./folder_modes { Mode }
+import ./folder_modes
 import ./hard_links { replace_with_copy, replace_with_link }
+import ./identity { Identity }
+import ./modes { Mode, all_for_owner, owner_may_read }
 import ./output_paths { is_folder, is_within, staging_name, without_slash }
 import ./pruning { Progress, Pruned }
 import ./report { Entry, Reason }
@@ -334,8 +336,6 @@ spec fn has_disk_refused() -> Bool {
     or io.File.sync failed _
 }
 
-const owner_may_read = 0o400
-
 // Clamps the times of a file or a link. A folder's have to wait until it has been filled.
 pub fn Staged.seal(edit self, staging: Staging) {
   claim if succeeds and @folder is none {
@@ -423,9 +423,6 @@ fn Staged.path_to_sync(self) -> Text {
   if @is_link { location.cut_last('/').0 } else { location }
 }
 
-// A file's device and inode.
-pub type Identity = (Int, Int)
-
 // Moves a file that's been sealed and synced to its destination in one rename, or else discards it.
 // A folder is made anew, since what's in it has to come later in the order. `published` has all
 // that this run has published so far.
@@ -467,7 +464,7 @@ pub fn Staged.publish(take self, staging: Staging, edit published: Set<Identity>
       times.clamp(staging.out, location_of(@step, destination), left, staging.epoch)
       staging.make_folders_above(destination)
       own = folder_modes.open_for_filling(staging.out, destination, left.mode)
-      published.add((own.device, own.inode))
+      published.add(Identity.of_metadata(own))
     } else {
       if staging.identity_at(@location()) is some(own) { published.add(own) }
       staging.make_folders_above(@path)
@@ -496,7 +493,7 @@ fn Staging.make_folders_above(self, path: Str) {
 }
 
 fn Staging.identity_at(self, path: Str) -> Identity? {
-  @out.stat(path).map(found => (found.device, found.inode))
+  @out.stat(path).map(found => Identity.of_stat(found))
 }
 
 fn folder_of(step: Size) -> Text { "{staging_name}/{step}" }
@@ -520,10 +517,10 @@ fn remove_staging(out: io.Folder) {
 // those. `look` is given each folder's path below `top`, before its mode or its times are changed.
 fn reclaim(out: io.Folder, top: Str, look: fn(Str) fails io.Error) -> List<io.Entry> {
   if out.stat(top)?.kind != :folder { return [] }
-  file_details.set_metadata(out, top, mode: 0o700)
+  file_details.set_metadata(out, top, mode: all_for_owner)
   tasks.uncanceled(forever, () => out.walk(top, below => {
     look(below)
-    file_details.set_metadata(out, "{top}/{below}", mode: 0o700)
+    file_details.set_metadata(out, "{top}/{below}", mode: all_for_owner)
     true
   }))
 }
