@@ -9,6 +9,7 @@ import io
 import sockets
 import tasks
 import ./hard_links
+import ./outcome { Outcome }
 import ./output_paths { is_above, is_in_staging }
 import ./pruning { Progress, Pruned }
 import ./publisher
@@ -211,22 +212,21 @@ fn emit(list: [Step], out: Path, epoch: Epoch, jobs: runner.Jobs, should_prune: 
   filled = publisher.with_contents(list, endings)
   entries = publisher.publish_all(filled, endings, staging, should_prune, edit progress)
 
-  is_whole = publisher.is_whole(endings, entries)
-  pruned = if should_prune { staging.prune(entries, is_whole, progress) } else { Pruned {} }
+  outcome = Outcome.of_run(endings, entries)
+  pruned = if should_prune {
+    staging.prune(entries, outcome is :whole, progress)
+  } else {
+    Pruned {}
+  }
+
   is_finished = finish(staging, entries, pruned, list, endings)
 
   // This comes last, so that an unread standard error can't hold up the report.
-  if should_prune and has_failed(endings, entries) {
+  if should_prune and outcome is :failed {
     Log.line("emit: --prune was skipped, since a step failed or an output wasn't published")
   }
 
-  if is_whole and pruned.is_complete and is_finished { 0 } else { incomplete }
-}
-
-// Whether something other than an interrupt kept the release from being whole.
-fn has_failed(endings: [runner.Ending], entries: [report.Entry]) -> Bool {
-  endings.any(ending => ending is :failed)
-    or entries.any(entry => entry.is_missing() and entry.fate is not :discarded(:interrupted))
+  if outcome is :whole and pruned.is_complete and is_finished { 0 } else { incomplete }
 }
 
 // Closes the staging folder and prints the report, even after an interrupt. Returns false if either

@@ -1,6 +1,7 @@
 // Publishes or discards what the steps staged, once they've all ended.
 import unix { Metadata }
 import ./identity { Identity }
+import ./outcome { Outcome }
 import ./output_paths { folders_above, is_above, is_folder, is_within, without_slash }
 import ./plan { Output }
 import ./pruning { Progress, adds_removals }
@@ -183,8 +184,8 @@ pub fn publish_all(
     if refusal is some(reason) { entries.push(file.discard(reason)) } else { sealed.push(file) }
   }
 
-  may_make_room = should_prune and is_whole(endings, entries)
-  entries += publish_in_order(sealed, staging, may_make_room, edit progress)
+  outcome = Outcome.of_run(endings, entries)
+  entries += publish_in_order(sealed, staging, should_prune, outcome, edit progress)
   prove every output in outputs { entries_for(entries, output.step, output.path) == 1 }
   prove every output in outputs {
     any entry in entries { entry.step == output.step and entry.path == output.path }
@@ -198,11 +199,6 @@ pub fn publish_all(
   }
 
   with_merges(entries)
-}
-
-// Whether every step succeeded, and none of these outputs is missing.
-pub fn is_whole(endings: [Ending], entries: [Entry]) -> Bool {
-  endings.all(ending => ending is :succeeded(_)) and not entries.any(entry => entry.is_missing())
 }
 
 spec fn is_merged(entry: Entry, entries: [Entry]) -> Bool {
@@ -290,7 +286,8 @@ fn try_to_seal(edit file: Staged, ending: Ending, staging: Staging) -> Reason? {
 fn publish_in_order(
   take files: List<Staged>,
   staging: Staging,
-  may_make_room: Bool,
+  should_prune: Bool,
+  outcome_so_far: Outcome,
   edit progress: Progress,
 ) -> List<Entry> {
   proved require is_in_order(files)
@@ -309,7 +306,8 @@ fn publish_in_order(
 
   // Room is only made for one of these files, and only while none has been discarded.
   claim before Staging.make_room(_, path, _, _) {
-    may_make_room
+    should_prune
+      and outcome_so_far is :whole
       and (any i in 0..(old files).size { (old files)[i].path == path })
       and every Staged.publish(_) returned entry { entry.fate is :published }
   }
@@ -349,7 +347,7 @@ fn publish_in_order(
     return entries
   }
 
-  var published = Set<Identity>(), has_lost_any = false
+  var published = Set<Identity>(), outcome = outcome_so_far
   var refused = Map<Text, Text>()  // why each such folder wasn't, by its path without the slash
   for at, file in take files {
     // All that's been published comes before all that's left.
@@ -363,7 +361,11 @@ fn publish_in_order(
         or refused.has(without_slash(entry.path))
     }
 
-    invariant has_lost_any or every Staged.publish(_) returned entry { entry.fate is :published }
+    invariant if outcome is :whole {
+      outcome_so_far is :whole
+        and every Staged.publish(_) returned entry { entry.fate is :published }
+    }
+
     invariant adds_removals(old progress.removed, progress.removed)
     invariant every folder, cause in refused {
       any Staged.publish(_) returned entry {
@@ -377,7 +379,7 @@ fn publish_in_order(
       entries.push(file.discard(:cant_publish(cause)))
     } else {
       // If something stays in the way, publishing says what, unless an interrupt is the cause.
-      if may_make_room and not has_lost_any {
+      if should_prune and outcome is :whole {
         has_room = staging.make_room(file.path, published, edit progress)
         if not has_room and is_interrupted() {
           entries.push(file.discard(:interrupted))
@@ -386,7 +388,7 @@ fn publish_in_order(
       }
 
       entry = file.publish(staging, edit published)
-      if entry.is_missing() { has_lost_any = true }
+      outcome = outcome.after(entry)
       if is_folder(entry.path) and entry.fate is :discarded(:cant_publish(cause)) {
         refused[without_slash(entry.path)] = cause
       }
