@@ -160,7 +160,7 @@ fn emit(list: [Step], out: Path, epoch: Epoch, jobs: runner.Jobs, should_prune: 
   }
 
   // Files are clamped to this epoch, and no other.
-  claim before Staged.seal(_, used) { used.epoch == epoch }
+  claim before Staged.seal(_, used) { used.out.epoch == epoch }
 
   // Unless it couldn't start, it prints the report of what was published and pruned, once.
   claim pruning.prune.calls.size <= if should_prune { 1 } else { 0 }
@@ -214,7 +214,7 @@ fn emit(list: [Step], out: Path, epoch: Epoch, jobs: runner.Jobs, should_prune: 
 
   outcome = Outcome.of_run(endings, entries)
   pruned = if should_prune {
-    staging.prune(entries, outcome is :whole, progress)
+    pruning.prune(staging.out.folder, entries, outcome is :whole, progress, epoch)
   } else {
     Pruned {}
   }

@@ -138,7 +138,7 @@ pub fn publish_all(
   }
 
   // Room is only made on request, if every step succeeded and no output has been found missing.
-  claim before Staging.make_room(_) {
+  claim before Progress.make_room(_) {
     should_prune
       and (every ending in endings { ending is :succeeded(_) })
       and (every Staged.publish(_) returned entry { entry.fate is :published })
@@ -305,7 +305,7 @@ fn publish_in_order(
   claim before Staged.publish(_) { Staging.sync returned _ }
 
   // Room is only made for one of these files, and only while none has been discarded.
-  claim before Staging.make_room(_, path, _, _) {
+  claim before Progress.make_room(_, _, path, _) {
     should_prune
       and outcome_so_far is :whole
       and (any i in 0..(old files).size { (old files)[i].path == path })
@@ -380,7 +380,7 @@ fn publish_in_order(
     } else {
       // If something stays in the way, publishing says what, unless an interrupt is the cause.
       if should_prune and outcome is :whole {
-        has_room = staging.make_room(file.path, published, edit progress)
+        has_room = progress.make_room(staging.out.folder, file.path, published)
         if not has_room and is_interrupted() {
           entries.push(file.discard(:interrupted))
           continue

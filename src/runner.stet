@@ -8,6 +8,7 @@ import tasks
 import unix { Metadata }
 import ./build_log { BuildLog }
 import ./contents { Contents }
+import ./output_folder { OutputFolder }
 import ./output_paths { is_in_staging }
 import ./shells { Shells, is_real }
 import ./staging { Staging }
@@ -177,12 +178,12 @@ fn start(edit shells: Shells, position: Size, step: Step, staging: Staging) -> S
   } else {
     result is :too_soon
       or Staging.prepare failed _
-      or Staging.copy_lock failed _
+      or OutputFolder.copy_lock failed _
       or exec.start returned :failed(_)
   }
 
   (stage, lock) = {
-    (shells.read_while(() => staging.prepare(position, step.outputs)), staging.copy_lock())
+    (shells.read_while(() => staging.prepare(position, step.outputs)), staging.out.copy_lock())
   } catch e {
     return if e.reason is :too_many { :no_room("{e}") } else { :no_folder("{e}") }
   }
@@ -192,7 +193,7 @@ fn start(edit shells: Shells, position: Size, step: Step, staging: Staging) -> S
     error: :same_as_output,
     env: [
       exec.Variable { name: "STAGE", value: stage },
-      exec.Variable { name: "SOURCE_DATE_EPOCH", value: "{staging.epoch}" },
+      exec.Variable { name: "SOURCE_DATE_EPOCH", value: "{staging.out.epoch}" },
     ],
     extra_fds: [lock.id()],
     first_extra_fd: lock_descriptor,

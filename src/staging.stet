@@ -1,5 +1,4 @@
-// The output folder, and the folder inside it where each step writes its files.
-import exec
+// The folder inside the output folder where each step writes its files.
 import file_details
 import io
 import net
@@ -11,64 +10,22 @@ import ./folder_modes
 import ./hard_links { replace_with_copy, replace_with_link }
 import ./identity { Identity }
 import ./modes { Mode, all_for_owner, owner_may_read }
+import ./output_folder { OutputFolder }
 import ./output_paths { is_folder, is_within, staging_name, without_slash }
-import ./pruning { Progress, Pruned }
 import ./report { Entry, Reason }
 import ./times { Epoch }
 import ./turns { take_turns }
 
 // It has to be closed, which removes whatever is still staged.
-pub unique type Staging {
-  out: io.Folder,
-  real_path: Text,  // the output folder's absolute path
-  pub readonly epoch: Epoch,
-  lock: io.Lock,
-} must finish
+pub unique type Staging { pub readonly out: OutputFolder } must finish
 
-// Long enough for the steps of a killed run to be gone.
-const lock_wait = 5s
-
-pub data InUse { folder: Text }
-
-InUse is Shown {
-  fn text(self) -> LogLine { "another run is using {@folder}" }
-}
-
-// Creates the output folder if it's missing, and clears what a killed run left staged there.
+// Opens the output folder, and clears what a killed run left staged there.
 pub fn Staging.open(path: Path, epoch: Epoch) -> Staging {
-  claim if succeeds { result.epoch == epoch }
+  claim if succeeds { result.out.epoch == epoch }
 
-  out = io.Folder.open_or_create(path)
-  lock = out.lock(lock_wait) catch io.Error { reason: :busy, .. } {
-    fail InUse { folder: out.name }
-  }
-
-  real_path = io.real_path(path)
-  remove_staging(out)
-  Staging { out, real_path, epoch, lock }
-}
-
-// Each step holds a copy of the lock, so that if this program is killed, the next run can't begin
-// while a step may still be writing.
-pub fn Staging.copy_lock(self) -> net.Conn {
-  match Exec.from_file(@lock.file, 0) {
-    :ok(conn) => conn
-    :failed(cause) => fail @out.error("", cause)
-  }
-}
-
-pub fn Staging.make_room(
-  self,
-  path: Str,
-  published: Set<Identity>,
-  edit progress: Progress,
-) -> Bool {
-  progress.make_room(@out, path, published)
-}
-
-// This comes before `close`, while the published folders are still open to their owner.
-pub fn Staging.prune(self, entries: [Entry], is_whole: Bool, take progress: Progress) -> Pruned {
-  pruning.prune(@out, entries, is_whole, progress, @epoch)
+  out = OutputFolder.open(path, epoch)
+  remove_staging(out.folder)
+  Staging { out }
 }
 
 // Removes the staging folder, and clamps the times of the folders that the run has changed, since
@@ -94,7 +51,7 @@ pub fn Staging.close(
 
   // A published folder's times are clamped from those that its step left, and it gets that mode.
   claim before times.clamp(_, path, real, used) {
-    used == @epoch and (left.get("{path}/") is none or left.get("{path}/") == real)
+    used == @out.epoch and (left.get("{path}/") is none or left.get("{path}/") == real)
   }
 
   claim if succeeds {
@@ -105,7 +62,9 @@ pub fn Staging.close(
     }
   }
 
-  Staging { out, epoch, lock: _held, .. } = take self
+  Staging { out: locked } = take self
+  out = locked.folder
+  epoch = locked.epoch
   remove_staging(out)
 
   var touched = Set.of(published.flat_map(path => output_paths.folders_above(path)))
@@ -147,7 +106,7 @@ pub fn Staging.close(
     }
   }
 
-  if has_shut_any { sync_disk(out) }
+  if has_shut_any { locked.sync_disk() }
 }
 
 spec fn is_clamped(folder: Str) -> Bool { times.clamp(_, folder) returned _ }
@@ -167,18 +126,18 @@ spec fn has_mode_until_synced(folder: Str, left: Map<Text, Metadata>) -> Bool {
 // Makes a step's folder, and the folders in it that its outputs need. Returns its absolute path,
 // which is the same on each run, in case the step writes it into a file.
 pub fn Staging.prepare(self, step: Size, outputs: [Text]) -> Text {
-  claim if succeeds { result == "{@real_path}/{folder_of(step)}" }
+  claim if succeeds { result == "{@out.real_path}/{folder_of(step)}" }
 
-  @out.make_folders(folder_of(step), durable: false)
+  @out.folder.make_folders(folder_of(step), durable: false)
   for folder in Set.of(outputs.flat_map(path => output_paths.folders_above(path))) {
     take_turns()
-    @out.make_folders("{folder_of(step)}/{folder}", durable: false)
+    @out.folder.make_folders("{folder_of(step)}/{folder}", durable: false)
   }
 
   @stage_of(step)
 }
 
-fn Staging.stage_of(self, step: Size) -> Text { "{@real_path}/{folder_of(step)}" }
+fn Staging.stage_of(self, step: Size) -> Text { "{@out.real_path}/{folder_of(step)}" }
 
 // More than `collect` and `detach` have open at once.
 const descriptors_needed = 8
@@ -186,7 +145,8 @@ const descriptors_needed = 8
 // Holds descriptors for those two, until the result is dropped.
 pub fn Staging.reserve_descriptors(self) -> List<net.Conn> {
   var reserved = List<net.Conn>()
-  while reserved.size < descriptors_needed and Exec.from_file(@lock.file, 0) is :ok(conn) {
+  while reserved.size < descriptors_needed {
+    conn = @out.copy_lock() catch _ { break }
     reserved.push(conn)
   }
 
@@ -213,9 +173,9 @@ pub fn Staging.collect(self, step: Size, declared: Set<Text>) -> Contents {
   }
 
   var found = Contents()
-  entries = reclaim(@out, folder_of(step), folder => {
+  entries = reclaim(@out.folder, folder_of(step), folder => {
     if is_within("{folder}/", declared) {
-      found["{folder}/"] = :folder(times.metadata_of(@out, location_of(step, folder)))
+      found["{folder}/"] = :folder(times.metadata_of(@out.folder, location_of(step, folder)))
     }
   })
 
@@ -279,13 +239,13 @@ pub fn Staging.detach(self, step: Size, outputs: [Text]) {
 
     take_turns()
     location = location_of(step, path)
-    real = times.metadata_of(@out, location)
+    real = times.metadata_of(@out.folder, location)
     if real.kind is :link {
-      target = target_of(@out, location, real)
+      target = target_of(@out.folder, location, real)
       if @is_into_stage(target, step) { fail WouldDangle { path } }
-      if real.links > 1 { replace_with_link(@out, location, target, real) }
+      if real.links > 1 { replace_with_link(@out.folder, location, target, real) }
     } else if real.links > 1 {
-      replace_with_copy(@out, location, real)
+      replace_with_copy(@out.folder, location, real)
     }
   }
 }
@@ -339,7 +299,7 @@ spec fn has_disk_refused() -> Bool {
 // Clamps the times of a file or a link. A folder's have to wait until it has been filled.
 pub fn Staged.seal(edit self, staging: Staging) {
   claim if succeeds and @folder is none {
-    times.clamp(path: @location(), epoch: staging.epoch) returned _
+    times.clamp(path: @location(), epoch: staging.out.epoch) returned _
   }
 
   claim if fails { has_disk_refused() or times.clamp failed times.TooEarly(_) }
@@ -357,13 +317,13 @@ pub fn Staged.seal(edit self, staging: Staging) {
   if @folder is not none { return }
 
   location = @location()
-  real = times.metadata_of(staging.out, location)
-  times.clamp(staging.out, location, real, staging.epoch)
+  real = times.metadata_of(staging.out.folder, location)
+  times.clamp(staging.out.folder, location, real, staging.out.epoch)
 
   if real.kind is :link {
     @is_link = true
   } else if (real.mode & owner_may_read) == 0 {
-    sync_unreadable(staging.out, location, real.mode)
+    sync_unreadable(staging.out.folder, location, real.mode)
     @is_synced = true
   }
 }
@@ -392,28 +352,19 @@ fn sync_unreadable(out: io.Folder, location: Str, mode: Int) {
 // Makes the files' bytes and times durable, so that a power cut can't leave a partial file under a
 // published name. Syncing them together is far quicker than a sync for each rename.
 pub fn Staging.sync(self, files: [Staged]) {
-  claim io.Folder.sync_all called and fails == (io.Folder.sync_all failed _ or sync_disk failed _)
+  claim io.Folder.sync_all called
+    and fails == (io.Folder.sync_all failed _ or OutputFolder.sync_disk failed _)
   claim before io.Folder.sync_all(_, paths) {
     every i in 0..files.size {
       files[i].folder is not none or files[i].is_synced or paths.has(files[i].path_to_sync())
     }
   }
 
-  @out.sync_all(files.filter_map(file => {
+  @out.folder.sync_all(files.filter_map(file => {
     if file.folder is not none or file.is_synced { none } else { file.path_to_sync() }
   }))
 
-  if files.any(file => file.is_link) { sync_disk(@out) }
-}
-
-// Only this is sure to save the times or the mode of what can't be opened. Some disks don't offer
-// it.
-fn sync_disk(out: io.Folder) {
-  match tasks.uncanceled(forever, () => FileControl.sync_filesystem(out.handle)) {
-    :done | :failed(:invalid) => {}
-    :failed(cause) => fail out.error("", cause)
-    else => fail out.error("", :other)
-  }
+  if files.any(file => file.is_link) { @out.sync_disk() }
 }
 
 // A link can't be opened. Where the disk can't be synced, the most that can be done is to sync the
@@ -456,19 +407,19 @@ pub fn Staged.publish(take self, staging: Staging, edit published: Set<Identity>
     // On a disk that ignores case, two different paths can name the same destination.
     destination = without_slash(@path)
     if staging.identity_at(destination) is some(existing) and published.has(existing) {
-      fail staging.out.error(destination, :exists)
+      fail staging.out.folder.error(destination, :exists)
     }
 
     if @folder is some(left) {
       // This finds out whether the disk can keep its times, while it can still be discarded.
-      times.clamp(staging.out, location_of(@step, destination), left, staging.epoch)
+      times.clamp(staging.out.folder, location_of(@step, destination), left, staging.out.epoch)
       staging.make_folders_above(destination)
-      own = folder_modes.open_for_filling(staging.out, destination, left.mode)
+      own = folder_modes.open_for_filling(staging.out.folder, destination, left.mode)
       published.add(Identity.of_metadata(own))
     } else {
       if staging.identity_at(@location()) is some(own) { published.add(own) }
       staging.make_folders_above(@path)
-      staging.out.rename(@location(), @path, durable: false)
+      staging.out.folder.rename(@location(), @path, durable: false)
     }
   } catch e {
     return @discard(:cant_publish("{e}"))
@@ -488,12 +439,12 @@ fn Staged.location(self) -> Text { location_of(@step, @path) }
 
 fn Staging.make_folders_above(self, path: Str) {
   if output_paths.folders_above(path).last() is some(folder) {
-    @out.make_folders(folder, durable: false)
+    @out.folder.make_folders(folder, durable: false)
   }
 }
 
 fn Staging.identity_at(self, path: Str) -> Identity? {
-  @out.stat(path).map(found => Identity.of_stat(found))
+  @out.folder.stat(path).map(found => Identity.of_stat(found))
 }
 
 fn folder_of(step: Size) -> Text { "{staging_name}/{step}" }
