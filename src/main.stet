@@ -17,6 +17,7 @@ import ./report
 import ./runner
 import ./sources
 import ./staging { Staged, Staging }
+import ./step_files
 import ./steps { Step }
 import ./times { Epoch }
 
@@ -106,7 +107,7 @@ spec fn may_prune(path: Str) -> Bool {
     and pruning.is_stale(entries, path)
 }
 
-claim never uses io.Folder.remove except [Staging.detach, Progress.make_room, pruning.prune]
+claim never uses io.Folder.remove except [step_files.detach, Progress.make_room, pruning.prune]
 
 // A run in which a step failed removes nothing but its own staged files.
 claim before io.Folder.remove(_, path, _) { is_in_staging(path) or has_every_step_succeeded() }

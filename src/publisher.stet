@@ -9,6 +9,7 @@ import ./report { Entry, Reason, entries_for }
 import ./runner { Ending }
 import ./staging { Staged, Staging }
 import ./stakes { is_in_the_way }
+import ./step_files
 import ./steps { Step }
 import ./turns { is_interrupted }
 
@@ -545,7 +546,7 @@ fn discard_undeclared(position: Size, step: Step, ending: Ending, staging: Stagi
 
   // The listing is only for the report. Closing the staging folder removes these files anyway.
   folders = step.folders()
-  found = staging.collect(position, folders) catch e {
+  found = step_files.collect(staging, position, folders) catch e {
     Log.line("emit: can't list the undeclared files of step {step.name}: {e}")
     return []
   }

@@ -12,6 +12,7 @@ import ./output_folder { OutputFolder }
 import ./output_paths { is_in_staging }
 import ./shells { Shells, is_real }
 import ./staging { Staging }
+import ./step_files
 import ./steps { Step }
 import ./turns { is_interrupted }
 
@@ -47,7 +48,7 @@ spec fn has_cause_to_fail(position: Int) -> Bool {
     event is some(:exited(key, run)) and key == position and not is_clean(run)
   })
     or (any find_outputs(checked, _, _) failed _ { checked == position })
-    or (any Staging.detach(_, copied) failed _ { copied == position })
+    or (any step_files.detach(_, copied) failed _ { copied == position })
     or (any start(_, tried, _, _) returned outcome {
       tried == position and outcome is :no_room(_) | :no_folder(_)
     })
@@ -81,14 +82,14 @@ pub fn run_all(steps: [Step], staging: Staging, jobs: Jobs) -> List<Ending> {
   }
 
   // By then, its outputs share nothing with a file that another step could write to.
-  claim before Staging.detach(_, position, outputs) {
+  claim before step_files.detach(_, position, outputs) {
     steps.get(position) is some(step)
       and last find_outputs(position) returned left
       and outputs == step.outputs + left.keys()
   }
 
   claim every position in 0..result.size {
-    if result[position] is :succeeded(_) { Staging.detach(_, position) returned _ }
+    if result[position] is :succeeded(_) { step_files.detach(_, position) returned _ }
   }
 
   // No step is given up on for nothing.
@@ -104,7 +105,7 @@ pub fn run_all(steps: [Step], staging: Staging, jobs: Jobs) -> List<Ending> {
   var shells = Shells.new()
 
   // Starting and watching the steps can take every descriptor that's free.
-  var reserve = staging.reserve_descriptors()
+  var reserve = step_files.reserve_descriptors(staging)
   var next: Size = 0, running = Set<Size>(), must_wait = false
   while (next < steps.size or running.size > 0) and not is_interrupted() {
     invariant endings.size == steps.size and next <= steps.size
@@ -117,7 +118,7 @@ pub fn run_all(steps: [Step], staging: Staging, jobs: Jobs) -> List<Ending> {
       position = exit.position
       reserve.clear()
       endings[position] = ending_of(position, steps[position], exit.run, staging, edit shells)
-      reserve = staging.reserve_descriptors()
+      reserve = step_files.reserve_descriptors(staging)
       running.swap_remove(position)
       must_wait = false
     } else if next < steps.size and running.size < jobs and not must_wait {
@@ -238,7 +239,7 @@ fn ending_of(
 
   left = shells.read_while(() => {
     found = find_outputs(position, step, staging)
-    staging.detach(position, step.outputs + found.keys())
+    step_files.detach(staging, position, step.outputs + found.keys())
     found
   }) catch e {
     // An interrupt makes that fail, which isn't the step's fault.
@@ -266,23 +267,23 @@ fn failure_of(run: exec.RunResult) -> LogLine? {
 
 fn find_outputs(position: Size, step: Step, staging: Staging) -> Contents {
   // It goes by a listing of the step's own folder.
-  claim before Staging.collect(_, listed, folders) {
+  claim before step_files.collect(_, listed, folders) {
     listed == position and folders == step.folders()
   }
 
   claim before contents.check(checked, given) {
-    checked == step and last Staging.collect returned found and identical(found, given)
+    checked == step and last step_files.collect returned found and identical(found, given)
   }
 
   claim if succeeds {
     last contents.check returned left and identical(left, result)
   } else {
-    Staging.collect failed _ or contents.check failed _
+    step_files.collect failed _ or contents.check failed _
   }
 
   // A listing doesn't take turns, however long it is, so another thread makes its calls.
   listing = tasks.uncanceled(forever, () => {
-    cores.without_blocking(() => staging.collect(position, step.folders()))
+    cores.without_blocking(() => step_files.collect(staging, position, step.folders()))
   }) catch cores.Interrupted(_) {
     panic("it can't be canceled")
   }

@@ -1,17 +1,13 @@
 // The folder inside the output folder where each step writes its files.
 import file_details
 import io
-import net
-import system
 import tasks
 import unix { Metadata }
-import ./contents { Contents }
 import ./folder_modes
-import ./hard_links { replace_with_copy, replace_with_link }
 import ./identity { Identity }
 import ./modes { Mode, all_for_owner, owner_may_read }
 import ./output_folder { OutputFolder }
-import ./output_paths { is_folder, is_within, staging_name, without_slash }
+import ./output_paths { staging_name, without_slash }
 import ./report { Entry, Reason }
 import ./times { Epoch }
 import ./turns { take_turns }
@@ -137,138 +133,7 @@ pub fn Staging.prepare(self, step: Size, outputs: [Text]) -> Text {
   @stage_of(step)
 }
 
-fn Staging.stage_of(self, step: Size) -> Text { "{@out.real_path}/{folder_of(step)}" }
-
-// More than `collect` and `detach` have open at once.
-const descriptors_needed = 8
-
-// Holds descriptors for those two, until the result is dropped.
-pub fn Staging.reserve_descriptors(self) -> List<net.Conn> {
-  var reserved = List<net.Conn>()
-  while reserved.size < descriptors_needed {
-    conn = @out.copy_lock() catch _ { break }
-    reserved.push(conn)
-  }
-
-  reserved
-}
-
-// Takes back the folder of a step that has ended, and lists what's in it. Of the folders, it only
-// has those that are `declared` or below one that is.
-pub fn Staging.collect(self, step: Size, declared: Set<Text>) -> Contents {
-  claim before io.Folder.walk(_, top, _, _) { top == folder_of(step) }
-  claim before file_details.set_metadata(_, path, _, _, _, _, _) {
-    output_paths.is_in_staging(path)
-  }
-
-  // It leaves out nothing but folders, and goes by what the listing says that each thing is.
-  claim if succeeds {
-    last reclaim returned entries
-      and (every entry in entries { entry.stat.kind is :folder or result.has(entry.name) })
-      and every path, kind in result {
-        kind is :folder(_) or any entry in entries {
-          entry.name == path and (kind is :file_or_link) == (entry.stat.kind is :file | :link)
-        }
-      }
-  }
-
-  var found = Contents()
-  entries = reclaim(@out.folder, folder_of(step), folder => {
-    if is_within("{folder}/", declared) {
-      found["{folder}/"] = :folder(times.metadata_of(@out.folder, location_of(step, folder)))
-    }
-  })
-
-  for entry in entries {
-    invariant every path, kind in found {
-      kind is :folder(_) or any listed in entries {
-        listed.name == path and (kind is :file_or_link) == (listed.stat.kind is :file | :link)
-      }
-    }
-
-    take_turns()
-    match entry.stat.kind {
-      :folder => {}
-      :file | :link => found[entry.name] = :file_or_link
-      :pipe | :socket | :char_device | :block_device | :unknown => found[entry.name] = :special
-    }
-  }
-
-  found
-}
-
-pub data WouldDangle { path: Text }
-
-WouldDangle is Shown {
-  fn text(self) -> LogLine { "the link {@path} points into $STAGE, so it would dangle" }
-}
-
-// Replaces each output that's a hard link with a copy, as soon as its step has ended. A link shares
-// its bytes and times with another name, which a later step may write to and clamping would change.
-// Fails if an output is a symbolic link to or into the step's folder, which will be removed.
-pub fn Staging.detach(self, step: Size, outputs: [Text]) {
-  claim if succeeds {
-    every path in outputs { is_folder(path) or is_detached(location_of(step, path)) }
-  }
-
-  claim if fails {
-    times.metadata_of failed _
-      or target_of failed _
-      or replace_with_copy failed _
-      or replace_with_link failed _
-      or any target_of(_) returned target { @is_into_stage(target, step) }
-  }
-
-  claim if succeeds {
-    every target_of(_) returned target { not @is_into_stage(target, step) }
-  }
-
-  // A copy gets the times that its link had before it was read.
-  claim before replace_with_copy(_, location, real) {
-    last file_details.metadata_in(_, location) returned some(real)
-  }
-
-  claim before replace_with_link(_, location, target, real) {
-    last file_details.metadata_in(_, location) returned some(real)
-      and last target_of(_, location) returned read_target
-      and read_target == target
-  }
-
-  for path in outputs {
-    if is_folder(path) { continue }
-
-    take_turns()
-    location = location_of(step, path)
-    real = times.metadata_of(@out.folder, location)
-    if real.kind is :link {
-      target = target_of(@out.folder, location, real)
-      if @is_into_stage(target, step) { fail WouldDangle { path } }
-      if real.links > 1 { replace_with_link(@out.folder, location, target, real) }
-    } else if real.links > 1 {
-      replace_with_copy(@out.folder, location, real)
-    }
-  }
-}
-
-fn Staging.is_into_stage(self, target: [u8], step: Size) -> Bool {
-  stage = system.raw_name_bytes(@stage_of(step))
-  target.strip_prefix(stage) is some([] | ['/', ..])
-}
-
-// Reading a link moves its access time, so this puts back the `real` one.
-fn target_of(out: io.Folder, location: Str, real: Metadata) -> List<u8> {
-  target = file_details.link_target_in(out, location)
-  file_details.set_metadata(out, location, modified: real.modified, accessed: real.accessed)
-  target
-}
-
-spec fn is_detached(location: Str) -> Bool {
-  replace_with_copy(_, location) returned _
-    or replace_with_link(_, location) returned _
-    or any file_details.metadata_in(_, path) returned found {
-      path == location and found is some(file) and file.links <= 1
-    }
-}
+pub fn Staging.stage_of(self, step: Size) -> Text { "{@out.real_path}/{folder_of(step)}" }
 
 // A path in a step's folder. It has to be published or discarded, and either gives its entry in the
 // report.
@@ -447,14 +312,14 @@ fn Staging.identity_at(self, path: Str) -> Identity? {
   @out.folder.stat(path).map(found => Identity.of_stat(found))
 }
 
-fn folder_of(step: Size) -> Text { "{staging_name}/{step}" }
+pub fn folder_of(step: Size) -> Text { "{staging_name}/{step}" }
 
 // No two steps are given the same folder.
 claim every one: Size, other: Size {
   if folder_of(one) == folder_of(other) { one == other }
 }
 
-fn location_of(step: Size, path: Str) -> Text { "{folder_of(step)}/{path}" }
+pub fn location_of(step: Size, path: Str) -> Text { "{folder_of(step)}/{path}" }
 
 fn remove_staging(out: io.Folder) {
   out.remove_tree(staging_name, durable: false) catch io.Error { reason: :denied, .. } {
@@ -466,7 +331,7 @@ fn remove_staging(out: io.Folder) {
 // Lists all that's below `top`, even after an interrupt, and makes each folder writable. A step may
 // leave read-only ones, as a copy of a read-only tree does, and nothing could be moved out of
 // those. `look` is given each folder's path below `top`, before its mode or its times are changed.
-fn reclaim(out: io.Folder, top: Str, look: fn(Str) fails io.Error) -> List<io.Entry> {
+pub fn reclaim(out: io.Folder, top: Str, look: fn(Str) fails io.Error) -> List<io.Entry> {
   if out.stat(top)?.kind != :folder { return [] }
   file_details.set_metadata(out, top, mode: all_for_owner)
   tasks.uncanceled(forever, () => out.walk(top, below => {
