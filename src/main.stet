@@ -16,7 +16,8 @@ import ./publisher
 import ./report
 import ./runner
 import ./sources
-import ./staging { Staged, Staging }
+import ./staged { Staged }
+import ./staging { Staging }
 import ./step_files
 import ./steps { Step }
 import ./times { Epoch }
@@ -97,7 +98,7 @@ spec fn is_asked_to_prune() -> Bool {
 spec fn is_making_room() -> Bool { is_pruning() and publisher.publish_all never returned _ }
 
 // The claims of `make_room`, `prune` and `Staging.close` say which modes and times they may set.
-spec fn is_pruning() -> Bool { is_asked_to_prune() and Staging.sync called }
+spec fn is_pruning() -> Bool { is_asked_to_prune() and staged.sync_files called }
 
 // This run has no output missing, and didn't publish the path.
 spec fn may_prune(path: Str) -> Bool {
@@ -161,7 +162,7 @@ fn emit(list: [Step], out: Path, epoch: Epoch, jobs: runner.Jobs, should_prune: 
   }
 
   // Files are clamped to this epoch, and no other.
-  claim before Staged.seal(_, used) { used.out.epoch == epoch }
+  claim before Staged.seal(_, used) { used.epoch == epoch }
 
   // Unless it couldn't start, it prints the report of what was published and pruned, once.
   claim pruning.prune.calls.size <= if should_prune { 1 } else { 0 }

@@ -2,12 +2,14 @@
 import unix { Metadata }
 import ./identity { Identity }
 import ./outcome { Outcome }
+import ./output_folder { OutputFolder }
 import ./output_paths { folders_above, is_above, is_folder, is_within, without_slash }
 import ./plan { Output }
 import ./pruning { Progress, adds_removals }
 import ./report { Entry, Reason, entries_for }
 import ./runner { Ending }
-import ./staging { Staged, Staging }
+import ./staged { Staged, sync_files }
+import ./staging { Staging }
 import ./stakes { is_in_the_way }
 import ./step_files
 import ./steps { Step }
@@ -47,7 +49,7 @@ spec fn is_true(entry: Entry, steps: [Step], endings: [Ending]) -> Bool {
     :discarded(:step_failed) => endings[entry.step] is :failed
     :discarded(:interrupted) => endings[entry.step] is :cancelled or is_interrupted returned true
     :discarded(:cant_publish(_)) => failed_to_seal(entry.step, entry.path)
-      or Staging.sync failed _
+      or sync_files failed _
       or Staged.publish returned entry
       or is_below_refused_folder(entry)
   }
@@ -118,7 +120,7 @@ pub fn publish_all(
   // A failed or cancelled step has nothing published, and a file's times are clamped first.
   claim before Staged.publish(file) { has_succeeded(endings, file.step) }
   claim before Staged.publish(file) { is_sealed(file) }
-  claim before Staged.publish(_) { Staging.sync returned _ }
+  claim before Staged.publish(_) { sync_files returned _ }
 
   // Each output that a step declares has just one entry.
   claim every position, step in steps {
@@ -180,13 +182,13 @@ pub fn publish_all(
     ending = endings[output.step]
     var file = Staged.new(output.path, output.step, ending.folder_at(output.path))
     refusal = ruled_out(output.path, ending, folders[output.step], blockers)
-      else try_to_seal(edit file, ending, staging)
+      else try_to_seal(edit file, ending, staging.out)
 
     if refusal is some(reason) { entries.push(file.discard(reason)) } else { sealed.push(file) }
   }
 
   outcome = Outcome.of_run(endings, entries)
-  entries += publish_in_order(sealed, staging, should_prune, outcome, edit progress)
+  entries += publish_in_order(sealed, staging.out, should_prune, outcome, edit progress)
   prove every output in outputs { entries_for(entries, output.step, output.path) == 1 }
   prove every output in outputs {
     any entry in entries { entry.step == output.step and entry.path == output.path }
@@ -272,12 +274,12 @@ fn ruled_out(path: Str, ending: Ending, folders: Set<Text>, blockers: Map<Text, 
 }
 
 // Returns why the file can't be published, or none if it has been sealed.
-fn try_to_seal(edit file: Staged, ending: Ending, staging: Staging) -> Reason? {
+fn try_to_seal(edit file: Staged, ending: Ending, out: OutputFolder) -> Reason? {
   if reason_to_discard(ending) is some(reason) { return reason }
   if is_interrupted() { return :interrupted }
 
   // An interrupt makes a sync fail, which isn't the disk's fault.
-  file.seal(staging) catch e {
+  file.seal(out) catch e {
     return if is_interrupted() { :interrupted } else { :cant_publish("{e}") }
   }
 
@@ -286,7 +288,7 @@ fn try_to_seal(edit file: Staged, ending: Ending, staging: Staging) -> Reason? {
 
 fn publish_in_order(
   take files: List<Staged>,
-  staging: Staging,
+  out: OutputFolder,
   should_prune: Bool,
   outcome_so_far: Outcome,
   edit progress: Progress,
@@ -303,7 +305,7 @@ fn publish_in_order(
     }
   }
 
-  claim before Staged.publish(_) { Staging.sync returned _ }
+  claim before Staged.publish(_) { sync_files returned _ }
 
   // Room is only made for one of these files, and only while none has been discarded.
   claim before Progress.make_room(_, _, path, _) {
@@ -337,13 +339,13 @@ fn publish_in_order(
       :published => Staged.publish returned entry
       :discarded(:interrupted) => is_interrupted returned true
       :discarded(:cant_publish(_)) =>
-        Staging.sync failed _ or Staged.publish returned entry or is_below_refused_folder(entry)
+        sync_files failed _ or Staged.publish returned entry or is_below_refused_folder(entry)
       else => false
     }
   }
 
   var entries = List<Entry>()
-  staging.sync(files) catch e {
+  sync_files(out, files) catch e {
     for file in take files { entries.push(file.discard(:cant_publish("{e}"))) }
     return entries
   }
@@ -381,14 +383,14 @@ fn publish_in_order(
     } else {
       // If something stays in the way, publishing says what, unless an interrupt is the cause.
       if should_prune and outcome is :whole {
-        has_room = progress.make_room(staging.out.folder, file.path, published)
+        has_room = progress.make_room(out.folder, file.path, published)
         if not has_room and is_interrupted() {
           entries.push(file.discard(:interrupted))
           continue
         }
       }
 
-      entry = file.publish(staging, edit published)
+      entry = file.publish(out, edit published)
       outcome = outcome.after(entry)
       if is_folder(entry.path) and entry.fate is :discarded(:cant_publish(cause)) {
         refused[without_slash(entry.path)] = cause
