@@ -8,11 +8,13 @@ import file_details
 import io
 import sockets
 import tasks
+import ./folder_modes { Opened }
 import ./hard_links
 import ./outcome { Outcome }
 import ./output_paths { is_above, is_in_staging }
-import ./pruning { Progress, Pruned }
+import ./pruning { Progress }
 import ./publisher
+import ./release
 import ./report
 import ./runner
 import ./sources
@@ -105,7 +107,7 @@ spec fn may_prune(path: Str) -> Bool {
   is_asked_to_prune()
     and last publisher.publish_all returned entries
     and not entries.any(entry => entry.is_missing())
-    and pruning.is_stale(entries, path)
+    and release.is_stale(entries, path)
 }
 
 claim never uses io.Folder.remove except [step_files.detach, Progress.make_room, pruning.prune]
@@ -164,26 +166,28 @@ fn emit(list: [Step], out: Path, epoch: Epoch, jobs: runner.Jobs, should_prune: 
   // Files are clamped to this epoch, and no other.
   claim before Staged.seal(_, used) { used.epoch == epoch }
 
-  // Unless it couldn't start, it prints the report of what was published and pruned, once.
+  // It only prunes if it's asked to.
   claim pruning.prune.calls.size <= if should_prune { 1 } else { 0 }
+
+  // Unless it couldn't start, it prints the report once. That has what was published, and what was
+  // removed to make room and to prune.
   claim Staging.open failed _ or io.write_stdout.calls.size == 1
   claim before io.write_stdout(printed) {
-    last publisher.publish_all returned entries
-      and if should_prune {
-        last pruning.prune returned pruned
-          and printed == report.text_of(entries, pruned.removed, list).bytes
+    last publisher.publish_all(_, _, _, _, after_publishing) returned entries
+      and (should_prune or after_publishing.removed.is_empty())
+      and if pruning.prune called {
+        last pruning.prune(_, _, after_pruning) returned _
+          and printed == report.text_of(entries, after_pruning.removed, list).bytes
       } else {
-        printed == report.text_of(entries, [], list).bytes
+        printed == report.text_of(entries, after_publishing.removed, list).bytes
       }
   }
 
-  // What was removed to make room is in that report too.
-  claim before pruning.prune(_, _, _, progress) {
+  claim before publisher.publish_all(_, _, _, _, progress) { progress.removed.is_empty() }
+  claim before pruning.prune(_, _, progress) {
     last publisher.publish_all(_, _, _, _, after_publishing) returned _
       and progress.removed == after_publishing.removed
   }
-
-  claim before publisher.publish_all(_, _, _, _, progress) { progress.removed.is_empty() }
 
   // Nobody is told that a release is complete when it lacks a file, or has some still staged.
   claim if result == 0 {
@@ -198,11 +202,10 @@ fn emit(list: [Step], out: Path, epoch: Epoch, jobs: runner.Jobs, should_prune: 
     }
   }
 
-  claim if result == 0 and should_prune {
-    last pruning.prune returned pruned and pruned.is_complete
+  claim if result == 0 and should_prune { last pruning.prune returned true }
+  claim if result == 0 {
+    Staging.close returned _ and folder_modes.settle returned _ and io.write_stdout returned _
   }
-
-  claim if result == 0 { Staging.close returned _ and io.write_stdout returned _ }
 
   // An early interrupt gets the same report as any other.
   staging = tasks.uncanceled(forever, () => Staging.open(out, epoch)) catch e {
@@ -210,54 +213,59 @@ fn emit(list: [Step], out: Path, epoch: Epoch, jobs: runner.Jobs, should_prune: 
   }
 
   endings = runner.run_all(list, staging, jobs)
-  var progress = Progress.new()
   filled = publisher.with_contents(list, endings)
-  entries = publisher.publish_all(filled, endings, staging, should_prune, edit progress)
-
+  var progress = Progress.new(), opened = Opened.new()
+  entries =
+    publisher.publish_all(filled, endings, staging, should_prune, edit progress, edit opened)
   outcome = Outcome.of_run(endings, entries)
-  pruned = if should_prune {
-    pruning.prune(staging.out.folder, entries, outcome is :whole, progress, epoch)
-  } else {
-    Pruned {}
+
+  var is_complete = outcome is :whole
+  if should_prune and is_complete {
+    is_complete = pruning.prune(staging.out.folder, entries, edit progress, edit opened)
   }
 
-  is_finished = finish(staging, entries, pruned, list, endings)
+  // The rest is done even after a failure or an interrupt.
+  is_put_back = folder_modes.put_back(staging.out, entries, opened)
+  progress.log_failures()
+  is_closed = close(staging, entries, endings, opened)
+  is_printed = print_report(report.text_of(entries, progress.removed, list))
 
   // This comes last, so that an unread standard error can't hold up the report.
   if should_prune and outcome is :failed {
     Log.line("emit: --prune was skipped, since a step failed or an output wasn't published")
   }
 
-  if outcome is :whole and pruned.is_complete and is_finished { 0 } else { incomplete }
+  if is_complete and is_put_back and is_closed and is_printed { 0 } else { incomplete }
 }
 
-// Closes the staging folder and prints the report, even after an interrupt. Returns false if either
-// failed.
-fn finish(
+// Removes the staging folder, settles the release's folders and lets go of the lock. Returns false
+// if that failed.
+fn close(
   take staging: Staging,
   entries: [report.Entry],
-  pruned: Pruned,
-  list: [Step],
   endings: [runner.Ending],
+  opened: Opened,
 ) -> Bool {
-  var is_finished = true
   published = entries.filter(entry => entry.fate is :published).map(entry => entry.path)
-  staging.close(
-    published,
-    publisher.published_folders(entries, endings),
-    pruned.old_modes,
-  ) catch e {
+  {
+    out = staging.close()
+    folder_modes.settle(out, published, publisher.published_folders(entries, endings), opened)
+  } catch e {
     Log.line("emit: {e}")
-    is_finished = false
+    return false
   }
 
-  text = report.text_of(entries, pruned.removed, list)
+  true
+}
+
+// Returns false if it was lost.
+fn print_report(text: Str) -> Bool {
   tasks.uncanceled(forever, () => io.write_stdout(text)) catch e {
     Log.line("emit: the report was lost: {e}")
-    is_finished = false
+    return false
   }
 
-  is_finished
+  true
 }
 
 fn epoch_from_environment() -> Epoch? {

@@ -1,6 +1,7 @@
 // Publishes or discards what the steps staged, once they've all ended.
 import unix { Metadata }
 import ./identity { Identity }
+import ./folder_modes { Opened }
 import ./outcome { Outcome }
 import ./output_folder { OutputFolder }
 import ./output_paths { folders_above, is_above, is_folder, is_within, without_slash }
@@ -103,6 +104,7 @@ pub fn publish_all(
   staging: Staging,
   should_prune: Bool,
   edit progress: Progress,
+  edit opened: Opened,
 ) -> List<Entry> {
   require endings.size == steps.size
 
@@ -148,6 +150,7 @@ pub fn publish_all(
   }
 
   claim adds_removals(old progress.removed, progress.removed)
+  claim should_prune or (progress.removed == old progress.removed and identical(opened, old opened))
 
   outputs = plan.outputs_of(steps)
   blockers = stakes.blockers_of(steps, endings)
@@ -188,7 +191,14 @@ pub fn publish_all(
   }
 
   outcome = Outcome.of_run(endings, entries)
-  entries += publish_in_order(sealed, staging.out, should_prune, outcome, edit progress)
+  entries += publish_in_order(
+    sealed,
+    staging.out,
+    should_prune,
+    outcome,
+    edit progress,
+    edit opened,
+  )
   prove every output in outputs { entries_for(entries, output.step, output.path) == 1 }
   prove every output in outputs {
     any entry in entries { entry.step == output.step and entry.path == output.path }
@@ -292,6 +302,7 @@ fn publish_in_order(
   should_prune: Bool,
   outcome_so_far: Outcome,
   edit progress: Progress,
+  edit opened: Opened,
 ) -> List<Entry> {
   proved require is_in_order(files)
 
@@ -383,7 +394,7 @@ fn publish_in_order(
     } else {
       // If something stays in the way, publishing says what, unless an interrupt is the cause.
       if should_prune and outcome is :whole {
-        has_room = progress.make_room(out.folder, file.path, published)
+        has_room = progress.make_room(out.folder, file.path, published, edit opened)
         if not has_room and is_interrupted() {
           entries.push(file.discard(:interrupted))
           continue
