@@ -12,10 +12,12 @@ import ./folder_modes { Opened }
 import ./hard_links
 import ./outcome { Outcome }
 import ./output_paths { is_above, is_in_staging }
-import ./pruning { Progress }
+import ./pruning
 import ./publisher
 import ./release
+import ./removals { Removals }
 import ./report
+import ./room
 import ./runner
 import ./sources
 import ./staged { Staged }
@@ -110,7 +112,7 @@ spec fn may_prune(path: Str) -> Bool {
     and release.is_stale(entries, path)
 }
 
-claim never uses io.Folder.remove except [step_files.detach, Progress.make_room, pruning.prune]
+claim never uses io.Folder.remove except [step_files.detach, room.make_room, pruning.prune]
 
 // A run in which a step failed removes nothing but its own staged files.
 claim before io.Folder.remove(_, path, _) { is_in_staging(path) or has_every_step_succeeded() }
@@ -122,7 +124,7 @@ spec fn has_every_step_succeeded() -> Bool {
 // It only prunes or makes room if it found no sources at risk before it ran any step, and publishes
 // no more after pruning.
 claim before pruning.prune(_, _, _) { last sources.at_risk returned none }
-claim before Progress.make_room(_) { last sources.at_risk returned none }
+claim before room.make_room(_) { last sources.at_risk returned none }
 claim before sources.at_risk(_, _) { exec.start never called }
 claim before Staged.publish(_) { pruning.prune never called }
 
@@ -183,10 +185,10 @@ fn emit(list: [Step], out: Path, epoch: Epoch, jobs: runner.Jobs, should_prune: 
       }
   }
 
-  claim before publisher.publish_all(_, _, _, _, progress) { progress.removed.is_empty() }
-  claim before pruning.prune(_, _, progress) {
+  claim before publisher.publish_all(_, _, _, _, removals) { removals.removed.is_empty() }
+  claim before pruning.prune(_, _, removals) {
     last publisher.publish_all(_, _, _, _, after_publishing) returned _
-      and progress.removed == after_publishing.removed
+      and removals.removed == after_publishing.removed
   }
 
   // Nobody is told that a release is complete when it lacks a file, or has some still staged.
@@ -214,21 +216,21 @@ fn emit(list: [Step], out: Path, epoch: Epoch, jobs: runner.Jobs, should_prune: 
 
   endings = runner.run_all(list, staging, jobs)
   filled = publisher.with_contents(list, endings)
-  var progress = Progress.new(), opened = Opened.new()
+  var removals = Removals.new(), opened = Opened.new()
   entries =
-    publisher.publish_all(filled, endings, staging, should_prune, edit progress, edit opened)
+    publisher.publish_all(filled, endings, staging, should_prune, edit removals, edit opened)
   outcome = Outcome.of_run(endings, entries)
 
   var is_complete = outcome is :whole
   if should_prune and is_complete {
-    is_complete = pruning.prune(staging.out.folder, entries, edit progress, edit opened)
+    is_complete = pruning.prune(staging.out.folder, entries, edit removals, edit opened)
   }
 
   // The rest is done even after a failure or an interrupt.
   is_put_back = folder_modes.put_back(staging.out, entries, opened)
-  progress.log_failures()
+  removals.log_failures()
   is_closed = close(staging, entries, endings, opened)
-  is_printed = print_report(report.text_of(entries, progress.removed, list))
+  is_printed = print_report(report.text_of(entries, removals.removed, list))
 
   // This comes last, so that an unread standard error can't hold up the report.
   if should_prune and outcome is :failed {

@@ -6,8 +6,9 @@ import ./outcome { Outcome }
 import ./output_folder { OutputFolder }
 import ./output_paths { folders_above, is_above, is_folder, is_within, without_slash }
 import ./plan { Output }
-import ./pruning { Progress, adds_removals }
+import ./removals { Removals, adds_removals }
 import ./report { Entry, Reason, entries_for }
+import ./room { make_room }
 import ./runner { Ending }
 import ./staged { Staged, sync_files }
 import ./staging { Staging }
@@ -103,7 +104,7 @@ pub fn publish_all(
   endings: [Ending],
   staging: Staging,
   should_prune: Bool,
-  edit progress: Progress,
+  edit removals: Removals,
   edit opened: Opened,
 ) -> List<Entry> {
   require endings.size == steps.size
@@ -143,14 +144,14 @@ pub fn publish_all(
   }
 
   // Room is only made on request, if every step succeeded and no output has been found missing.
-  claim before Progress.make_room(_) {
+  claim before make_room(_) {
     should_prune
       and (every ending in endings { ending is :succeeded(_) })
       and (every Staged.publish(_) returned entry { entry.fate is :published })
   }
 
-  claim adds_removals(old progress.removed, progress.removed)
-  claim should_prune or (progress.removed == old progress.removed and identical(opened, old opened))
+  claim adds_removals(old removals.removed, removals.removed)
+  claim should_prune or (removals.removed == old removals.removed and identical(opened, old opened))
 
   outputs = plan.outputs_of(steps)
   blockers = stakes.blockers_of(steps, endings)
@@ -196,7 +197,7 @@ pub fn publish_all(
     staging.out,
     should_prune,
     outcome,
-    edit progress,
+    edit removals,
     edit opened,
   )
   prove every output in outputs { entries_for(entries, output.step, output.path) == 1 }
@@ -301,7 +302,7 @@ fn publish_in_order(
   out: OutputFolder,
   should_prune: Bool,
   outcome_so_far: Outcome,
-  edit progress: Progress,
+  edit removals: Removals,
   edit opened: Opened,
 ) -> List<Entry> {
   proved require is_in_order(files)
@@ -319,14 +320,14 @@ fn publish_in_order(
   claim before Staged.publish(_) { sync_files returned _ }
 
   // Room is only made for one of these files, and only while none has been discarded.
-  claim before Progress.make_room(_, _, path, _) {
+  claim before make_room(_, path) {
     should_prune
       and outcome_so_far is :whole
       and (any i in 0..(old files).size { (old files)[i].path == path })
       and every Staged.publish(_) returned entry { entry.fate is :published }
   }
 
-  claim adds_removals(old progress.removed, progress.removed)
+  claim adds_removals(old removals.removed, removals.removed)
 
   // Nothing is put in a folder that couldn't be published, which may not be as private as it
   // should.
@@ -380,7 +381,7 @@ fn publish_in_order(
         and every Staged.publish(_) returned entry { entry.fate is :published }
     }
 
-    invariant adds_removals(old progress.removed, progress.removed)
+    invariant adds_removals(old removals.removed, removals.removed)
     invariant every folder, cause in refused {
       any Staged.publish(_) returned entry {
         without_slash(entry.path) == folder and entry.fate == :discarded(:cant_publish(cause))
@@ -394,7 +395,7 @@ fn publish_in_order(
     } else {
       // If something stays in the way, publishing says what, unless an interrupt is the cause.
       if should_prune and outcome is :whole {
-        has_room = progress.make_room(out.folder, file.path, published, edit opened)
+        has_room = make_room(out.folder, file.path, published, edit removals, edit opened)
         if not has_room and is_interrupted() {
           entries.push(file.discard(:interrupted))
           continue
