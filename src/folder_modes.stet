@@ -33,10 +33,10 @@ fn while_open(mode: Mode) -> Mode {
 // Creates the folder if it's missing. Then its owner can fill it, and it's as private as `mode`.
 // Returns its metadata from before that.
 pub fn open_for_filling(out: io.Folder, folder: Str, mode: Mode) -> Metadata {
-  claim before io.Folder.make_folders(_, _, given, _) { given == 0o700 }
+  claim never uses io.Folder.make_folders except [make_output_folder]
   claim before file_details.set_metadata(_, path, given, _, _, user, group) {
     path == folder
-      and last io.Folder.make_folders(_, folder, some(0o700)) returned _
+      and last make_output_folder(_, folder) returned _
       and given is some(bits)
       and exposes_no_more(bits, mode)
       and user is none
@@ -45,13 +45,21 @@ pub fn open_for_filling(out: io.Folder, folder: Str, mode: Mode) -> Metadata {
 
   claim if succeeds { file_details.set_metadata returned _ }
 
-  out.make_folders(folder, mode: all_for_owner, durable: false)
+  make_output_folder(out, folder)
   before = times.metadata_of(out, folder)
   file_details.set_metadata(out, folder, mode: while_open(mode))
 
   // Otherwise a power cut could keep the new files, and bring back the mode that exposes them.
   if (before.mode & ~mode & all_for_group_and_others) != 0 { out.sync_all([folder]) }
   before
+}
+
+// Fails if anything but a folder is there. A new one is private until it's given its mode.
+fn make_output_folder(out: io.Folder, folder: Str) {
+  claim before io.Folder.make_folders(_, path, given, _) { path == folder and given == 0o700 }
+  claim if succeeds { io.Folder.make_folders returned _ }
+
+  out.make_folders(folder, mode: all_for_owner, durable: false)
 }
 
 // The folders that --prune has opened and that are still owed their modes, as they were found.
@@ -148,7 +156,11 @@ pub fn put_back(out: OutputFolder, entries: [Entry], opened: Opened) -> Bool {
 }
 
 // A folder's mode may bar the way to those below it.
-fn innermost_first(folders: [Text]) -> List<Text> { folders.sorted().reversed() }
+fn innermost_first(folders: [Text]) -> List<Text> {
+  claim every folder: Text { result.has(folder) == folders.has(folder) }
+
+  folders.sorted().reversed()
+}
 
 // Finishes the output folder and the folders above these paths, and makes the published names
 // durable. `left` has the folders that were published, as their steps left them.
@@ -157,12 +169,12 @@ pub fn settle(out: OutputFolder, published: [Text], left: Map<Text, Metadata>, o
     user is none
       and group is none
       and (mode is none or left.has("{path}/") or opened.found.has(path))
-      and (path == "" or any file in published { is_above(path, file) })
+      and ((path == "" and mode is none) or any file in published { is_above(path, file) })
   }
 
   // A published folder's times are clamped from those that its step left, and it gets that mode.
   claim before times.clamp(_, path, real, used) {
-    used == out.epoch and (left.get("{path}/") is none or left.get("{path}/") == real)
+    used == out.epoch and (path == "" or left.get("{path}/") is none or left.get("{path}/") == real)
   }
 
   claim if succeeds {
@@ -171,21 +183,27 @@ pub fn settle(out: OutputFolder, published: [Text], left: Map<Text, Metadata>, o
     }
   }
 
-  var touched = Set.of(published.flat_map(path => folders_above(path)))
-  touched.add("")
-  folders = innermost_first(touched.keys())
-  prove every file in published {
-    every folder in folders_above(file) { folders.has(folder) }
-  }
-
+  folders = innermost_first(folders_holding(published).keys())
   for at, folder in folders {
     invariant every done in folders[..at] { is_clamped(done) and has_mode_until_synced(done, left) }
 
     prepare_to_sync(out, folder, left.get("{folder}/"))
   }
 
-  out.folder.sync_all(folders)
+  prepare_to_sync(out, "", none)
+  out.folder.sync_all(folders + [""])
   shut_all(out, folders, left, opened)
+}
+
+fn folders_holding(paths: [Text]) -> Set<Text> {
+  claim every folder: Text {
+    result.has(folder) == any path in paths { is_above(folder, path) }
+  }
+
+  var folders = Set<Text>()
+  for path in paths { folders.extend(folders_above(path)) }
+
+  folders
 }
 
 // Sets a folder's times. If it was published, it also gets as much of its mode as it can for now.

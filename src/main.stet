@@ -26,17 +26,18 @@ import ./step_files
 import ./steps { Step }
 import ./times { Epoch }
 
-// Files are published in byte-wise order of their paths, and no path twice.
+// Files are published in byte-wise order of their paths, no path twice, and none after pruning.
 claim before Staged.publish(file) {
   every Staged.publish(earlier) returned _ { earlier.path < file.path }
 }
 
+claim before Staged.publish(_) { pruning.prune never called }
 claim never uses io.Folder.rename except [Staged.publish]
 claim never uses Staged.publish except [publisher.publish_all]
+claim never uses folder_modes.make_output_folder except [Staged.publish]
 
-// Nothing but that rename writes to a destination or removes it. These are all the ways that the
-// program touches a file, and those that could harm one are kept to the staging folder, or to what
-// it was asked to prune.
+// These are all the ways that the program touches a file. The claims below say where it may use
+// those that could harm one.
 claim never uses files except [
   files.read,
   io.Folder.open_or_create,
@@ -64,80 +65,103 @@ claim never uses file_details.copy_permissions except [hard_links.replace_with_c
 claim never uses FileControl.set_attribute except [hard_links.replace_with_copy]
 claim never uses FileControl.any_link_in except [hard_links.replace_with_link]
 
-claim before hard_links.replace_with_link(_, path, _, _) { is_in_staging(path) }
-claim before io.Folder.create_new(_, path, _, _, _) { is_in_staging(path) }
+// Every path starts from the output folder, and the only programs that are run are the steps.
+claim never uses io.Folder.subfolder
+claim before io.Folder.open_or_create(_) { io.Folder.open_or_create never called }
+claim never uses programs except [runner.run_all, Exec.from_file]
 
+// It only writes in the staging folder. A step's output isn't sent to a file, and a hard link's
+// source is reached by opening the staged link.
+claim before io.Folder.create_new(_, path, _, _, _) { is_in_staging(path) }
+claim before hard_links.replace_with_link(_, path, _, _) { is_in_staging(path) }
+claim before io.Folder.open(_, path) { is_in_staging(path) }
+claim before exec.start(_, setup) { setup.output is :pipe and setup.error is :same_as_output }
+
+// Outside the staging folder, only --prune removes anything, and only if every step succeeded. It
+// removes what's in an output's way, and then what's stale if no output is missing.
 claim before io.Folder.remove(_, path, _) {
-  is_in_staging(path) or may_prune(path) or is_making_room()
+  is_in_staging(path)
+    or (has_prune_option()
+      and has_every_step_succeeded()
+      and (is_in_an_outputs_way(path) or (is_stale(path) and is_no_output_missing())))
 }
 
 claim before io.Folder.remove_tree(_, path, _) { is_in_staging(path) }
-
-claim before file_details.set_metadata(_, path, mode, _, _, user, group) {
-  is_in_staging(path)
-    or (user is none and group is none and (mode is none or is_output_folder(path) or is_pruning()))
-}
-
-// It has just been found to be a folder, so that it can be published, or it has been.
-spec fn is_output_folder(path: Str) -> Bool {
-  (last io.Folder.make_folders(_, path, some(0o700)) returned _)
-    or any Staged.publish(_) returned entry { entry.path == "{path}/" and entry.fate is :published }
-}
-
-// Elsewhere it only sets them on the output folder or a hard link's source, which have no path
-// here, on the folders that are outputs or are above one, and where it's pruning.
-claim before file_details.set_metadata(_, path, _, _, _, _, _) {
-  is_in_staging(path)
-    or path == ""
-    or any Staged.publish(_) returned entry { is_above(path, entry.path) }
-    or is_output_folder(path)
-    or is_pruning()
-}
-
-spec fn is_asked_to_prune() -> Bool {
-  any cli.read<Options>(_) returned options { options.prune }
-}
-
-// The claims of `publish_all` and `make_room` say what may be removed while it's publishing.
-spec fn is_making_room() -> Bool { is_pruning() and publisher.publish_all never returned _ }
-
-// The claims of `make_room`, `prune` and `Staging.close` say which modes and times they may set.
-spec fn is_pruning() -> Bool { is_asked_to_prune() and staged.sync_files called }
-
-// This run has no output missing, and didn't publish the path.
-spec fn may_prune(path: Str) -> Bool {
-  is_asked_to_prune()
-    and last publisher.publish_all returned entries
-    and not entries.any(entry => entry.is_missing())
-    and release.is_stale(entries, path)
-}
-
 claim never uses io.Folder.remove except [step_files.detach, room.make_room, pruning.prune]
 
-// A run in which a step failed removes nothing but its own staged files.
-claim before io.Folder.remove(_, path, _) { is_in_staging(path) or has_every_step_succeeded() }
+// Outside the staging folder, it changes no owner. It sets the modes and times of the folders that
+// are outputs, and the times of the output folder and the folders above what it publishes. --prune
+// may also set both on a folder above an output, and on what it may remove. The empty path is the
+// output folder, or a hard link's source.
+claim before file_details.set_metadata(_, path, mode, _, _, user, group) {
+  is_in_staging(path)
+    or (user is none
+      and group is none
+      and (is_output_folder(path)
+        or (mode is none and (path == "" or is_above_a_destination(path)))
+        or (has_prune_option()
+          and (is_above_an_output(path) or is_in_an_outputs_way(path) or is_stale(path)))))
+}
+
+// The claims of these functions narrow that further.
+claim never uses file_details.set_metadata except [
+  Staging.open,
+  Staging.close,
+  runner.run_all,
+  step_files.collect,
+  Staged.seal,
+  Staged.publish,
+  room.make_room,
+  pruning.prune,
+  folder_modes.put_back,
+  folder_modes.settle,
+]
+
+// It only makes room or prunes if it found no sources at risk, before it ran any step.
+claim before room.make_room(_) { last sources.at_risk returned none }
+
+claim before pruning.prune(_) {
+  last sources.at_risk returned none and is_no_output_missing()
+}
+
+claim before sources.at_risk(_, _) { exec.start never called }
+
+spec fn has_prune_option() -> Bool {
+  any cli.read<Options>(_) returned options { options.prune }
+}
 
 spec fn has_every_step_succeeded() -> Bool {
   last runner.run_all returned endings and every ending in endings { ending is :succeeded(_) }
 }
 
-// It only prunes or makes room if it found no sources at risk before it ran any step, and publishes
-// no more after pruning.
-claim before pruning.prune(_, _, _) { last sources.at_risk returned none }
-claim before room.make_room(_) { last sources.at_risk returned none }
-claim before sources.at_risk(_, _) { exec.start never called }
-claim before Staged.publish(_) { pruning.prune never called }
+spec fn is_no_output_missing() -> Bool {
+  last publisher.publish_all returned entries and not entries.any(entry => entry.is_missing())
+}
 
-// The source is reached by opening the staged link.
-claim before io.Folder.open(_, path) { is_in_staging(path) }
+// It's a folder that's being published, or one that has been.
+spec fn is_output_folder(path: Str) -> Bool {
+  last folder_modes.make_output_folder(_, path) returned _ or publisher.is_published("{path}/")
+}
 
-// A step's output isn't sent to a file either.
-claim before exec.start(_, setup) { setup.output is :pipe and setup.error is :same_as_output }
+// It's above an output that the run has tried to publish.
+spec fn is_above_a_destination(path: Str) -> Bool {
+  any Staged.publish(_) returned entry { is_above(path, entry.path) }
+}
 
-// Those paths all start from the output folder, and the only programs that are run are the steps.
-claim never uses io.Folder.subfolder
-claim before io.Folder.open_or_create(_) { io.Folder.open_or_create never called }
-claim never uses programs except [runner.run_all, Exec.from_file]
+// It's above an output that's ready to be published, or has been.
+spec fn is_above_an_output(path: Str) -> Bool {
+  is_above_a_destination(path) or publisher.is_above_a_sealed_output(path)
+}
+
+// It's of the wrong kind for the output that's about to be published, or is inside what is.
+spec fn is_in_an_outputs_way(path: Str) -> Bool {
+  publisher.publish_all never returned _ and publisher.is_in_next_outputs_way(path)
+}
+
+// Publishing is over, and this is neither an output that was published nor a folder above one.
+spec fn is_stale(path: Str) -> Bool {
+  last publisher.publish_all returned entries and release.is_stale(entries, path)
+}
 
 // Runs build steps at the same time, and publishes their outputs in sorted order.
 data Options {

@@ -74,6 +74,21 @@ pub spec fn is_published(path: Str) -> Bool {
   any Staged.publish(_) returned entry { entry.path == path and entry.fate is :published }
 }
 
+pub spec fn is_above_a_sealed_output(name: Str) -> Bool {
+  any Staged.seal(file) returned _ { is_above(name, file.path) }
+}
+
+spec fn is_still_to_come(path: Str) -> Bool {
+  every Staged.publish(earlier) returned _ { earlier.path < path }
+}
+
+// It's what was last found in the way of an output that isn't published yet, or is inside that.
+pub spec fn is_in_next_outputs_way(name: Str) -> Bool {
+  last room.open_way_to(_, path) returned some(obstacle)
+    and room.is_part_of(name, obstacle)
+    and is_still_to_come(path)
+}
+
 spec fn failed_to_seal(step: Size, path: Str) -> Bool {
   any Staged.seal(file) failed _ { file.step == step and file.path == path }
 }
@@ -286,6 +301,8 @@ fn ruled_out(path: Str, ending: Ending, folders: Set<Text>, blockers: Map<Text, 
 
 // Returns why the file can't be published, or none if it has been sealed.
 fn try_to_seal(edit file: Staged, ending: Ending, out: OutputFolder) -> Reason? {
+  claim file.path == old file.path and file.step == old file.step
+
   if reason_to_discard(ending) is some(reason) { return reason }
   if is_interrupted() { return :interrupted }
 
@@ -301,7 +318,7 @@ fn publish_in_order(
   take files: List<Staged>,
   out: OutputFolder,
   should_prune: Bool,
-  outcome_so_far: Outcome,
+  take outcome: Outcome,
   edit removals: Removals,
   edit opened: Opened,
 ) -> List<Entry> {
@@ -319,15 +336,17 @@ fn publish_in_order(
 
   claim before Staged.publish(_) { sync_files returned _ }
 
-  // Room is only made for one of these files, and only while none has been discarded.
+  // Room is only made for one of these files, before it's published, and while none is discarded.
   claim before make_room(_, path) {
     should_prune
-      and outcome_so_far is :whole
+      and (old outcome) is :whole
       and (any i in 0..(old files).size { (old files)[i].path == path })
+      and is_still_to_come(path)
       and every Staged.publish(_) returned entry { entry.fate is :published }
   }
 
   claim adds_removals(old removals.removed, removals.removed)
+  claim should_prune or (removals.removed == old removals.removed and identical(opened, old opened))
 
   // Nothing is put in a folder that couldn't be published, which may not be as private as it
   // should.
@@ -362,7 +381,7 @@ fn publish_in_order(
     return entries
   }
 
-  var published = Set<Identity>(), outcome = outcome_so_far
+  var published = Set<Identity>()
   var refused = Map<Text, Text>()  // why each such folder wasn't, by its path without the slash
   for at, file in take files {
     // All that's been published comes before all that's left.
@@ -377,7 +396,7 @@ fn publish_in_order(
     }
 
     invariant if outcome is :whole {
-      outcome_so_far is :whole
+      (old outcome) is :whole
         and every Staged.publish(_) returned entry { entry.fate is :published }
     }
 

@@ -13,7 +13,9 @@ pub spec fn is_part_of(name: Str, top: io.Entry) -> Bool {
 
 // The name is what was last found in the way of the output at this path, or is inside that.
 pub spec fn is_in_way_of(name: Str, path: Str) -> Bool {
-  last open_way_to(_, path) returned some(obstacle) and is_part_of(name, obstacle)
+  last open_way_to(_, sought) returned some(obstacle)
+    and sought == path
+    and is_part_of(name, obstacle)
 }
 
 // Clears the way for an output that's about to be published. Returns false if something is still in
@@ -25,7 +27,6 @@ pub fn make_room(
   edit removals: Removals,
   edit opened: Opened,
 ) -> Bool {
-  claim before open_way_to(_, sought) { sought == path }
   claim before io.Folder.remove(_, name, _) { is_in_way_of(name, path) }
   claim before file_details.set_metadata(_, name, _, _, _, user, group) {
     (is_above(name, path) or is_in_way_of(name, path)) and user is none and group is none
