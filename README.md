@@ -115,97 +115,59 @@ two million outputs is sorted.
 - A published folder loses the extended attributes that its step gave it.
 - If a step moves the output folder aside, the outputs are published in the moved one.
 
-## How it's checked
-The proofs are about the calls that the program makes, and the answers that it gets. They take it
-that the system and Stet's libraries do what those calls say. They don't cover the steps, which can
-write anywhere that their user can. What the proofs say must happen is for runs that aren't killed
-and don't panic. A step's outputs are the paths that it declares and, if it succeeds, all that's
-listed in its declared folders.
+## What's proved
+The proofs are about the calls that emit makes, in runs that aren't killed and don't panic. They
+trust the system and Stet's libraries, they tell paths apart by their spelling, and they don't cover
+what the steps themselves do.
 
-Several rules rely on these jobs, which are only tested:
-- Reading the options and passing them on, noticing an interrupt, and passing the exit code out.
-- Telling which names are valid, and which links point to or into `$STAGE`.
-- Writing the right path, step and cause on a line of the report, and sorting the lines.
+- **A step only succeeds if it finished its work.** Its shell exited with 0, it left no process
+  behind, and all that it declared is there. It isn't failed or cancelled without a cause.
+- **Outputs are published in sorted order, and no path twice.** A path only comes from the first step
+  that has it, and only if that step succeeded and no earlier one is in its way. Such an output is
+  published unless the run is interrupted or the disk refuses it, a folder above it or a sync.
+- **A file or a link arrives whole,** by a single rename, and its times are clamped first. One that's
+  a hard link is first replaced with a copy.
+- **Without `--prune`, emit writes to and removes no other file** outside its staging folder. It only
+  makes folders, sets the modes and times of those that are outputs, and sets the times of the
+  folders above them and of a file that it has open to copy.
+- **`--prune` only removes what's stale, or is of the wrong kind for the next output.** It removes
+  nothing if a step failed or its check found your sources at risk, and it leaves what's merely stale
+  if an output is missing. It only changes the modes and times of such things, and of the folders
+  above outputs.
+- **The report has one line for each output and each removal.** It says "published" just when the
+  output was, and an output is only discarded for a cause that really happened.
+- **Exit code 0 means that the release is complete.** Every output's path was published, the staging
+  folder was removed and the report was written. With `--prune`, all that was found to be stale is
+  gone.
 
-**Proved of the steps**
-- A step only succeeds if its shell, given its line and its own `$STAGE`, exited with 0 and left no
-  process behind. Each path that it declares has to be there, and no output may be a pipe, a socket
-  or a device, or have an invalid name. Finding all of its folders is only tested.
-- Before a step counts as succeeded, each output that's a hard link is replaced with a copy. That
-  the copy is faithful, and is made before the next step starts, is only tested.
-- A step only fails if it couldn't be started, broke the first rule, left outputs that couldn't be
-  listed, read or copied, or left a link to or into its `$STAGE`. It's only cancelled by an interrupt.
+The compiler also checks that each staged output is either published or discarded. On every run, an
+output's times are read back once they're set, and it isn't published if the disk kept a later one.
 
-**Proved of publishing**
-- Outputs are published in byte-wise order of their paths, and no path twice in a run.
-- A path is only published from the first step that has it as an output, and only if that step
-  succeeded.
-- A path isn't published if an earlier step is in its way: with a file or a link where it needs a
-  folder, with a folder where it's a file or a link, or by failing with a declared folder above it.
-- Every other output is published, unless the run was interrupted or the disk refused it or a folder
-  above it. The disk refuses if a file operation fails, if it keeps a later time than it was given, or
-  if the destination is something that this run has already published. One failed sync can stop every
-  output.
-- A file or a link is published by a single rename. Before that, its modification and access times
-  are each set to the earlier of the epoch and the time that it had when it was first looked at. That
-  copying one hard link doesn't move another's times is only tested.
-- Nothing is published below a folder that couldn't be published. That a published folder ends up
-  with its step's mode and clamped times, and is no more open to others while it's filled, is only
-  tested.
-- Apart from publishing and pruning, the program doesn't write to or remove any file outside the
-  staging folder, or change its mode or owner. There it only makes folders, sets the modes of those
-  that are outputs, and sets the times of those, the output folder, the folders above outputs, and a
-  file that it has open. That this file is just a hard link's source, and that the source ends up
-  with the times that it had, is only tested.
+## What's only tested
+The proofs rely on these jobs, which are only tested:
+- Reading the options and the list, noticing an interrupt, and passing the exit code out.
+- Finding a step's folders, and telling which names are valid and which links point into `$STAGE`.
+- Making a hard link's copy faithfully and before the next step starts, and leaving its source's
+  times as they were.
+- Finding all that's stale, and finding out whether `--prune` would remove your sources.
+- Sorting the report, and writing the right path, step and cause on each line.
 
-**Proved of pruning**
-- It only prunes or makes room if it was given `--prune`, and if a check, made before any step ran,
-  found no sources at risk. That the check finds them is only tested, and a folder that's mounted
-  twice isn't tested.
-- If a step failed, it removes nothing outside the staging folder.
-- While it's publishing, it only removes what's at an output's path and is a folder where a file or a
-  link goes, with what's in it, or what isn't a folder where one is needed. It stops doing so once
-  the disk has refused to put an output in its place. That it makes no room if an output was already
-  lost by then, or by removing what this run published, is only tested.
-- Once publishing is over, it removes nothing if an output is missing. It doesn't remove a path that
-  this run published or a folder above one, or change a published file or link. That goes by how
-  paths are spelled, so sparing one under another name, on a disk that ignores case, is only tested.
+These rules are only tested too:
+- The tree and the report don't depend on timing, or on how busy emit is. Generated runs are compared
+  with models, and real builds of 20,000 files with each other.
+- With `--prune`, exit code 0 means the same tree as in an empty folder. No room is made once an
+  output is known to be lost, or by removing what this run published.
+- A folder ends with the right mode and times, and a private one's files aren't exposed meanwhile.
+- No link is followed, and a file keeps its mode and owner.
+- Steps are stopped on a signal and wait if the machine is short of room, and two runs on one folder
+  don't mix.
+- After a signal, a kill, a power cut or a disk error, each destination has its old file or the whole
+  new one, unless `--prune` was making room there. Nothing stays staged past the next run.
 
-**Proved of the report and the exit code**
-- The report has just one line for each output of each step. The line begins with "published" just
-  when that output was put in its place, and with "merged" only for a successful step's folder whose
-  path was published. Any other output is discarded for a cause that really happened.
-- The report has a `removed` line for each removal that pruning made, and for nothing else.
-- A run only gets exit code 0 if every output's path was published, the staging folder was removed
-  and the report was written, and with `--prune`, all that was found to be stale was removed.
+Power cuts, disk errors, running out of processes, a disk that ignores case and files that their
+owner can't use are only tried on a simulated machine. Mounted disks, ACLs and the cases under
+Limits aren't tested.
 
-**Checked by the compiler:** each staged output is either published or discarded, and the
-staging folder is closed, on every path but a panic.
-
-**Checked on every run:** an output's times are read back after they're set, and it isn't published
-if the disk kept a later one.
-
-**Only tested**
-- The tree and the report don't depend on timing. Generated runs are compared with models, and real
-  builds of 20,000 files with each other, both with named files and with shared folders.
-- No link is followed, a link keeps its target, and one to or into `$STAGE` fails its step.
-- Pruning finds all that's stale and makes room where it's needed, so that exit code 0 means the same
-  paths, bytes, modes and modification times as in an empty folder, even after a power cut. Generated
-  runs are compared with runs into an empty folder, and so is a real one of 20,000 files.
-- A run that fails by itself goes on as without `--prune`, and says that it was skipped.
-- A folder that's only above outputs keeps its mode while anything stale is in it.
-- Pruning goes on past what it can't remove, and stops at an interrupt. A stale folder that has to
-  stay gets its mode back.
-- A private folder's files aren't exposed by a power cut or a disk error.
-- A step waits if there's no room to start it, and doesn't fail for lack of descriptors once it has
-  ended. Running out of those is tried for real, and out of processes only on the simulated machine.
-- However busy the program is with one step's outputs, it reads what the others print, and copies an
-  ended step's hard links before it starts another. slow/busy.sh tries the first at real size.
-- While steps run, a standard error that nobody reads doesn't hold up a signal, or the steps until
-  it's far behind.
-- The report lists the files that weren't declared, and all that's in a failed step's folder.
-- After a signal, a kill, a power cut or a disk error, each destination has its old file or the
-  whole new one, and nothing stays staged past the next run.
-- Outputs and folders that their owner can't read or write, on the simulated disk alone.
-- Reading the list and refusing bad paths, stopping steps, files' modes and owners, the times of
-  folders that aren't outputs, a disk that ignores case, and two runs on one folder.
+`stet prove` checks the proofs, and `stet test --scripts` runs the tests. Those in src/tests/ run
+emit on the simulated machine, with a file for each subject, and the scripts in test/ run the built
+program. slow/busy.sh is run by hand, since it takes minutes.
