@@ -46,8 +46,8 @@ step then moves it.
 - A link only counts as pointing into `$STAGE` if its target is that path or starts with `$STAGE/`.
   One that spells it in any other way is published, and dangles.
 - If the machine has no descriptors or processes left to start a step's shell, the step waits until
-  another has ended, so fewer than `--jobs` may run. It only fails if no other is running. What a
-  step can't start itself, once it's running, is its own failure.
+  another has ended, so fewer than `--jobs` may run. It only fails if no other is running, and never
+  for lack of descriptors once it has ended. What a step can't start itself is its own failure.
 - If standard error isn't being read, up to 64 MiB of what the steps print is kept for it. Past that
   the steps wait, and their 2 seconds still run. Publishing waits until it has all been written, and
   an interrupt drops what's left.
@@ -122,6 +122,7 @@ first of them.
 
 ### Pruning
 - A link is removed and never followed.
+- Pruning goes on past what it can't list or remove. Standard error names that, and the run fails.
 - Room is made for each output just before it's published, and only while no step has failed and no
   output is known to be missing. A file or a link replaces all but a folder with no `removed` line.
 - If part of what's in an output's way can't be removed, standard error says so and the rest of it

@@ -1,7 +1,7 @@
 # emit
 
 emit is for teams whose release files have to be the same, byte for byte, on every build. It runs
-your build steps at the same time, each in a private staging folder. Once they have all ended, it
+your build steps at the same time, each in its own staging folder. Once they have all ended, it
 publishes their outputs into one folder, in sorted order and with no time later than the release's
 source epoch. If the steps write the same files, you get the same tree however they were timed, and
 a step that fails or is interrupted leaves no partial file.
@@ -129,13 +129,13 @@ what the steps themselves do.
   a hard link is first replaced with a copy.
 - **Without `--prune`, emit writes to and removes no other file** outside its staging folder. It only
   makes folders, sets the modes and times of those that are outputs, and sets the times of the
-  folders above them and of a file that it has open to copy.
+  output folder, the folders above outputs and a file that it has open.
 - **`--prune` only removes what's stale, or is of the wrong kind for the next output.** It removes
   nothing if a step failed or its check found your sources at risk, and it leaves what's merely stale
   if an output is missing. It only changes the modes and times of such things, and of the folders
   above outputs.
-- **The report has one line for each output and each removal.** It says "published" just when the
-  output was, and an output is only discarded for a cause that really happened.
+- **The report has one line for each output, and for each thing that was pruned.** It says
+  "published" just when the output was, and an output is only discarded for a cause that happened.
 - **Exit code 0 means that the release is complete.** Every output's path was published, the staging
   folder was removed and the report was written. With `--prune`, all that was found to be stale is
   gone.
@@ -147,8 +147,8 @@ output's times are read back once they're set, and it isn't published if the dis
 The proofs rely on these jobs, which are only tested:
 - Reading the options and the list, noticing an interrupt, and passing the exit code out.
 - Finding a step's folders, and telling which names are valid and which links point into `$STAGE`.
-- Making a hard link's copy faithfully and before the next step starts, and leaving its source's
-  times as they were.
+- Making a hard link's copy faithfully and before the next step starts. The open file whose times are
+  set should only be that link's source, and it should end up with the times that it had.
 - Finding all that's stale, and finding out whether `--prune` would remove your sources.
 - Sorting the report, and writing the right path, step and cause on each line.
 
