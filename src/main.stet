@@ -103,7 +103,7 @@ claim before file_details.set_metadata(_, path, mode, _, _, user, group) {
           and (is_above_an_output(path) or is_in_an_outputs_way(path) or is_stale(path)))))
 }
 
-// The claims of these functions narrow that further.
+// Only these functions set any of that, and most have narrower claims of their own.
 claim never uses file_details.set_metadata except [
   Staging.open,
   Staging.close,
